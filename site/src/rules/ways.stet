@@ -1,0 +1,118 @@
+// The different ways to play one note.
+import ./fingering { Fingering, marked_harmonic, open_string }
+import ./pitch {
+  Note, StringNumber, cent, harmonic_interval, open_pitch, ratio_of, semitone, string_count,
+}
+import ./places { Hui, Position, hui_count, hui_node, string_length }
+
+// How many cents a fingering may be from a note. At 50, one pitch could count as two notes.
+pub type Tolerance = Int where 1 <= it <= 49
+
+// The left hand works from a little short of the first dot to the nut. Nearer the bridge than this
+// is where the right hand plucks.
+pub const left_hand_limit = 8_400
+
+// Open strings come first, then marked harmonics, and then pressed notes.
+pub fn ways_to_play(note: Note, tolerance: Tolerance) -> List<Fingering> {
+  // An open string or a marked harmonic is offered if it's within the tolerance, and only then.
+  claim every string: StringNumber {
+    result.has(open_string(string)) == is_within(open_pitch(string), note, tolerance)
+  }
+
+  claim every string: StringNumber {
+    every hui: Hui {
+      result.has(marked_harmonic(string, hui)) == is_within(hui_pitch(string, hui), note, tolerance)
+    }
+  }
+
+  // A learner is never sent to a place where the note would be muted.
+  claim every way in result { way.contact is not :between(_) }
+
+  open_ways(note, tolerance) + harmonic_ways(note, tolerance) + pressed_ways(note)
+}
+
+spec fn is_within(pitch: Int, note: Note, cents: Int) -> Bool {
+  note * 100_000 - cents * 1000 <= pitch <= note * 100_000 + cents * 1000
+}
+
+spec fn hui_pitch(string: StringNumber, hui: Hui) -> Int {
+  open_pitch(string) + harmonic_interval(hui_node(hui).denominator)
+}
+
+pub fn is_in_tune(fingering: Fingering, note: Note, tolerance: Tolerance) -> Bool {
+  fingering.pitch() is some(pitch) and (pitch - note * semitone).abs() <= tolerance * cent
+}
+
+fn open_ways(note: Note, tolerance: Tolerance) -> List<Fingering> {
+  claim every way in result { way.contact is :open and is_in_tune(way, note, tolerance) }
+  claim every string: StringNumber {
+    if is_in_tune(open_string(string), note, tolerance) { result.has(open_string(string)) }
+  }
+
+  var ways = List<Fingering>()
+  for string in 1..=string_count {
+    way = open_string(string)
+    if is_in_tune(way, note, tolerance) { ways.push(way) }
+  }
+
+  ways
+}
+
+fn harmonic_ways(note: Note, tolerance: Tolerance) -> List<Fingering> {
+  claim every way in result { way.contact is :node(_) and is_in_tune(way, note, tolerance) }
+  claim every string: StringNumber { has_harmonics(result, string, hui_count, note, tolerance) }
+
+  var ways = List<Fingering>()
+  for string in 1..=string_count {
+    invariant every way in ways { way.contact is :node(_) and is_in_tune(way, note, tolerance) }
+    invariant every done in 1..string { has_harmonics(ways, done, hui_count, note, tolerance) }
+
+    for hui in 1..=hui_count {
+      invariant every way in ways { way.contact is :node(_) and is_in_tune(way, note, tolerance) }
+      invariant every done in 1..string { has_harmonics(ways, done, hui_count, note, tolerance) }
+      invariant has_harmonics(ways, string, hui - 1, note, tolerance)
+
+      way = marked_harmonic(string, hui)
+      if is_in_tune(way, note, tolerance) { ways.push(way) }
+    }
+  }
+
+  ways
+}
+
+// Whether `ways` has each of a string's harmonics that's in tune, as far as the dot `last`.
+spec fn has_harmonics(
+  ways: [Fingering],
+  string: StringNumber,
+  last: Int,
+  note: Note,
+  tolerance: Tolerance,
+) -> Bool {
+  every hui: Hui {
+    if hui <= last and is_in_tune(marked_harmonic(string, hui), note, tolerance) {
+      ways.has(marked_harmonic(string, hui))
+    }
+  }
+}
+
+// The qin has no frets, so a pressed note can be exactly in tune, whatever the tolerance.
+fn pressed_ways(note: Note) -> List<Fingering> {
+  claim every way in result { way.contact is :pressed(_) }
+
+  var ways = List<Fingering>()
+  for string in 1..=string_count {
+    if place_to_press(string, note) is some(position) {
+      ways.push(Fingering { string, contact: :pressed(position) })
+    }
+  }
+
+  ways
+}
+
+// It's none if the note is the string's own or lower, or is too high for the left hand.
+pub fn place_to_press(string: StringNumber, note: Note) -> Position? {
+  interval = note * semitone - open_pitch(string)
+  if interval < semitone / 2 { return none }
+  length = (F64(string_length) / ratio_of(interval)).round()
+  Position.of(try length.to_int(low: left_hand_limit))
+}
