@@ -1,0 +1,158 @@
+// One string's motion, as the level of each of its harmonics. Both the sound and the picture are
+// made from this.
+import math { pi }
+import ./fingering { Contact, Fingering, stopped_pitch }
+import ./pitch { StringNumber, hertz }
+import ./places { Position, string_length }
+
+pub const harmonic_count = 40
+
+pub type Harmonic = Int where 1 <= it <= harmonic_count
+
+// The left hand takes up a fingering, and the right hand may pluck that string at the same time.
+pub data Gesture { fingering: Fingering, is_plucked: Bool }
+
+// A harmonic that a finger has caught goes on dying away after the finger lifts. So the briefest
+// tap gives as clean a note as a long touch.
+pub type Vibration {
+  pub readonly string: StringNumber,
+  pub readonly length: Position = string_length,
+  levels: [F64; harmonic_count] = [0.0; harmonic_count],
+  is_damped: [Bool; harmonic_count] = [false; harmonic_count],
+  age: F64 = 0.0,
+}
+
+pub fn Vibration.new(string: StringNumber) -> Vibration { Vibration { string } }
+
+pub fn Vibration.level(self, harmonic: Harmonic) -> F64 { @levels[harmonic - 1] }
+
+// Whether a harmonic is free to ring on.
+pub fn Vibration.favors(self, harmonic: Harmonic) -> Bool { not @is_damped[harmonic - 1] }
+
+pub fn Vibration.is_moving(self) -> Bool { @levels.any(level => level > 0.0) }
+
+// The lowest harmonic that's left is the pitch that one hears. A muted string has none.
+pub fn Vibration.lowest_harmonic(self) -> Harmonic? {
+  Harmonic.of((try @is_damped.find(false)) + 1)
+}
+
+// The frequency of the first harmonic.
+pub fn Vibration.fundamental(self) -> F64 { hertz(stopped_pitch(@string, @length)) }
+
+pub fn Vibration.play(edit self, gesture: Gesture) {
+  if gesture.is_plucked {
+    @pluck(gesture.fingering.contact)
+  } else {
+    @place_finger(gesture.fingering.contact)
+  }
+}
+
+fn Vibration.pluck(edit self, contact: Contact) {
+  claim every harmonic: Harmonic {
+    @favors(harmonic) == match contact {
+      :node(node) => harmonic % node.denominator == 0
+      :between(_) => false
+      :open | :pressed(_) => true
+    }
+  }
+
+  claim @length == if contact is :pressed(position) { position } else { string_length }
+
+  @length = string_length
+  @is_damped = [false; harmonic_count]
+  @place_finger(contact)
+  @levels = plucked_levels(contact)
+  @age = 0.0
+}
+
+fn Vibration.place_finger(edit self, contact: Contact) {
+  // A finger can only take vibrations away.
+  claim every harmonic: Harmonic {
+    if @favors(harmonic) { (old self).favors(harmonic) }
+  }
+
+  claim if contact is :node(node) and old @length == string_length {
+    every harmonic: Harmonic {
+      @favors(harmonic) == ((old self).favors(harmonic) and harmonic % node.denominator == 0)
+    }
+  }
+
+  claim if contact is :between(_) {
+    every harmonic: Harmonic { not @favors(harmonic) }
+  }
+
+  match contact {
+    :open => {}
+    :node(node) if @length == string_length => {
+      for index in 0..harmonic_count {
+        if not node.spares(u8(index + 1)) { @is_damped[index] = true }
+      }
+    }
+    // A pressed note doesn't outlast its finger's move to a light touch.
+    :node(_) | :between(_) => @mute()
+    :pressed(position) => {
+      // Nor does a harmonic outlast a press, which pins the string where it was swinging.
+      if @is_damped.has(true) { @mute() }
+      @length = position
+    }
+  }
+}
+
+pub fn Vibration.mute(edit self) { @is_damped = [true; harmonic_count] }
+
+// Below this, which is 70 dB under a pluck, a harmonic counts as still.
+const quietest_level = 0.0003
+
+// Rates of decay are in nepers a second. This one takes off 30 dB in a tenth of a second.
+const finger_decay = 35.0
+
+pub fn Vibration.advance(edit self, seconds: F64) {
+  fundamental = @fundamental()
+
+  // A string is loudest for a moment after the pluck, and a finger is a softer end than the nut.
+  shared_decay = 2.0 * (-@age / 0.25).exp() + if @length < string_length { 0.55 } else { 0.35 }
+  for index in 0..harmonic_count {
+    if @levels[index] == 0.0 { continue }
+    decay = if @is_damped[index] { finger_decay } else { shared_decay }
+    level = @levels[index] * (-(decay + air_decay(fundamental * F64(index + 1))) * seconds).exp()
+    @levels[index] = if level < quietest_level { 0.0 } else { level }
+  }
+
+  @age += seconds
+}
+
+// High harmonics fade sooner, so a note mellows as it rings.
+fn air_decay(frequency: F64) -> F64 { frequency / 1100.0 + (frequency / 1800.0).powi(2) }
+
+// The right hand plucks this fraction of the way from the bridge.
+const plucking_point = 0.068
+
+fn plucked_levels(contact: Contact) -> [F64; harmonic_count] {
+  var levels = [0.0; harmonic_count]
+  for index in 0..harmonic_count { levels[index] = plucked_level(index + 1, contact) }
+  levels
+}
+
+fn plucked_level(harmonic: Harmonic, contact: Contact) -> F64 {
+  match contact {
+    :open | :pressed(_) => open_level(harmonic)
+    // A player plucks a harmonic harder. The finger's width softens its overtones, and that's what
+    // makes it sound like a bell.
+    :node(node) if node.spares(u8(harmonic)) => {
+      overtone = F64(harmonic) / F64(node.denominator)
+      1.2 * open_level(harmonic) / open_level(node.denominator) / overtone
+    }
+    :node(_) | :between(_) => 0.6 * open_level(harmonic)
+  }
+}
+
+// The first harmonic of an open string starts at 1.
+fn open_level(harmonic: Harmonic) -> F64 {
+  swing_at_pluck(harmonic) / swing_at_pluck(1) / F64(harmonic).pow(1.3)
+}
+
+// A pluck stirs a harmonic least where it has a node. A fingertip isn't a point, so it stirs each
+// one a little.
+fn swing_at_pluck(harmonic: Harmonic) -> F64 {
+  (pi * F64(harmonic) * plucking_point).sin().hypot(0.2)
+}
