@@ -9,7 +9,7 @@ pub type Contact = open | node(Node) | between(Position) | pressed(Position)
 pub data Fingering { string: StringNumber, contact: Contact }
 
 // The qin's three colors of sound, and the thud of a touch that misses.
-pub type Color = open | harmonic | pressed | muted
+pub type Color = open | harmonic | pressed | dull
 
 pub fn light_touch(position: Position, reach: Size) -> Contact {
   claim match result {
@@ -25,7 +25,7 @@ pub fn Contact.color(self) -> Color {
   match self {
     :open => :open
     :node(_) => :harmonic
-    :between(_) => :muted
+    :between(_) => :dull
     :pressed(_) => :pressed
   }
 }

@@ -1,0 +1,76 @@
+// Where things are in the drawing of the qin. It lies as it does before a player, with the bridge
+// at the right and the dots along the far side.
+import ./motion { Motion }
+import ./pitch { StringNumber }
+import ./places { Position, string_length }
+
+// On a phone the qin is shorter, and stands with its bridge at the top, as it hangs on a wall.
+pub table Board | length: F64 | nut_x: F64 | bridge_x: F64 {
+  flat          | 1280.0      | 46.0       | 1166.0
+  upright       | 760.0       | 26.0       | 684.0
+}
+
+pub const board_width = 304.0
+pub const middle_y = 168.0
+
+pub fn Board.x(self, position: Int) -> F64 {
+  @bridge_x + (@nut_x - @bridge_x) * F64(position) / F64(string_length)
+}
+
+// The strings draw together a little toward the nut.
+pub fn Board.string_gap(self, x: F64) -> F64 { 23.5 + 4.0 * (x - @nut_x) / (@bridge_x - @nut_x) }
+
+pub fn Board.y(self, string: StringNumber, x: F64) -> F64 {
+  middle_y + F64(string - 4) * @string_gap(x)
+}
+
+pub fn Board.dot_y(self, x: F64) -> F64 { @y(1, x) - 19.0 }
+
+// The outline is in the Confucius style, with square notches at the neck and the waist.
+pub fn Board.body_path(self) -> Text {
+  var near = List<Text>(), far = List<Text>()
+  for step in 0..=640 {
+    x = 8.0 + (@length - 16.0) * F64(step) / 640.0
+    far.push(point(x, middle_y - @half_width(x)))
+    near.push(point(x, middle_y + @half_width(x)))
+  }
+
+  "M{(far + near.reversed()).join("L")}Z"
+}
+
+fn Board.half_width(self, x: F64) -> F64 {
+  along = (@bridge_x - x) / (@bridge_x - @nut_x)
+  taper = if along < 0.2 { 130.0 - 14.0 * (0.2 - along) } else { 130.0 - 30.0 * (along - 0.2) }
+  neck = 12.0 * rounded(min(x - @x(15_500), @x(2_500) - x), 26.0)
+  waist = 9.0 * rounded(min(x - @x(67_000), @x(50_500) - x), 14.0)
+  ends = 34.0 * (1.0 - rounded(min(x - 8.0, @length - 8.0 - x), 26.0))
+  taper - neck - waist - ends
+}
+
+// Rises from 0 to 1 along a quarter of an ellipse, as `inset` goes from 0 to `radius`.
+fn rounded(inset: F64, radius: F64) -> F64 {
+  (1.0 - (1.0 - (inset / radius).clamp(0.0, 1.0)).powi(2)).sqrt()
+}
+
+// `loops` outlines all the ground that a string covers, and `wave` is the string at this moment.
+pub data StringPaths { loops: Text, wave: Text }
+
+const widest_swing = 11.5
+
+pub fn Board.string_paths(self, motion: Motion) -> StringPaths {
+  string = motion.vibration.string
+  steps = if motion.is_moving() { 120 } else { 1 }
+  var above = List<Text>(), below = List<Text>(), wave = List<Text>()
+  for step, swing in motion.shape(steps) {
+    x = @x(motion.vibration.length * step / steps)
+    y = @y(string, x)
+    above.push(point(x, y - swing.reach * widest_swing))
+    below.push(point(x, y + swing.reach * widest_swing))
+    wave.push(point(x, y + swing.offset * widest_swing))
+  }
+
+  wave.push(point(@nut_x, @y(string, @nut_x)))
+  StringPaths { loops: "M{(above + below.reversed()).join("L")}Z", wave: "M{wave.join("L")}" }
+}
+
+fn point(x: F64, y: F64) -> Text { "{x.to_fixed(1)} {y.to_fixed(1)}" }

@@ -1,0 +1,22 @@
+// The state of the seven strings. Everything that plays them goes through `play`.
+import ./rules/motion { Motion }
+import ./rules/pitch { string_count }
+import ./rules/vibration { Gesture }
+
+pub var motions: List<Motion> = List.filled_by(string_count, index => Motion(index + 1))
+
+pub fn play(gesture: Gesture) { _ = @motions[gesture.fingering.string - 1].play(gesture) }
+
+task animate {
+  run while @motions.any(motion => motion.is_moving())
+
+  var last_frame = await Window.next_frame()
+  loop {
+    now = await Window.next_frame()
+
+    // The sound goes on fading while a hidden tab gets no frames, so a long gap counts in full.
+    seconds = (now - last_frame) / 1000.0
+    for edit motion in @motions { motion.advance(seconds) }
+    last_frame = now
+  }
+}

@@ -1,0 +1,17 @@
+.instrument { display: grid; user-select: none; -webkit-user-select: none; }
+.instrument > svg { grid-area: 1 / 1; width: 100%; height: auto; overflow: visible; will-change: transform; }
+.instrument :global(text) { text-anchor: middle; dominant-baseline: central; }
+.body { filter: drop-shadow(0 10px 10px light-dark(#3a221055, #000a)); }
+
+.wave { fill: none; stroke: #cdbf9f; stroke-linejoin: round; }
+.moving .wave { stroke: #fff8e6; }
+.loops { fill: var(--glow); fill-opacity: 0.3; stroke: var(--glow); stroke-width: 1; }
+.key { fill: #e9dfc8; }
+.moving .key { fill: var(--glow); }
+.key-name { fill: #24140f; font-size: 13px; font-weight: 700; }
+.open-name { fill: #cdbf9f; font-size: 12px; }
+
+@media (prefers-reduced-motion: reduce) {
+  .moving .wave { visibility: hidden; }
+  .moving .loops { opacity: 1; }
+}
