@@ -1,11 +1,19 @@
 // A guqin to play in the browser. The rules are in rules/, the views are in views/, and the files
 // beside this one hold the page's state.
 import ./keys
+import ./speaker { Speaker }
 import ./views/instrument { Instrument }
 
+with Speaker = speaker.WebAudio {}
+
 view Page() {
-  <main on.keydown={keys.press(event)}>
+  <main on.keydown={keys.press(event)} on.pointerup={speaker.wake()}>
     <h1>"The Lightest Touch"</h1>
+    if speaker.is_unavailable {
+      <p class="alert warning" role="alert">
+        "The sound couldn't start. It needs a recent browser, and an address that begins with https."
+      </p>
+    }
     <Instrument/>
   </main>
 }

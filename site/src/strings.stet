@@ -1,11 +1,15 @@
 // The state of the seven strings. Everything that plays them goes through `play`.
+import ./speaker { Speaker }
 import ./rules/motion { Motion }
 import ./rules/pitch { string_count }
 import ./rules/vibration { Gesture }
 
 pub var motions: List<Motion> = List.filled_by(string_count, index => Motion(index + 1))
 
-pub fn play(gesture: Gesture) { _ = @motions[gesture.fingering.string - 1].play(gesture) }
+pub fn play(gesture: Gesture) {
+  if not @motions[gesture.fingering.string - 1].play(gesture) { return }
+  Speaker.play(gesture)
+}
 
 task animate {
   run while @motions.any(motion => motion.is_moving())
