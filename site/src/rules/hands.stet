@@ -1,0 +1,114 @@
+// Turns what the pointers and the keys do into gestures on the strings.
+import ./fingering { Contact, Fingering, light_touch }
+import ./pitch { StringNumber }
+import ./places { Position, hui_count, hui_position, string_length }
+import ./vibration { Gesture }
+import ./ways { left_hand_limit }
+
+pub type Mode = touch | press
+
+// The string that's nearest a pointer, where along it the pointer is, and how wide the pointer is.
+pub data Aim { string: StringNumber, position: Position, reach: Size }
+
+pub type Direction = toward_bridge | toward_nut
+
+// `fingers` has each pointer that's down, by its id. One whose contact is open is plucking.
+// `poised` is where the left hand hovers, ready to meet whichever string is plucked next.
+pub type Hands {
+  pub mode: Mode = :touch,
+  pub plucks_on_click: Bool = true,
+  pub readonly fingers: Map<Int, Fingering> = Map(),
+  poised: Aim? = none,
+}
+
+pub fn Hands.new() -> Hands { Hands {} }
+
+fn Hands.contact_at(self, aim: Aim) -> Contact {
+  if not (left_hand_limit <= aim.position < string_length) { return :open }
+  match @mode {
+    :touch => light_touch(aim.position, aim.reach)
+    :press => :pressed(aim.position)
+  }
+}
+
+// A hand that has come down on one string leaves the others open.
+pub fn Hands.hovering(self) -> Contact {
+  if @poised is some(aim) and @fingers.is_empty() { @contact_at(aim) } else { :open }
+}
+
+// What a string would sound as, if it were plucked now.
+pub fn Hands.fingering_of(self, string: StringNumber) -> Fingering {
+  for _, finger in @fingers {
+    if is_holding(finger, string) { return finger }
+  }
+
+  Fingering { string, contact: @hovering() }
+}
+
+fn is_holding(finger: Fingering, string: StringNumber) -> Bool {
+  finger.string == string and finger.contact != :open
+}
+
+pub fn Hands.pluck(self, string: StringNumber) -> Gesture {
+  Gesture { fingering: @fingering_of(string), is_plucked: true }
+}
+
+pub fn Hands.hover(edit self, aim: Aim?) { @poised = aim }
+
+// Moves the hovering hand to the next dot. It starts from the middle one.
+pub fn Hands.step(edit self, direction: Direction) {
+  dots = List.filled_by(hui_count, index => hui_position(index + 1))
+  next = match (@hovering().position(), direction) {
+    (none, _) => some(hui_position(7))
+    (some(from), :toward_nut) => dots.first_where(dot => dot > from)
+    (some(from), :toward_bridge) => dots.last_where(dot => dot < from)
+  }
+
+  if next is some(position) { @poised = Aim { string: 1, position, reach: 0 } }
+}
+
+pub fn Hands.put_down(edit self, pointer: Int, aim: Aim) -> Gesture {
+  @place(pointer, Fingering { string: aim.string, contact: @contact_at(aim) }, is_new_note: true)
+}
+
+pub fn Hands.drag(edit self, pointer: Int, aim: Aim) -> List<Gesture> {
+  held = copy (@fingers.get(pointer) else return [])
+  position = max(aim.position, left_hand_limit)
+  contact: Contact = match held.contact {
+    :open => :open
+    :node(_) | :between(_) => light_touch(position, aim.reach)
+    :pressed(_) => :pressed(position)
+  }
+
+  // A pressing finger stays on its string, so that a slide or a vibrato needn't be straight.
+  if held.string == aim.string or contact is :pressed(_) {
+    if contact == held.contact { return [] }
+    return [@place(pointer, Fingering { ..held, contact }, is_new_note: contact is :node(_))]
+  }
+
+  // A quick sweep can pass several strings between one event and the next.
+  var gestures = List<Gesture>(), string: Int = held.string
+  while string != aim.string {
+    string += if string < aim.string { 1 } else { -1 }
+    gestures.push(@place(pointer, Fingering { string, contact }, is_new_note: true))
+  }
+
+  gestures
+}
+
+fn Hands.place(edit self, pointer: Int, finger: Fingering, is_new_note: Bool) -> Gesture {
+  @fingers[pointer] = finger
+  if finger.contact == :open { return @pluck(finger.string) }
+
+  // The newest finger on a string takes it over.
+  @fingers.retain((id, other) => id == pointer or not is_holding(other, finger.string))
+  Gesture { fingering: finger, is_plucked: is_new_note and @plucks_on_click }
+}
+
+// The note rings on, so that a quick click is enough to play it.
+pub fn Hands.lift(edit self, pointer: Int) { @fingers.retain((id, _) => id != pointer) }
+
+pub fn Hands.lift_all(edit self) {
+  @fingers = Map()
+  @poised = none
+}
