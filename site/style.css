@@ -19,3 +19,8 @@ html, body { background: var(--paper); }
 .dull { --ink: light-dark(#6b655c, #b0a99e); --glow: #b0a99e; }
 
 main { display: grid; gap: 12px; max-width: 1360px; margin-inline: auto; padding: 16px 32px 32px; }
+
+/* The same three signs stand for the colors everywhere: a diamond, a ring and a disc. */
+.swatch { display: inline-block; flex: none; width: 11px; height: 11px; border: 2px solid var(--ink); border-radius: 50%; }
+.pressed > .swatch { background: var(--ink); }
+.open > .swatch { background: var(--ink); border-radius: 1px; rotate: 45deg; scale: 0.85; }

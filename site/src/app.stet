@@ -2,6 +2,7 @@
 // beside this one hold the page's state.
 import ./keys
 import ./speaker { Speaker }
+import ./views/controls { Controls }
 import ./views/instrument { Instrument }
 
 with Speaker = speaker.WebAudio {}
@@ -15,5 +16,6 @@ view Page() {
       </p>
     }
     <Instrument/>
+    <Controls/>
   </main>
 }

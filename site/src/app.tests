@@ -6,9 +6,9 @@ with test_tabs, Speaker = SilentSpeaker {}
 test "a number key plucks its string, which rings and comes to rest" {
   tab = open_tab("/")
   tab.set_frame_rate(2)
-  expect tab.texts(css(".open-name")) == ["C2", "D2", "F2", "G2", "A2", "C3", "D3"]
+  expect tab.texts(css(".key-pitch")) == ["C2", "D2", "F2", "G2", "A2", "C3", "D3"]
   tab.press("3")
-  expect tab.texts(css(".moving .open-name")) == ["F2"]
+  expect tab.texts(css(".moving .key-pitch")) == ["F2"]
   expect heard() == ["pluck 3 open"]
   wait(30s)
   expect tab.count(css(".moving")) == 0

@@ -1,3 +1,4 @@
+import test_tabs { BrowserTab, css }
 import ./speaker { Speaker }
 import ./rules/vibration { Gesture }
 
@@ -19,4 +20,20 @@ fn describe(gesture: Gesture) -> Text {
   }
 
   "{if gesture.is_plucked { "pluck" } else { "move" }} {gesture.fingering.string} {contact}"
+}
+
+// Moves the pointer to a fraction of the way along a string. The bridge is at 1166 in the drawing
+// and the nut at 46, and the strings are about 25.5 apart, with the fourth at 168.
+pub fn point(tab: BrowserTab, string: Int, fraction: F64) {
+  tab.point_at(css("#qin"), x_at(fraction), y_of(string))
+}
+
+pub fn x_at(fraction: F64) -> F64 { 1166.0 - 1120.0 * fraction }
+
+pub fn y_of(string: Int) -> F64 { 168.0 + 25.5 * F64(string - 4) }
+
+pub fn click_string(tab: BrowserTab, string: Int, fraction: F64) {
+  point(tab, string, fraction)
+  tab.pointer_down()
+  tab.pointer_up()
 }

@@ -1,27 +1,35 @@
-// The keyboard, which is the player's right hand.
+// The keyboard. It's the player's right hand, and can stand in for the left as well.
 import widgets/shortcuts { Command }
-import ./strings
-import ./rules/fingering { open_string }
+import ./player
+import ./rules/hands { Direction, Mode }
 import ./rules/pitch { StringNumber, string_count }
-import ./rules/vibration { Gesture }
 
-pub type Action = pluck(StringNumber)
+pub type Action = pluck(StringNumber) | step(Direction) | choose(Mode) | lift
 
-pub const commands: List<Command<Action>> =
+const plucks: List<Command<Action>> =
   List.filled_by(string_count, index => pluck_command(index + 1))
 
 fn pluck_command(string: StringNumber) -> Command<Action> {
   Command { id: Action.pluck(string), label: "Pluck string {string}", keys: "{string}" }
 }
 
+pub const left_hand: List<Command<Action>> = [
+  Command { id: Action.choose(:touch), label: "Touch lightly", keys: "t" },
+  Command { id: Action.choose(:press), label: "Press and slide", keys: "p" },
+  Command { id: Action.step(:toward_nut), label: "Move a dot toward the nut", keys: "left" },
+  Command { id: Action.step(:toward_bridge), label: "Move a dot toward the bridge", keys: "right" },
+  Command { id: Action.lift, label: "Take the left hand away", keys: "escape" },
+]
+
 var listener = shortcuts.Listener()
 
 pub fn press(event: KeyEvent) {
-  chosen = @listener.press(event, commands) else return
+  chosen = @listener.press(event, plucks + left_hand) else return
   match chosen {
     // A key that's held down plucks only once.
-    :pluck(string) => if not event.repeat {
-      strings.play(Gesture { fingering: open_string(string), is_plucked: true })
-    }
+    :pluck(string) => if not event.repeat { player.pluck(string) }
+    :step(direction) => player.step(direction)
+    :choose(mode) => player.choose_mode(mode)
+    :lift => player.lift_all()
   }
 }

@@ -1,8 +1,9 @@
 // Where things are in the drawing of the qin. It lies as it does before a player, with the bridge
 // at the right and the dots along the far side.
+import ./hands { Aim }
 import ./motion { Motion }
-import ./pitch { StringNumber }
-import ./places { Position, string_length }
+import ./pitch { StringNumber, string_count }
+import ./places { string_length }
 
 // On a phone the qin is shorter, and stands with its bridge at the top, as it hangs on a wall.
 pub table Board | length: F64 | nut_x: F64 | bridge_x: F64 {
@@ -25,6 +26,20 @@ pub fn Board.y(self, string: StringNumber, x: F64) -> F64 {
 }
 
 pub fn Board.dot_y(self, x: F64) -> F64 { @y(1, x) - 19.0 }
+
+// A fingertip on glass is less exact than a mouse, so it finds a node from further off.
+const mouse_reach = 680
+const finger_reach = 1250
+
+pub fn Board.aim(self, x: F64, y: F64, is_finger: Bool) -> Aim {
+  along = (@bridge_x - x) / (@bridge_x - @nut_x) * F64(string_length)
+  across = 4.0 + (y - middle_y) / @string_gap(x.clamp(@nut_x, @bridge_x))
+  Aim {
+    string: across.round().to_int_clamped(1, string_count),
+    position: along.round().to_int_clamped(1, string_length),
+    reach: if is_finger { finger_reach } else { mouse_reach },
+  }
+}
 
 // The outline is in the Confucius style, with square notches at the neck and the waist.
 pub fn Board.body_path(self) -> Text {

@@ -4,3 +4,4 @@
 .hui { fill: #f4efe2; stroke: #c9b583; stroke-width: 1; }
 .hui-number { fill: var(--foreground); font-size: 14px; font-weight: 600; }
 .hui-fraction { fill: var(--muted-foreground); font-size: 12px; }
+.guide { stroke: #f4efe2; stroke-opacity: 0.13; stroke-dasharray: 2 3; }

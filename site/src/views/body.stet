@@ -1,5 +1,5 @@
 // The parts of the qin that never move: its lacquered body, its bridge and nut, and its dots.
-import ../rules/board { Board, board_width, middle_y }
+import ../rules/board { Board, middle_y }
 import ../rules/places { hui_count, hui_node, hui_position }
 
 pub view Body(board: Board) {
@@ -40,6 +40,7 @@ pub view Body(board: Board) {
   <rect class="rosewood" x={board.nut_x - 11.0} y={middle_y - 82.0} width="12" height="164" rx="5"/>
   for hui in 1..=hui_count {
     x = board.x(hui_position(hui))
+    <line class="guide" x1={x} x2={x} y1={board.dot_y(x)} y2={board.y(7, x) + 8.0}/>
 
     // The middle dot is the largest, and they shrink toward each end.
     <circle class="hui" cx={x} cy={board.dot_y(x)} r={6.4 - 0.45 * F64((hui - 7).abs())}/>

@@ -1,6 +1,7 @@
 .instrument { display: grid; user-select: none; -webkit-user-select: none; }
 .instrument > svg { grid-area: 1 / 1; width: 100%; height: auto; overflow: visible; will-change: transform; }
 .instrument :global(text) { text-anchor: middle; dominant-baseline: central; }
+#qin { cursor: pointer; touch-action: none; }
 .body { filter: drop-shadow(0 10px 10px light-dark(#3a221055, #000a)); }
 
 .wave { fill: none; stroke: #cdbf9f; stroke-linejoin: round; }
@@ -9,7 +10,7 @@
 .key { fill: #e9dfc8; }
 .moving .key { fill: var(--glow); }
 .key-name { fill: #24140f; font-size: 13px; font-weight: 700; }
-.open-name { fill: #cdbf9f; font-size: 12px; }
+.key-pitch { fill: var(--glow); font-size: 12px; }
 
 @media (prefers-reduced-motion: reduce) {
   .moving .wave { visibility: hidden; }

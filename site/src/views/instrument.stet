@@ -1,22 +1,52 @@
 // The qin, with its strings in motion.
+import ../player
 import ../strings
 import ../rules/board { Board, board_width }
+import ../rules/fingering { Fingering }
+import ../rules/hands { Aim }
 import ../rules/motion { Motion }
-import ../rules/pitch { open_pitch, pitch_name }
+import ../rules/pitch { StringNumber, pitch_name }
 import ./body { Body }
+import ./fingers { Fingertip, LeftHand }
 
 pub view Instrument() {
   live board = Board.flat
+
+  fn aim_of(event: PointerEvent) -> Aim {
+    scale = @board.length / event.width
+    @board.aim(event.x * scale, event.y * scale, is_finger: event.touch)
+  }
+
+  fn put_down(event: PointerEvent) {
+    // The other buttons open a menu, which would swallow the release.
+    if event.button == 0 and not event.ctrl { player.put_down(event.id, aim_of(event)) }
+  }
+
+  fn follow(event: PointerEvent) {
+    if not event.touch { player.hover(aim_of(event)) }
+    player.drag(event.id, aim_of(event))
+  }
 
   // The body is a drawing of its own, so that the browser needn't repaint it with each frame.
   <div class="instrument">
     <svg class="body" viewBox="0 0 {@board.length} {board_width}" aria-hidden="true">
       <Body board={@board}/>
     </svg>
-    <svg id="qin" viewBox="0 0 {@board.length} {board_width}" role="img" aria-label="The qin">
+    <svg
+      id="qin"
+      viewBox="0 0 {@board.length} {board_width}"
+      role="img"
+      aria-label="The qin. The keys 1 to 7 pluck it, and the left and right arrows choose a dot."
+      on.pointerdown={put_down(event)}
+      on.pointermove={follow(event)}
+      on.pointerup={player.lift(event.id)}
+      on.pointercancel={player.lift(event.id)}
+      on.pointerleave={player.hover(none)}
+    >
       for motion in strings.motions key motion.vibration.string {
         <PlayedString board={@board} motion={motion}/>
       }
+      <LeftHand board={@board}/>
     </svg>
   </div>
 }
@@ -24,19 +54,32 @@ pub view Instrument() {
 view PlayedString(board: Board, motion: Motion) {
   live string = motion.vibration.string
   live paths = board.string_paths(motion)
-  live y = board.y(@string, board.bridge_x)
+  live opacity = min(1.0, motion.widest_swing() * 4.0)
 
   <g
     class="string {motion.contact.color().name}"
     class.moving={motion.is_moving()}
     data-string={@string}
   >
-    <path class="loops" d={@paths.loops} opacity={min(1.0, motion.widest_swing() * 4.0)}/>
+    <path class="loops" d={@paths.loops} opacity={@opacity}/>
     <path class="wave" d={@paths.wave} stroke-width={2.3 - 0.19 * F64(@string)}/>
-    <rect class="key" x={board.bridge_x + 12.0} y={@y - 10.0} width="20" height="20" rx="5"/>
-    <text class="key-name" x={board.bridge_x + 22.0} y={@y}>"{@string}"</text>
-    <text class="open-name" x={board.bridge_x + 52.0} y={@y}>
-      {pitch_name(open_pitch(@string))}
-    </text>
+    <Fingertip
+      board={board}
+      fingering={Fingering { string: @string, contact: motion.contact }}
+      opacity={@opacity}
+    />
+    <Key board={board} string={@string}/>
   </g>
+}
+
+// The key that plucks a string, and the note that it would give with the left hand where it is.
+view Key(board: Board, string: StringNumber) {
+  live fingering = player.hands.fingering_of(string)
+  live y = board.y(string, board.bridge_x)
+
+  <rect class="key" x={board.bridge_x + 12.0} y={@y - 10.0} width="20" height="20" rx="5"/>
+  <text class="key-name" x={board.bridge_x + 22.0} y={@y}>"{string}"</text>
+  <text class="key-pitch {@fingering.contact.color().name}" x={board.bridge_x + 51.0} y={@y}>
+    if @fingering.pitch() is some(pitch) { {pitch_name(pitch)} } else { "×" }
+  </text>
 }

@@ -1,0 +1,97 @@
+import test_tabs { css, open_tab, wait }
+import ./helpers { SilentSpeaker, click_string, heard, point, x_at, y_of }
+import ./speaker { Speaker }
+
+with test_tabs, Speaker = SilentSpeaker {}
+
+test "a key plucks under the resting pointer, and an open string once the pointer has left" {
+  tab = open_tab("/")
+  point(tab, 1, 0.337)
+  expect tab.texts(css(".place")) == ["dot 5 · 1/3"]
+  expect tab.texts(css(".key-pitch")) == ["G3", "A3", "C4", "D4", "E4", "G4", "A4"]
+  tab.press("6")
+  point(tab, 1, 0.53)
+  tab.press("5")
+  point(tab, 1, 3.0 / 7.0)
+  expect tab.texts(css(".place")) == ["no dot · 3/7"]
+  tab.hover(css("h1"))
+  tab.press("6")
+  expect heard() == ["pluck 6 at 1/3", "pluck 5 muted", "pluck 6 open"]
+}
+
+test "a click plays a harmonic at a dot, a muted note beside it, and an open string by the bridge" {
+  tab = open_tab("/")
+  click_string(tab, 7, 0.75)
+  click_string(tab, 1, 0.77)
+  click_string(tab, 2, 0.04)
+  expect heard() == ["pluck 7 at 3/4", "pluck 1 muted", "pluck 2 open"]
+}
+
+test "a sweep across the strings plays each of them" {
+  tab = open_tab("/")
+  point(tab, 5, 0.5)
+  tab.pointer_down()
+  point(tab, 2, 0.502)
+  expect heard() == ["pluck 5 at 1/2", "pluck 4 at 1/2", "pluck 3 at 1/2", "pluck 2 at 1/2"]
+}
+
+test "a pressed finger slides along its own string, and leaves the others open" {
+  tab = open_tab("/")
+  tab.click("Press and slide")
+  point(tab, 4, 0.7)
+  tab.pointer_down()
+  point(tab, 6, 0.6)
+  tab.press("4")
+  tab.press("1")
+  point(tab, 6, 0.01)
+  tab.pointer_up()
+  point(tab, 6, 0.5)
+  expect heard() == [
+    "pluck 4 pressed 0.70",
+    "move 4 pressed 0.60",
+    "pluck 4 pressed 0.60",
+    "pluck 1 open",
+    "move 4 pressed 0.10",
+  ]
+}
+
+test "with plucking turned off, a click only touches a string that's already ringing" {
+  tab = open_tab("/")
+  tab.click("A click also plucks")
+  tab.press("3")
+  click_string(tab, 2, 0.5)
+  click_string(tab, 3, 0.5)
+  expect heard() == ["pluck 3 open", "move 3 at 1/2"]
+}
+
+test "the keyboard alone plays all three colors" {
+  tab = open_tab("/")
+  for key in ["left", "left", "1", "p", "right", "2", "t", "right", "3", "escape", "4"] {
+    tab.press(key)
+  }
+
+  expect heard() == ["pluck 1 at 3/5", "pluck 2 pressed 0.50", "pluck 3 at 2/5", "pluck 4 open"]
+}
+
+test "one finger holds a string while another plucks it, until the touch is interrupted" {
+  tab = open_tab("/")
+  tab.click("A click also plucks")
+  tab.finger_down(css("#qin"), x_at(0.512), y_of(4), finger: 1)
+  tab.finger_down(css("#qin"), x_at(0.04), y_of(4), finger: 2)
+  expect tab.count(css(".held")) == 1
+  tab.cancel_touch()
+  expect tab.count(css(".held")) == 0
+  tab.press("4")
+  expect heard() == ["pluck 4 at 1/2", "pluck 4 open"]
+}
+
+test "a finger lifts when the window is left, and a right click puts none down" {
+  tab = open_tab("/")
+  tab.right_click(css("#qin"))
+  point(tab, 4, 0.5)
+  tab.pointer_down()
+  tab.hide()
+  tab.show()
+  point(tab, 6, 0.5)
+  expect heard() == ["pluck 4 at 1/2"]
+}

@@ -1,0 +1,6 @@
+.controls { display: flex; flex-wrap: wrap; align-items: center; gap: 8px 24px; }
+.hint { margin: 0 0 0 auto; color: var(--muted-foreground); font-size: 0.875rem; }
+
+@media (hover: none) {
+  .hint, .controls :global(kbd) { display: none; }
+}
