@@ -24,3 +24,6 @@ main { display: grid; gap: 12px; max-width: 1360px; margin-inline: auto; padding
 .swatch { display: inline-block; flex: none; width: 11px; height: 11px; border: 2px solid var(--ink); border-radius: 50%; }
 .pressed > .swatch { background: var(--ink); }
 .open > .swatch { background: var(--ink); border-radius: 1px; rotate: 45deg; scale: 0.85; }
+
+.panels { display: grid; grid-template-columns: 22rem minmax(0, 1fr); gap: 12px; }
+.panel { padding: 14px 18px; border: 1px solid var(--rule); border-radius: 12px; background: var(--panel); }

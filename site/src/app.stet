@@ -4,6 +4,7 @@ import ./keys
 import ./speaker { Speaker }
 import ./views/controls { Controls }
 import ./views/instrument { Instrument }
+import ./views/readout { Readout }
 
 with Speaker = speaker.WebAudio {}
 
@@ -17,5 +18,6 @@ view Page() {
     }
     <Instrument/>
     <Controls/>
+    <div class="panels"><Readout/></div>
   </main>
 }

@@ -1,13 +1,19 @@
 // The state of the seven strings. Everything that plays them goes through `play`.
 import ./speaker { Speaker }
 import ./rules/motion { Motion }
-import ./rules/pitch { string_count }
+import ./rules/pitch { StringNumber, string_count }
 import ./rules/vibration { Gesture }
 
 pub var motions: List<Motion> = List.filled_by(string_count, index => Motion(index + 1))
 
+var latest_string: StringNumber? = none
+
+// The string that was played last.
+pub live latest: Motion? = if @latest_string is some(string) { @motions[string - 1] } else { none }
+
 pub fn play(gesture: Gesture) {
   if not @motions[gesture.fingering.string - 1].play(gesture) { return }
+  @latest_string = gesture.fingering.string
   Speaker.play(gesture)
 }
 

@@ -70,7 +70,7 @@ fn rounded(inset: F64, radius: F64) -> F64 {
 // `loops` outlines all the ground that a string covers, and `wave` is the string at this moment.
 pub data StringPaths { loops: Text, wave: Text }
 
-const widest_swing = 11.5
+const widest_swing = 13.5
 
 pub fn Board.string_paths(self, motion: Motion) -> StringPaths {
   string = motion.vibration.string

@@ -1,7 +1,7 @@
 // A string as it's drawn. A real one is a blur, and a finger stills it in a tenth of a second, so
 // the picture follows the vibration in slow motion.
 import math { pi, tau }
-import ./fingering { Contact }
+import ./fingering { Color, Contact }
 import ./pitch { StringNumber }
 import ./vibration { Gesture, Harmonic, Vibration }
 
@@ -57,6 +57,10 @@ fn Motion.settled_swing(self, harmonic: Harmonic) -> F64 {
 }
 
 pub fn Motion.is_moving(self) -> Bool { @vibration.is_moving() or @widest_swing() > 0.0 }
+
+pub fn Motion.color(self) -> Color {
+  if @vibration.lowest_harmonic() is none { :dull } else { @contact.color() }
+}
 
 pub fn Motion.widest_swing(self) -> F64 { @swings.max() else 0.0 }
 

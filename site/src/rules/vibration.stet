@@ -2,7 +2,7 @@
 // made from this.
 import math { pi }
 import ./fingering { Contact, Fingering, stopped_pitch }
-import ./pitch { StringNumber, hertz }
+import ./pitch { StringNumber, hertz, interval_of }
 import ./places { Position, string_length }
 
 pub const harmonic_count = 40
@@ -34,6 +34,10 @@ pub fn Vibration.is_moving(self) -> Bool { @levels.any(level => level > 0.0) }
 // The lowest harmonic that's left is the pitch that one hears. A muted string has none.
 pub fn Vibration.lowest_harmonic(self) -> Harmonic? {
   Harmonic.of((try @is_damped.find(false)) + 1)
+}
+
+pub fn Vibration.pitch(self) -> Int? {
+  stopped_pitch(@string, @length) + interval_of(F64(try @lowest_harmonic()))
 }
 
 // The frequency of the first harmonic.

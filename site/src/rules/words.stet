@@ -1,6 +1,7 @@
 // How the page names places and notes.
 import ./fingering { Contact }
-import ./places { Position, hui_count, hui_position }
+import ./motion { Motion }
+import ./places { Node, Position, hui_count, hui_position, string_length }
 
 // Qin players name a place by the dot before it and the tenths of the way to the next, as in 7.6.
 pub fn place_name(position: Position) -> Text {
@@ -30,4 +31,38 @@ pub fn contact_name(contact: Contact) -> Text {
     :between(_) => "between nodes"
     :pressed(position) => place_name(position)
   }
+}
+
+pub fn title(motion: Motion) -> Text {
+  string = motion.vibration.string
+  match motion.vibration.lowest_harmonic() {
+    none => "Muted, on string {string}"
+    some(1) if motion.contact is :open => "Open string {string}"
+    some(1) => "Pressed, on string {string}"
+    some(harmonic) => "Harmonic {harmonic} of string {string}"
+  }
+}
+
+// Says why the note sounds as it does.
+pub fn explanation(motion: Motion) -> Text {
+  match (motion.contact, motion.vibration.lowest_harmonic()) {
+    (:between(_), _) => "The finger is between nodes, where every vibration moves the string, so it damps them all. Try level with a dot."
+    (_, none) => "The finger caught all that was still ringing. Pluck the string again."
+    (:open, _) => "The whole string swings in one loop, with all of its harmonics riding on it."
+    (:node(node), some(lowest)) => touch_explanation(node, lowest)
+    (:pressed(position), _) => {
+      percent = (100 * position + string_length / 2) / string_length
+      "Pressing ({place_name(position)}) leaves {percent}% of the string to swing, with all of its harmonics. Hold and drag to slide."
+    }
+  }
+}
+
+fn touch_explanation(node: Node, lowest: Int) -> Text {
+  survivors = "only harmonics {lowest}, {2 * lowest}, {3 * lowest}… ring on"
+  if lowest != node.denominator {
+    return "The touch at {node.label()} came after another one, so {survivors}."
+  }
+
+  place = if node.hui() is some(hui) { "dot {hui}" } else { "which has no dot" }
+  "A touch at {node.label()} ({place}) divides the string into {lowest} loops, and {survivors}."
 }

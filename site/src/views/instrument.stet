@@ -56,11 +56,7 @@ view PlayedString(board: Board, motion: Motion) {
   live paths = board.string_paths(motion)
   live opacity = min(1.0, motion.widest_swing() * 4.0)
 
-  <g
-    class="string {motion.contact.color().name}"
-    class.moving={motion.is_moving()}
-    data-string={@string}
-  >
+  <g class="string {motion.color().name}" class.moving={motion.is_moving()} data-string={@string}>
     <path class="loops" d={@paths.loops} opacity={@opacity}/>
     <path class="wave" d={@paths.wave} stroke-width={2.3 - 0.19 * F64(@string)}/>
     <Fingertip

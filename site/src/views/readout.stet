@@ -1,0 +1,61 @@
+// Says what the latest note is, and shows which of its string's harmonics are sounding.
+import ../strings
+import ../rules/motion { Motion, visible_harmonics }
+import ../rules/pitch { hertz, pitch_name, tuning_label }
+import ../rules/words { explanation, title }
+
+pub view Readout() {
+  <section class="panel readout" aria-label="The latest note">
+    if strings.latest is some(motion) {
+      <Note motion={motion}/>
+    } else {
+      <div class="note dull">
+        <p class="name">"–"</p>
+        <h2>"Nothing played yet"</h2>
+        <p class="tuning">"Press a key from 1 to 7, or click a string."</p>
+      </div>
+      <p class="explanation">
+        "A string sounds many harmonics at once. These bars will show which."
+      </p>
+    }
+    <Spectrum motion={strings.latest else Motion(1)}/>
+  </section>
+}
+
+view Note(motion: Motion) {
+  live pitch = motion.vibration.pitch()
+
+  <div class="note {motion.color().name}">
+    <p class="name">
+      if @pitch is some(pitch) { {pitch_name(pitch)} } else { "×" }
+    </p>
+    <h2>{title(motion)}</h2>
+    <p class="tuning">
+      if @pitch is some(pitch) {
+        "{hertz(pitch).to_fixed(1)} Hz, {tuning_label(pitch)}"
+      } else {
+        "No clear pitch"
+      }
+    </p>
+  </div>
+  <p class="explanation">{explanation(motion)}</p>
+}
+
+view Spectrum(motion: Motion) {
+  <ol class="spectrum {motion.color().name}" aria-hidden="true">
+    for harmonic in 1..=visible_harmonics {
+      <li class.favored={motion.vibration.favors(harmonic)}>
+        <span class="track">
+          <span class="bar" style.height="{bar_percent(motion.vibration.level(harmonic))}%"></span>
+        </span>
+        "{harmonic}"
+      </li>
+    }
+  </ol>
+}
+
+// A bar covers 70 decibels, as the ear hears loudness by ratios.
+fn bar_percent(level: F64) -> Int {
+  if level == 0.0 { return 0 }
+  (100.0 + 20.0 * level.log10() / 0.7).to_int_clamped(0, 100)
+}

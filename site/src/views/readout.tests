@@ -1,0 +1,57 @@
+import test_tabs { BrowserTab, css, open_tab, wait }
+import ../helpers { SilentSpeaker, click_string }
+import ../speaker { Speaker }
+
+with test_tabs, Speaker = SilentSpeaker {}
+
+fn note(tab: BrowserTab) -> List<Text> { tab.texts(css(".readout .note > *")) }
+
+fn favored(tab: BrowserTab) -> Text { tab.texts(css(".spectrum .favored")).join(" ") }
+
+fn tall_bars(tab: BrowserTab) -> Text {
+  tab.texts(css(`.spectrum li:has(.bar:not([style*=" 0%"]))`)).join(" ")
+}
+
+test "an open string has all of its harmonics" {
+  tab = open_tab("/")
+  expect tab.is_visible("Nothing played yet") and tall_bars(tab) == ""
+  tab.press("5")
+  expect note(tab) == ["A2", "Open string 5", "110.0 Hz, in tune"]
+  expect tall_bars(tab) == "1 2 3 4 5 6 7 8 9 10 11 12 13 14 15 16"
+}
+
+test "a touch at 3/5 leaves the multiples of 5" {
+  tab = open_tab("/")
+  click_string(tab, 5, 0.6)
+  wait(400ms)
+  expect note(tab) == ["C♯5", "Harmonic 5 of string 5", "550.0 Hz, 14 cents flat"]
+  expect favored(tab) == "5 10 15" and tall_bars(tab) == "5 10 15"
+  expect tab.is_visible(
+    "A touch at 3/5 (dot 8) divides the string into 5 loops, and only harmonics 5, 10, 15… ring on."
+  )
+}
+
+test "a touch between nodes leaves none" {
+  tab = open_tab("/")
+  click_string(tab, 2, 0.54)
+  wait(400ms)
+  expect note(tab) == ["×", "Muted, on string 2", "No clear pitch"]
+  expect favored(tab) == "" and tall_bars(tab) == ""
+}
+
+test "pressing at 2/3 raises a string by a fifth" {
+  tab = open_tab("/")
+  for key in ["p", "left", "left", "left", "5"] { tab.press(key) }
+  expect note(tab) == ["E3", "Pressed, on string 5", "165.0 Hz, 2 cents sharp"]
+  expect tab.has_text(css(".explanation"), "(dot 9) leaves 67% of the string")
+}
+
+test "two touches on one pluck leave what both of them spare" {
+  tab = open_tab("/")
+  tab.click("A click also plucks")
+  tab.press("5")
+  click_string(tab, 5, 0.5)
+  click_string(tab, 5, 1.0 / 3.0)
+  expect note(tab) == ["E5", "Harmonic 6 of string 5", "660.0 Hz, 2 cents sharp"]
+  expect favored(tab) == "6 12"
+}
