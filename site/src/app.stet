@@ -5,6 +5,7 @@ import ./speaker { Speaker }
 import ./views/controls { Controls }
 import ./views/instrument { Instrument }
 import ./views/readout { Readout }
+import ./views/ways { Ways }
 
 with Speaker = speaker.WebAudio {}
 
@@ -18,6 +19,6 @@ view Page() {
     }
     <Instrument/>
     <Controls/>
-    <div class="panels"><Readout/></div>
+    <div class="panels"><Readout/><Ways/></div>
   </main>
 }

@@ -1,5 +1,6 @@
 // The state of the seven strings. Everything that plays them goes through `play`.
 import ./speaker { Speaker }
+import ./rules/fingering { Fingering }
 import ./rules/motion { Motion }
 import ./rules/pitch { StringNumber, string_count }
 import ./rules/vibration { Gesture }
@@ -10,6 +11,11 @@ var latest_string: StringNumber? = none
 
 // The string that was played last.
 pub live latest: Motion? = if @latest_string is some(string) { @motions[string - 1] } else { none }
+
+pub fn is_sounding(fingering: Fingering) -> Bool {
+  motion = @motions[fingering.string - 1]
+  @latest_string == fingering.string and motion.contact == fingering.contact and motion.is_moving()
+}
 
 pub fn play(gesture: Gesture) {
   if not @motions[gesture.fingering.string - 1].play(gesture) { return }

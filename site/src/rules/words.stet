@@ -33,6 +33,10 @@ pub fn contact_name(contact: Contact) -> Text {
   }
 }
 
+pub fn way_place(contact: Contact) -> Text {
+  contact.position().map(position => place_name(position)) else "open"
+}
+
 pub fn title(motion: Motion) -> Text {
   string = motion.vibration.string
   match motion.vibration.lowest_harmonic() {

@@ -8,6 +8,7 @@ import ../rules/motion { Motion }
 import ../rules/pitch { StringNumber, pitch_name }
 import ./body { Body }
 import ./fingers { Fingertip, LeftHand }
+import ./marks { Marks }
 
 pub view Instrument() {
   live board = Board.flat
@@ -46,6 +47,7 @@ pub view Instrument() {
       for motion in strings.motions key motion.vibration.string {
         <PlayedString board={@board} motion={motion}/>
       }
+      <Marks board={@board}/>
       <LeftHand board={@board}/>
     </svg>
   </div>

@@ -1,0 +1,91 @@
+// The panel in which to choose a note, and see and hear each way to play it.
+import icons { Icon }
+import ../finder
+import ../strings
+import ../rules/fingering { Color, Fingering }
+import ../rules/pitch { note_name, tuning_label }
+import ../rules/words { way_place }
+import ./piano { Piano }
+import ./sketch { Sketch }
+
+// Players liken the three colors of sound to earth, heaven and a human voice.
+table Family | color: Color | label: Str | tradition: Str | description: Str                           | absence: Str {
+  open       | :open        | "Open"     | "sǎn · earth"  | "The whole string, deep and full."         | "No open string"
+  harmonic   | :harmonic    | "Harmonic" | "fàn · heaven" | "A light touch at a dot, clear as a bell." | "No marked harmonic"
+  pressed    | :pressed     | "Pressed"  | "àn · human"   | "Held to the wood, and free to slide."     | "No string is low enough to press for this note."
+}
+
+pub view Ways() {
+  // The slider and the piano need the arrow keys, which otherwise move the left hand.
+  <section
+    class="panel ways"
+    aria-label="Ways to play a note"
+    on.keydown.left={event.stop_propagation()}
+    on.keydown.right={event.stop_propagation()}
+  >
+    <Heading/>
+    <div class="scroller"><Piano/></div>
+    for family in Family.all { <FamilyRow family={family}/> }
+  </section>
+}
+
+view Heading() {
+  <header>
+    if finder.note is some(note) {
+      <h2>"{finder.offered.size.with_noun("way", "ways")} to play {note_name(note)}"</h2>
+      <button class="ghost small" on.click={finder.clear()}><Icon name={icons.x}/>"Clear"</button>
+    } else {
+      <h2>"Choose a note to see the ways to play it"</h2>
+    }
+    <label class="tolerance">
+      <span>"In tune within ±{finder.tolerance.with_noun("cent", "cents")}"</span>
+      <input
+        type="range"
+        aria-label="Tolerance in cents"
+        min="1"
+        max="49"
+        value={finder.tolerance}
+        on.input={finder.set_tolerance(value)}
+      />
+    </label>
+  </header>
+}
+
+view FamilyRow(family: Family) {
+  live ways = finder.offered.filter(way => way.contact.color() == family.color)
+
+  <div class="family {family.color.name}">
+    <span class="swatch"></span>
+    <h3>{family.label}<small>{family.tradition}</small></h3>
+    if finder.note is none {
+      <p>{family.description}</p>
+    } else if @ways.is_empty() {
+      <p>
+        {family.absence} if family != :pressed {
+          " is within {finder.tolerance.with_noun("cent", "cents")} of this note."
+        }
+      </p>
+    } else {
+      <ul>
+        for way in @ways key (way.string, way.contact.position() else 0) {
+          <li><Way way={way}/></li>
+        }
+      </ul>
+    }
+  </div>
+}
+
+view Way(way: Fingering) {
+  live tuning = way.pitch().map(pitch => tuning_label(pitch)) else ""
+
+  <button
+    class="plain way"
+    class.sounding={strings.is_sounding(way)}
+    aria-label="{way.contact.color().name}, string {way.string}, {way_place(way.contact)}, {@tuning}"
+    on.click={finder.demonstrate(way)}
+  >
+    <Sketch contact={way.contact}/>
+    <span>"String {way.string}, "<b>{way_place(way.contact)}</b></span>
+    <small>{@tuning}</small>
+  </button>
+}
