@@ -4,6 +4,7 @@ import ./keys
 import ./speaker { Speaker }
 import ./views/controls { Controls }
 import ./views/instrument { Instrument }
+import ./views/masthead { Masthead }
 import ./views/readout { Readout }
 import ./views/ways { Ways }
 
@@ -11,7 +12,7 @@ with Speaker = speaker.WebAudio {}
 
 view Page() {
   <main on.keydown={keys.press(event)} on.pointerup={speaker.wake()}>
-    <h1>"The Lightest Touch"</h1>
+    <Masthead/>
     if speaker.is_unavailable {
       <p class="alert warning" role="alert">
         "The sound couldn't start. It needs a recent browser, and an address that begins with https."

@@ -1,7 +1,9 @@
 // The note that has been chosen, and the ways to play it.
+import ./performer
 import ./strings
 import ./rules/fingering { Fingering }
 import ./rules/pitch { Note }
+import ./rules/scores
 import ./rules/vibration { Gesture }
 import ./rules/ways { Tolerance, ways_to_play }
 
@@ -17,12 +19,31 @@ pub live offered: List<Fingering> = if @note is some(note) {
 }
 
 pub fn choose(chosen: Note) {
+  performer.stop_echo()
   @note = chosen
   if @offered.first() is some(way) { demonstrate(way) }
 }
 
-pub fn clear() { @note = none }
+pub fn clear() {
+  performer.stop_echo()
+  @note = none
+}
 
-pub fn set_tolerance(cents: Tolerance) { @tolerance = cents }
+pub fn set_tolerance(cents: Tolerance) {
+  performer.stop_echo()
+  @tolerance = cents
+}
 
-pub fn demonstrate(way: Fingering) { strings.play(Gesture { fingering: way, is_plucked: true }) }
+pub fn demonstrate(way: Fingering) {
+  performer.stop_echo()
+  strings.play(Gesture { fingering: way, is_plucked: true })
+}
+
+pub fn toggle_echo() { performer.toggle(:echo, scores.echo(@offered)) }
+
+// Chooses the note of a sound that has just been played, and plays it in each of its ways.
+pub fn echo(chosen: Note) {
+  performer.stop_echo()
+  @note = chosen
+  toggle_echo()
+}

@@ -1,7 +1,8 @@
 // Says what the latest note is, and shows which of its string's harmonics are sounding.
+import ../finder
 import ../strings
 import ../rules/motion { Motion, visible_harmonics }
-import ../rules/pitch { hertz, pitch_name, tuning_label }
+import ../rules/pitch { hertz, note_name, note_of, pitch_name, tuning_label }
 import ../rules/words { explanation, title }
 
 pub view Readout() {
@@ -19,6 +20,7 @@ pub view Readout() {
       </p>
     }
     <Spectrum motion={strings.latest else Motion(1)}/>
+    <EchoButton/>
   </section>
 }
 
@@ -39,6 +41,23 @@ view Note(motion: Motion) {
     </p>
   </div>
   <p class="explanation">{explanation(motion)}</p>
+}
+
+view EchoButton() {
+  live pitch = strings.latest?.vibration.pitch()
+  live note = if @pitch is some(pitch) { note_of(pitch) } else { none }
+
+  <button
+    class="small"
+    disabled={@note is none}
+    on.click={if @note is some(note) { finder.echo(note) }}
+  >
+    if @note is some(note) {
+      "Echo {note_name(note)} in other colors"
+    } else {
+      "Echo it in other colors"
+    }
+  </button>
 }
 
 view Spectrum(motion: Motion) {

@@ -6,6 +6,7 @@ import ../rules/fingering { Color, Fingering }
 import ../rules/pitch { note_name, tuning_label }
 import ../rules/words { way_place }
 import ./piano { Piano }
+import ./play_button { PlayButton }
 import ./sketch { Sketch }
 
 // Players liken the three colors of sound to earth, heaven and a human voice.
@@ -33,6 +34,13 @@ view Heading() {
   <header>
     if finder.note is some(note) {
       <h2>"{finder.offered.size.with_noun("way", "ways")} to play {note_name(note)}"</h2>
+      <PlayButton
+        piece={:echo}
+        label="Echo them all"
+        class="primary small"
+        disabled={finder.offered.is_empty()}
+        on.click={finder.toggle_echo()}
+      />
       <button class="ghost small" on.click={finder.clear()}><Icon name={icons.x}/>"Clear"</button>
     } else {
       <h2>"Choose a note to see the ways to play it"</h2>

@@ -1,0 +1,70 @@
+import test_tabs { css, open_tab, wait }
+import ./helpers { SilentSpeaker, heard }
+import ./speaker { Speaker }
+
+with test_tabs, Speaker = SilentSpeaker {}
+
+fn plucks() -> List<Text> { heard().filter(it => it.starts_with("pluck")) }
+
+test "an echo plays each way in turn, and stops each before the next" {
+  tab = open_tab("/")
+  tab.set_frame_rate(4)
+  tab.click("D2")
+  tab.click("Echo them all")
+  wait(1500ms)
+  expect tab.texts(css(".sounding > span")) == ["String 1, past dot 13"]
+  wait(1s)
+  expect heard() == ["pluck 2 open", "pluck 2 open", "move 2 muted", "pluck 1 pressed 0.89"]
+  expect tab.is_visible("Echo them all")
+}
+
+test "a note that was played can be echoed, unless it was muted" {
+  tab = open_tab("/")
+  tab.set_frame_rate(4)
+  expect tab.is_disabled("Echo it in other colors")
+  for key in ["left", "1"] { tab.press(key) }
+  tab.click("Echo C3 in other colors")
+  expect tab.is_checked("C3")
+  wait(2500ms)
+  expect plucks() == ["pluck 1 at 1/2", "pluck 6 open", "pluck 1 at 1/2", "pluck 1 pressed 0.50"]
+}
+
+test "an echo ends when it's stopped, or when its list of ways changes" {
+  set_time_limit(120s)
+  tab = open_tab("/")
+  tab.set_frame_rate(4)
+  tab.click("C3")
+  tab.click("Echo them all")
+  match each(0..4) {
+    0 => tab.click("Stop")
+    1 => tab.click("Clear")
+    2 => tab.type("Tolerance in cents", "3")
+    else => tab.click("E5")
+  }
+
+  count = heard().size
+  wait(3s)
+  expect heard().size == count and not tab.is_visible("Stop")
+}
+
+test "the study plays to its end in all three colors" {
+  tab = open_tab("/")
+  tab.set_frame_rate(1)
+  tab.click("Listen")
+  wait(10s)
+  expect tab.is_visible("Stop")
+  wait(20s)
+  expect tab.is_visible("Listen") and plucks().size == 34
+  for color in ["open", " at ", "pressed"] { expect plucks().any(it => it.contains(color)) }
+}
+
+test "an echo takes over from the study" {
+  tab = open_tab("/")
+  tab.set_frame_rate(4)
+  tab.click("D2")
+  tab.click("Listen")
+  tab.click("Echo them all")
+  expect tab.is_visible("Listen")
+  wait(5s)
+  expect plucks() == ["pluck 2 open", "pluck 1 open", "pluck 2 open", "pluck 1 pressed 0.89"]
+}

@@ -1,0 +1,20 @@
+// The top of the page.
+import ../performer
+import ../rules/scores
+import ./play_button { PlayButton }
+
+pub view Masthead() {
+  <header>
+    <hgroup>
+      <h1>"The Lightest Touch"</h1>
+      <p>"Harmonics on the seven-string guqin"</p>
+    </hgroup>
+    <div class="buttons">
+      <PlayButton
+        piece={:study}
+        label="Listen"
+        on.click={performer.toggle(:study, scores.study())}
+      />
+    </div>
+  </header>
+}
