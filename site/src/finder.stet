@@ -36,7 +36,7 @@ pub fn set_tolerance(cents: Tolerance) {
 
 pub fn demonstrate(way: Fingering) {
   performer.stop_echo()
-  strings.play(Gesture { fingering: way, is_plucked: true })
+  _ = strings.play(Gesture { fingering: way, is_plucked: true })
 }
 
 pub fn toggle_echo() { performer.toggle(:echo, scores.echo(@offered)) }

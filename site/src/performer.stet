@@ -12,7 +12,7 @@ action perform(cues: List<Cue>) {
   restart if running
 
   for cue in cues {
-    strings.play(cue.gesture)
+    _ = strings.play(cue.gesture)
     if cue.pause > 0ms { await sleep(cue.pause) }
   }
 }

@@ -1,16 +1,25 @@
-// The state of the player's hands.
+// The player's hands, and how far she has come in the lesson.
+import ./finder
 import ./strings
 import ./rules/hands { Aim, Direction, Hands, Mode }
+import ./rules/lessons { Lesson, Task }
 import ./rules/pitch { StringNumber }
+import ./rules/vibration { Gesture }
 
 pub var hands = Hands()
+pub var lesson = Lesson()
 
-pub fn pluck(string: StringNumber) { strings.play(@hands.pluck(string)) }
+// The lesson hears only what she plays herself, and not what the page plays for her.
+fn play(gesture: Gesture) {
+  if strings.play(gesture) { @lesson.hear(gesture, finder.tolerance) }
+}
 
-pub fn put_down(pointer: Int, aim: Aim) { strings.play(@hands.put_down(pointer, aim)) }
+pub fn pluck(string: StringNumber) { play(@hands.pluck(string)) }
+
+pub fn put_down(pointer: Int, aim: Aim) { play(@hands.put_down(pointer, aim)) }
 
 pub fn drag(pointer: Int, aim: Aim) {
-  for gesture in @hands.drag(pointer, aim) { strings.play(gesture) }
+  for gesture in @hands.drag(pointer, aim) { play(gesture) }
 }
 
 pub fn lift(pointer: Int) { @hands.lift(pointer) }
@@ -24,6 +33,8 @@ pub fn step(direction: Direction) { @hands.step(direction) }
 pub fn choose_mode(mode: Mode) { @hands.mode = mode }
 
 pub fn set_plucks_on_click(is_on: Bool) { @hands.plucks_on_click = is_on }
+
+pub fn choose_task(task: Task) { @lesson.current = task }
 
 // A button that's let go in another window is never reported.
 task lift_on_leaving {

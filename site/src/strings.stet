@@ -17,10 +17,12 @@ pub fn is_sounding(fingering: Fingering) -> Bool {
   @latest_string == fingering.string and motion.contact == fingering.contact and motion.is_moving()
 }
 
-pub fn play(gesture: Gesture) {
-  if not @motions[gesture.fingering.string - 1].play(gesture) { return }
+// Returns whether there was anything to hear.
+pub fn play(gesture: Gesture) -> Bool {
+  if not @motions[gesture.fingering.string - 1].play(gesture) { return false }
   @latest_string = gesture.fingering.string
   Speaker.play(gesture)
+  true
 }
 
 task animate {

@@ -1,2 +1,11 @@
 .mark { fill: var(--glow); }
 .ring { fill: none; stroke: var(--glow); stroke-width: 1.5; }
+.beacon { fill: none; stroke: var(--glow); stroke-width: 2.5; }
+
+@media (prefers-reduced-motion: no-preference) {
+  .beacon { animation: pulse 900ms infinite alternate; }
+}
+
+@keyframes pulse {
+  to { opacity: 0.25; }
+}

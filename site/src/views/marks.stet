@@ -1,19 +1,25 @@
-// Marks on the strings for the ways to play the chosen note.
+// Marks on the qin, for the ways to play the chosen note and the dots that the lesson asks for.
 import ../finder
+import ../player
 import ../rules/board { Board }
 import ../rules/fingering { Fingering }
+import ../rules/places { hui_count, hui_node, hui_position }
 
 pub view Marks(board: Board) {
   for way in finder.offered key (way.string, way.contact.color(), way.contact.position() else 0) {
     <Mark board={board} way={way}/>
   }
+  if player.lesson.current is some(task) and task.shows_dots {
+    for hui in 1..=hui_count if task.loops == hui_node(hui).denominator {
+      x = board.x(hui_position(hui))
+      <circle class="beacon harmonic" cx={x.round()} cy={board.dot_y(x)} r="11"/>
+    }
+  }
 }
 
-// An open string has no finger on it, so its mark is where the right hand plucks.
-pub fn mark_x(board: Board, way: Fingering) -> F64 { board.x(way.contact.position() else 4_000) }
-
 view Mark(board: Board, way: Fingering) {
-  live x = mark_x(board, way)
+  // An open string has no finger on it, so its mark is where the right hand plucks.
+  live x = board.x(way.contact.position() else 4_000)
 
   <g
     class="mark {way.contact.color().name}"

@@ -1,6 +1,7 @@
 // The top of the page.
 import ../performer
 import ../rules/scores
+import ./coach { Coach }
 import ./play_button { PlayButton }
 
 pub view Masthead() {
@@ -9,6 +10,7 @@ pub view Masthead() {
       <h1>"The Lightest Touch"</h1>
       <p>"Harmonics on the seven-string guqin"</p>
     </hgroup>
+    <Coach/>
     <div class="buttons">
       <PlayButton
         piece={:study}

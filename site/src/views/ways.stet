@@ -17,17 +17,16 @@ table Family | color: Color | label: Str | tradition: Str | description: Str    
 }
 
 pub view Ways() {
-  // The slider and the piano need the arrow keys, which otherwise move the left hand.
-  <section
-    class="panel ways"
-    aria-label="Ways to play a note"
-    on.keydown.left={event.stop_propagation()}
-    on.keydown.right={event.stop_propagation()}
-  >
+  <section class="panel ways" aria-label="Ways to play a note">
     <Heading/>
-    <div class="scroller"><Piano/></div>
+    <div class="scroller" on.keydown={keep_arrows(event)}><Piano/></div>
     for family in Family.all { <FamilyRow family={family}/> }
   </section>
+}
+
+// The slider and the piano need the arrow keys, which otherwise move the left hand.
+fn keep_arrows(event: KeyEvent) {
+  if event.key is "ArrowLeft" | "ArrowRight" { event.stop_propagation() }
 }
 
 view Heading() {
@@ -45,7 +44,7 @@ view Heading() {
     } else {
       <h2>"Choose a note to see the ways to play it"</h2>
     }
-    <label class="tolerance">
+    <label class="tolerance" on.keydown={keep_arrows(event)}>
       <span>"In tune within ±{finder.tolerance.with_noun("cent", "cents")}"</span>
       <input
         type="range"

@@ -1,0 +1,57 @@
+import test_tabs { BrowserTab, css, open_tab, wait }
+import ../helpers { SilentSpeaker, click_string, point }
+import ../speaker { Speaker }
+
+with test_tabs, Speaker = SilentSpeaker {}
+
+fn task_of(tab: BrowserTab) -> Text { tab.texts(css(".coach b")).join("") }
+
+test "doing what each task says finishes the lesson" {
+  set_time_limit(120s)
+  tab = open_tab("/")
+  tab.press("2")
+  expect task_of(tab) == "Divide it in two." and tab.attribute(css(".beacon"), "cx") == "606"
+  click_string(tab, 3, 0.5)
+  expect task_of(tab) == "Divide it in three." and tab.count(css(".beacon")) == 2
+  click_string(tab, 3, 0.25)
+  expect task_of(tab) == "Divide it in three."
+  click_string(tab, 3, 0.667)
+  click_string(tab, 3, 0.55)
+  expect task_of(tab) == "Find five loops."
+  click_string(tab, 3, 0.8)
+  tab.click("Press and slide")
+  point(tab, 4, 0.7)
+  tab.pointer_down()
+  point(tab, 4, 0.695)
+  expect task_of(tab) == "Make it sing."
+  point(tab, 4, 0.6)
+  tab.pointer_up()
+  expect task_of(tab) == "Echo a note."
+  tab.click("C3")
+  click_string(tab, 6, 0.048)
+  click_string(tab, 3, 0.665)
+  expect task_of(tab) == "Find the hidden bell."
+  tab.click("Touch lightly")
+  click_string(tab, 7, 0.43)
+  expect task_of(tab) == "That's the whole lesson." and tab.count(css(".coach .done")) == 8
+}
+
+test "an echo has to be the same note in another color, and her own playing" {
+  tab = open_tab("/")
+  tab.set_frame_rate(2)
+  tab.click("Echo a note")
+  tab.click("C3")
+  tab.click("Echo them all")
+  wait(3s)
+  for key in ["6", "6", "left", "2"] { tab.press(key) }
+  expect task_of(tab) == "Echo a note."
+  for key in ["escape", "7"] { tab.press(key) }
+  expect task_of(tab) == "Find the hidden bell."
+}
+
+test "the lesson goes back for a task that was skipped" {
+  tab = open_tab("/")
+  tab.click("Find the hidden bell")
+  click_string(tab, 1, 4.0 / 7.0)
+  expect task_of(tab) == "Pluck a string." and tab.is_visible("Find the hidden bell, done")
+}
