@@ -18,7 +18,7 @@ html, body { background: var(--paper); }
 .pressed { --ink: light-dark(#ad3a23, #ff9479); --glow: #ff9479; }
 .dull { --ink: light-dark(#6b655c, #b0a99e); --glow: #b0a99e; }
 
-main { display: grid; gap: 12px; max-width: 1360px; margin-inline: auto; padding: 16px 32px 32px; }
+main { display: grid; grid-template-columns: minmax(0, 1fr); gap: 12px; max-width: 1360px; margin-inline: auto; padding: 16px 32px 32px; }
 
 /* The same three signs stand for the colors everywhere: a diamond, a ring and a disc. */
 .swatch { display: inline-block; flex: none; width: 11px; height: 11px; border: 2px solid var(--ink); border-radius: 50%; }
@@ -27,3 +27,13 @@ main { display: grid; gap: 12px; max-width: 1360px; margin-inline: auto; padding
 
 .panels { display: grid; grid-template-columns: 22rem minmax(0, 1fr); gap: 12px; }
 .panel { padding: 14px 18px; border: 1px solid var(--rule); border-radius: 12px; background: var(--panel); }
+
+@media (max-width: 1099px) {
+  main { padding-inline: 16px; }
+  .panels { grid-template-columns: minmax(0, 1fr); }
+}
+
+@media (max-width: 639px) {
+  main { gap: 8px; padding: 10px 10px 20px; }
+  .panel { padding-inline: 12px; }
+}

@@ -7,8 +7,15 @@ import ./places { string_length }
 
 // On a phone the qin is shorter, and stands with its bridge at the top, as it hangs on a wall.
 pub table Board | length: F64 | nut_x: F64 | bridge_x: F64 {
-  flat          | 1280.0      | 46.0       | 1166.0
+  long          | 1280.0      | 46.0       | 1166.0
+  short         | 920.0       | 34.0       | 834.0
   upright       | 760.0       | 26.0       | 684.0
+}
+
+pub table board_for(window_width: Int) -> Board {
+  0..=639   => :upright
+  640..=999 => :short
+  else      => :long
 }
 
 pub const board_width = 304.0
@@ -26,6 +33,23 @@ pub fn Board.y(self, string: StringNumber, x: F64) -> F64 {
 }
 
 pub fn Board.dot_y(self, x: F64) -> F64 { @y(1, x) - 19.0 }
+
+pub fn Board.view_box(self) -> Text {
+  if self != :upright { "0 0 {@length} {board_width}" } else { "0 0 {board_width} {@length}" }
+}
+
+// Everything is drawn as if it lay flat, and this stands it up.
+pub fn Board.transform(self) -> Text {
+  if self != :upright { "" } else { "translate(0 {@length}) rotate(-90)" }
+}
+
+// Takes a point of the picture, as fractions of its width and height, to where it would lie flat.
+pub fn Board.lay_flat(self, right: F64, down: F64) -> (F64, F64) {
+  match self {
+    :long | :short => (right * @length, down * board_width)
+    :upright => ((1.0 - down) * @length, right * board_width)
+  }
+}
 
 // A fingertip on glass is less exact than a mouse, so it finds a node from further off.
 const mouse_reach = 680

@@ -13,3 +13,10 @@ button[aria-current="true"] { background: var(--primary); color: var(--primary-f
 @keyframes arrive {
   from { opacity: 0; }
 }
+
+/* The words have room for their longest task, so that the qin doesn't move under a finger. */
+@media (max-width: 639px) {
+  .coach { flex-direction: column; align-items: stretch; gap: 0; padding: 8px 12px 6px; }
+  p { min-height: 2.8em; font-size: 0.8125rem; }
+  ol { justify-content: space-between; }
+}

@@ -4,6 +4,11 @@
 #qin { cursor: pointer; touch-action: none; }
 .body { filter: drop-shadow(0 10px 10px light-dark(#3a221055, #000a)); }
 
+/* The margins beside an upright qin are left for scrolling, and its words are turned back level. */
+.upright { width: min(80vw, 330px); margin-inline: auto; }
+.upright :global(text:not(.place)) { transform-box: fill-box; transform-origin: center; rotate: 90deg; }
+.upright :global(.hui-number) { translate: 0 -4px; }
+
 .wave { fill: none; stroke: #cdbf9f; stroke-linejoin: round; }
 .moving .wave { stroke: #fff8e6; }
 .loops { fill: var(--glow); fill-opacity: 0.3; stroke: var(--glow); stroke-width: 1; }

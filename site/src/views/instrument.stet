@@ -1,7 +1,7 @@
 // The qin, with its strings in motion.
 import ../player
 import ../strings
-import ../rules/board { Board, board_width }
+import ../rules/board { Board, board_for }
 import ../rules/fingering { Fingering }
 import ../rules/hands { Aim }
 import ../rules/motion { Motion }
@@ -11,11 +11,18 @@ import ./fingers { Fingertip, LeftHand }
 import ./marks { Marks }
 
 pub view Instrument() {
-  live board = Board.flat
+  var board = board_for(Window.size().0)
+
+  task fit_window {
+    loop {
+      await Window.wait_for(["resize"])
+      @board = board_for(Window.size().0)
+    }
+  }
 
   fn aim_of(event: PointerEvent) -> Aim {
-    scale = @board.length / event.width
-    @board.aim(event.x * scale, event.y * scale, is_finger: event.touch)
+    (x, y) = @board.lay_flat(event.x / event.width, event.y / event.height)
+    @board.aim(x, y, is_finger: event.touch)
   }
 
   fn put_down(event: PointerEvent) {
@@ -29,13 +36,13 @@ pub view Instrument() {
   }
 
   // The body is a drawing of its own, so that the browser needn't repaint it with each frame.
-  <div class="instrument">
-    <svg class="body" viewBox="0 0 {@board.length} {board_width}" aria-hidden="true">
-      <Body board={@board}/>
+  <div class="instrument {@board.name}">
+    <svg class="body" viewBox={@board.view_box()} aria-hidden="true">
+      <g transform={@board.transform()}><Body board={@board}/></g>
     </svg>
     <svg
       id="qin"
-      viewBox="0 0 {@board.length} {board_width}"
+      viewBox={@board.view_box()}
       role="img"
       aria-label="The qin. The keys 1 to 7 pluck it, and the left and right arrows choose a dot."
       on.pointerdown={put_down(event)}
@@ -44,11 +51,13 @@ pub view Instrument() {
       on.pointercancel={player.lift(event.id)}
       on.pointerleave={player.hover(none)}
     >
-      for motion in strings.motions key motion.vibration.string {
-        <PlayedString board={@board} motion={motion}/>
-      }
-      <Marks board={@board}/>
-      <LeftHand board={@board}/>
+      <g transform={@board.transform()}>
+        for motion in strings.motions key motion.vibration.string {
+          <PlayedString board={@board} motion={motion}/>
+        }
+        <Marks board={@board}/>
+        <LeftHand board={@board}/>
+      </g>
     </svg>
   </div>
 }

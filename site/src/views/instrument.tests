@@ -1,5 +1,5 @@
 import test_tabs { BrowserTab, css, open_tab, wait }
-import ../helpers { SilentSpeaker }
+import ../helpers { SilentSpeaker, heard }
 import ../speaker { Speaker }
 
 with test_tabs, Speaker = SilentSpeaker {}
@@ -32,4 +32,29 @@ test "a pressed string moves only between the finger and the bridge" {
   for key in ["p", "left", "4"] { tab.press(key) }
   wait(200ms)
   expect still_points(tab) == [606, 1166]
+}
+
+test "on a phone the qin stands upright, with its bridge at the top, and fits the screen" {
+  tab = open_tab("/")
+  tab.resize(360, 800)
+  tab.finger_down(css("#qin"), 116.0, 76.0 + 658.0 / 3.0)
+  tab.finger_up()
+  tab.finger_down(css("#qin"), 250.0, 54.0)
+  tab.finger_up()
+  expect heard() == ["pluck 2 at 1/3", "pluck 7 open"]
+  tab.click("A4")
+  expect not tab.overflows_horizontally(css("html"))
+}
+
+test "the qin stays where it is, whichever task is showing" {
+  set_time_limit(120s)
+  tab = open_tab("/")
+  for width in [360, 700, 1100] {
+    tab.resize(width, 800)
+    top = tab.bounding_box(css("#qin")).y
+    for task in 1..=8 {
+      tab.click(css(".coach li:nth-child({task}) button"))
+      expect tab.bounding_box(css("#qin")).y == top
+    }
+  }
 }

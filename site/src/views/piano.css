@@ -1,5 +1,5 @@
 /* The keys keep their own colors on a dark page. */
-.piano { display: flex; min-width: 760px; height: 66px; color-scheme: light; }
+.piano { display: flex; min-width: 560px; height: 66px; color-scheme: light; }
 
 .piano-key {
   position: relative;
@@ -30,3 +30,8 @@ span { display: flex; pointer-events: none; }
 .black .swatch { border-color: var(--glow); }
 .letter { flex-basis: 100%; justify-content: center; font-size: 0.625rem; line-height: 1.4; }
 .octave { color: #24140f; font-weight: 700; }
+
+/* A finger needs wider keys, so the piano scrolls. */
+@media (max-width: 639px) {
+  .piano { min-width: 840px; }
+}

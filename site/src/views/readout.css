@@ -14,3 +14,7 @@ li { display: grid; flex: 1 1 0; grid-template-rows: 1fr auto; gap: 3px; margin:
 .favored .track { background: color-mix(in srgb, var(--ink) 10%, transparent); }
 .bar { position: absolute; inset: auto 0 0; border-radius: inherit; background: var(--rule); transition: height 80ms linear; }
 .favored .bar { background: var(--ink); }
+
+@media (min-width: 640px) and (max-width: 1099px) {
+  .explanation { min-height: 3em; }
+}

@@ -15,3 +15,12 @@ li { margin: 0; }
 .way { display: grid; justify-items: center; gap: 0; min-width: 96px; padding: 6px 4px 3px; border: 1px solid var(--rule); border-radius: 8px; font-size: 0.72rem; line-height: 1.5; white-space: nowrap; transition: background 150ms; }
 .way:hover { border-color: var(--ink); }
 .sounding { border-color: var(--ink); background: color-mix(in srgb, var(--ink) 14%, transparent); }
+
+@media (max-width: 639px) {
+  header { column-gap: 4px; }
+  h2 { font-size: 1rem; }
+  .tolerance { flex-basis: 100%; justify-content: space-between; }
+  .family { grid-template-columns: auto minmax(0, 1fr); gap: 4px 8px; padding-top: 6px; }
+  h3 { display: flex; align-items: baseline; gap: 8px; }
+  .family > :last-child { grid-column: 1 / -1; }
+}

@@ -40,7 +40,9 @@ view Heading() {
         disabled={finder.offered.is_empty()}
         on.click={finder.toggle_echo()}
       />
-      <button class="ghost small" on.click={finder.clear()}><Icon name={icons.x}/>"Clear"</button>
+      <button class="ghost small icon" aria-label="Clear" title="Clear" on.click={finder.clear()}>
+        <Icon name={icons.x}/>
+      </button>
     } else {
       <h2>"Choose a note to see the ways to play it"</h2>
     }
