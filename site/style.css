@@ -7,6 +7,8 @@
   --radius: 8px;
   --paper: light-dark(#f4eee1, #1f1d1b);
   --panel: light-dark(#fbf8f0, #2a2724);
+  --secondary: light-dark(#e9e0cd, #38342f);
+  --muted: var(--secondary);
   --rule: light-dark(#ddd3bf, #443f39);
 }
 

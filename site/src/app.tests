@@ -22,3 +22,21 @@ test "a key that's held down plucks once" {
   tab.key_repeat("3")
   expect tab.count(css(".moving")) == 0
 }
+
+test "the dialog says which dots give how many loops, and the keys work after it closes" {
+  tab = open_tab("/")
+  tab.click("About")
+  expect tab.texts(css(".about li small"))
+    == ["dot 7", "dots 5, 9", "dots 4, 10", "dots 3, 6, 8, 11", "dots 2, 12", "dots 1, 13"]
+  tab.press("1")
+  tab.click("Close")
+  tab.press("2")
+  expect heard() == ["pluck 2 open"]
+}
+
+test "nothing that's done at random breaks the page" {
+  set_time_limit(120s)
+  tab = open_tab("/")
+  tab.set_frame_rate(4)
+  tab.run_random_steps(60)
+}

@@ -102,7 +102,7 @@ fn Vibration.place_finger(edit self, contact: Contact) {
   }
 }
 
-pub fn Vibration.mute(edit self) { @is_damped = [true; harmonic_count] }
+fn Vibration.mute(edit self) { @is_damped = [true; harmonic_count] }
 
 // Below this, which is 70 dB under a pluck, a harmonic counts as still.
 const quietest_level = 0.0003

@@ -5,3 +5,8 @@
 .hui-number { fill: var(--foreground); font-size: 14px; font-weight: 600; }
 .hui-fraction { fill: var(--muted-foreground); font-size: 12px; }
 .guide { stroke: #f4efe2; stroke-opacity: 0.13; stroke-dasharray: 2 3; }
+.legend { fill: var(--muted-foreground); font-size: 12px; font-style: italic; text-anchor: start; }
+
+@media (max-width: 639px) {
+  .legend { display: none; }
+}

@@ -38,6 +38,8 @@ pub view Body(board: Board) {
     rx="4"
   />
   <rect class="rosewood" x={board.nut_x - 11.0} y={middle_y - 82.0} width="12" height="164" rx="5"/>
+  <text class="legend" x={board.x(hui_position(1)) + 30.0} y="10">"dot"</text>
+  <text class="legend" x={board.x(hui_position(1)) + 30.0} y="26">"fraction"</text>
   for hui in 1..=hui_count {
     x = board.x(hui_position(hui))
     <line class="guide" x1={x} x2={x} y1={board.dot_y(x)} y2={board.y(7, x) + 8.0}/>

@@ -1,5 +1,6 @@
 // The choice of what the left hand does.
 import widgets/shortcuts { KeyCaps }
+import ../finder
 import ../player
 
 pub view Controls() {
@@ -32,7 +33,11 @@ pub view Controls() {
       "A click also plucks"
     </label>
     <p class="hint">
-      "Rest the pointer on the qin, and pluck with the keys 1 to 7. Move it off for open strings."
+      if finder.note is none {
+        "Rest the pointer on the qin, and pluck with the keys 1 to 7. Move it off for open strings."
+      } else {
+        "On the qin, touch a ring lightly, press a disc, or pluck at a diamond."
+      }
     </p>
   </div>
 }

@@ -1,6 +1,6 @@
-.instrument { display: grid; user-select: none; -webkit-user-select: none; }
+.instrument { display: grid; text-anchor: middle; user-select: none; -webkit-user-select: none; }
 .instrument > svg { grid-area: 1 / 1; width: 100%; height: auto; overflow: visible; will-change: transform; }
-.instrument :global(text) { text-anchor: middle; dominant-baseline: central; }
+.instrument :global(text) { dominant-baseline: central; }
 #qin { cursor: pointer; touch-action: none; }
 .body { filter: drop-shadow(0 10px 10px light-dark(#3a221055, #000a)); }
 

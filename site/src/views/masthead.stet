@@ -1,10 +1,14 @@
 // The top of the page.
+import icons { Icon }
 import ../performer
 import ../rules/scores
+import ./about { About }
 import ./coach { Coach }
 import ./play_button { PlayButton }
 
 pub view Masthead() {
+  var shows_about = false
+
   <header>
     <hgroup>
       <h1>"The Lightest Touch"</h1>
@@ -17,6 +21,10 @@ pub view Masthead() {
         label="Listen"
         on.click={performer.toggle(:study, scores.study())}
       />
+      <button class="icon" aria-label="About" title="About" on.click={@shows_about = true}>
+        <Icon name={icons.info}/>
+      </button>
     </div>
   </header>
+  if @shows_about { <About on.close={@shows_about = false}/> }
 }

@@ -13,7 +13,7 @@ pub view Readout() {
       <div class="note dull">
         <p class="name">"–"</p>
         <h2>"Nothing played yet"</h2>
-        <p class="tuning">"Press a key from 1 to 7, or click a string."</p>
+        <p class="tuning">"Pluck a string to begin."</p>
       </div>
       <p class="explanation">
         "A string sounds many harmonics at once. These bars will show which."

@@ -11,8 +11,9 @@ small { color: var(--muted-foreground); font: 400 0.6875rem/1.25 var(--font-sans
 p { margin: 0; color: var(--muted-foreground); font-size: 0.875rem; }
 ul { display: flex; flex-wrap: wrap; gap: 4px; margin: 0; padding: 0; list-style: none; }
 li { margin: 0; }
+.sample { display: flex; align-items: center; gap: 14px; }
 
-.way { display: grid; justify-items: center; gap: 0; min-width: 96px; padding: 6px 4px 3px; border: 1px solid var(--rule); border-radius: 8px; font-size: 0.72rem; line-height: 1.5; white-space: nowrap; transition: background 150ms; }
+.way { flex: none; display: grid; justify-items: center; gap: 0; min-width: 96px; padding: 6px 4px 3px; border: 1px solid var(--rule); border-radius: 8px; font-size: 0.72rem; line-height: 1.5; white-space: nowrap; transition: background 150ms; }
 .way:hover { border-color: var(--ink); }
 .sounding { border-color: var(--ink); background: color-mix(in srgb, var(--ink) 14%, transparent); }
 

@@ -2,18 +2,28 @@
 import icons { Icon }
 import ../finder
 import ../strings
-import ../rules/fingering { Color, Fingering }
+import ../rules/fingering { Color, Fingering, marked_harmonic, open_string }
 import ../rules/pitch { note_name, tuning_label }
+import ../rules/places { hui_position }
 import ../rules/words { way_place }
 import ./piano { Piano }
 import ./play_button { PlayButton }
 import ./sketch { Sketch }
 
 // Players liken the three colors of sound to earth, heaven and a human voice.
-table Family | color: Color | label: Str | tradition: Str | description: Str                           | absence: Str {
-  open       | :open        | "Open"     | "sǎn · earth"  | "The whole string, deep and full."         | "No open string"
-  harmonic   | :harmonic    | "Harmonic" | "fàn · heaven" | "A light touch at a dot, clear as a bell." | "No marked harmonic"
-  pressed    | :pressed     | "Pressed"  | "àn · human"   | "Held to the wood, and free to slide."     | "No string is low enough to press for this note."
+table Family | color: Color | label: Str | tradition: Str | description: Str                                   | absence: Str {
+  open       | :open        | "Open"     | "sǎn · earth"  | "Here is C3 on the whole string, deep and full."   | "No open string"
+  harmonic   | :harmonic    | "Harmonic" | "fàn · heaven" | "The same note by a light touch, clear as a bell." | "No marked harmonic"
+  pressed    | :pressed     | "Pressed"  | "àn · human"   | "And again, held to the wood and free to slide."   | "No string is low enough to press for this note."
+}
+
+// Until a note is chosen, each row offers C3 in its color.
+fn sample(family: Family) -> Fingering {
+  match family {
+    :open => open_string(6)
+    :harmonic => marked_harmonic(1, 7)
+    :pressed => Fingering { string: 3, contact: :pressed(hui_position(9)) }
+  }
 }
 
 pub view Ways() {
@@ -67,7 +77,7 @@ view FamilyRow(family: Family) {
     <span class="swatch"></span>
     <h3>{family.label}<small>{family.tradition}</small></h3>
     if finder.note is none {
-      <p>{family.description}</p>
+      <div class="sample"><Way way={sample(family)}/><p>{family.description}</p></div>
     } else if @ways.is_empty() {
       <p>
         {family.absence} if family != :pressed {

@@ -81,3 +81,11 @@ test "the slider keeps its arrow keys, and the number keys still pluck" {
   tab.press("2")
   expect tab.is_visible("In tune within ±24 cents") and heard() == ["pluck 2 open"]
 }
+
+test "before a note is chosen, the three samples are all C3" {
+  tab = open_tab("/")
+  for color in ["open", "harmonic", "pressed"] {
+    tab.click(css(".family.{color} .way"))
+    expect tab.texts(css(".note.{color} .name")) == ["C3"]
+  }
+}
