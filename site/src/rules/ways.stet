@@ -64,11 +64,7 @@ fn harmonic_ways(note: Note, tolerance: Tolerance) -> List<Fingering> {
 
   var ways = List<Fingering>()
   for string in 1..=string_count {
-    invariant every way in ways { way.contact is :node(_) and is_in_tune(way, note, tolerance) }
-    invariant every done in 1..string { has_harmonics(ways, done, hui_count, note, tolerance) }
-
     for hui in 1..=hui_count {
-      invariant every way in ways { way.contact is :node(_) and is_in_tune(way, note, tolerance) }
       invariant every done in 1..string { has_harmonics(ways, done, hui_count, note, tolerance) }
       invariant has_harmonics(ways, string, hui - 1, note, tolerance)
 
