@@ -1,6 +1,6 @@
 @import "stet/look";
 
-@palette { color: #22756b; gray: warm; buttons: ink }
+@palette { color: #17655c; gray: warm; buttons: ink }
 
 :root {
   --font-heading: "Iowan Old Style", "Palatino Linotype", Palatino, Georgia, "Liberation Serif", serif;
