@@ -1,6 +1,6 @@
 @import "stet/look";
 
-@palette { color: #17655c; gray: warm; buttons: ink }
+@palette { color: #22756b; gray: warm; buttons: ink }
 
 :root {
   --font-heading: "Iowan Old Style", "Palatino Linotype", Palatino, Georgia, "Liberation Serif", serif;
@@ -9,6 +9,7 @@
   --panel: light-dark(#fbf8f0, #2a2724);
   --secondary: light-dark(#e9e0cd, #38342f);
   --muted: var(--secondary);
+  --primary-text: light-dark(#125f56, #7fe3d2);
   --rule: light-dark(#ddd3bf, #443f39);
 }
 
