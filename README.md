@@ -48,7 +48,7 @@ Where the brief is silent, this is what was decided.
 - **Pressed fingerings,** which are all within a fifth of a cent.
 - **The page.** That covers where the pointer lands, the loops that are drawn, the readout, the lists, the lesson, two fingers at once, interrupted gestures and a phone's layout.
 
-The browser's reverb and limiter come after the synthesizer, and no test measures them. Their output was checked once with a spectrum analyzer, but nobody has judged the tone by ear.
+No test hears the browser's own output, so none covers the hand-over to its audio thread, the reverb or the limiter, beyond that they start. That output was checked by hand with a spectrum analyzer, but nobody has judged the tone by ear.
 
 ## The code
 

@@ -58,3 +58,26 @@ test "the qin stays where it is, whichever task is showing" {
     }
   }
 }
+
+test "clicking each kind of mark plays the chosen note, and leaves a fingertip on the mark" {
+  tab = open_tab("/")
+  tab.click("C3")
+  click_mark(tab, ".mark.open")
+  click_mark(tab, ".mark.harmonic")
+  ring = tab.bounding_box(css(".mark.harmonic"))
+  fingertip = tab.bounding_box(css(`[data-string="1"] .fingertip`))
+  expect fingertip.x.is_near(ring.x, 2.0) and fingertip.y.is_near(ring.y, 2.0)
+  tab.press("p")
+  click_mark(tab, ".mark.pressed:not(:has(+ .mark))")
+  expect heard()[1..] == ["pluck 6 open", "pluck 1 at 1/2", "pluck 5 pressed 0.84"]
+}
+
+fn click_mark(tab: BrowserTab, selector: Str) {
+  (mark, qin) = (tab.bounding_box(css(selector)), tab.bounding_box(css("#qin")))
+  scale = 1280.0 / qin.width
+  x = (mark.x + mark.width / 2.0 - qin.x) * scale
+  y = (mark.y + mark.height / 2.0 - qin.y) * scale
+  tab.point_at(css("#qin"), x, y)
+  tab.pointer_down()
+  tab.pointer_up()
+}

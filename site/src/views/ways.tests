@@ -89,3 +89,14 @@ test "before a note is chosen, the three samples are all C3" {
     expect tab.texts(css(".note.{color} .name")) == ["C3"]
   }
 }
+
+test "a way's sketch has its number of loops, with the finger in its place" {
+  tab = open_tab("/")
+  tab.click("E4")
+  sketch = `[aria-label^="harmonic, string 1, dot 8,"] .sketch`
+
+  // Each loop is two curves, and 3/5 of the way from the right of 80 is 32.
+  path = tab.attribute(css(sketch + " path"), "d") else ""
+  expect path.bytes.count(letter => letter == 'q') == 10
+  expect tab.attribute(css(sketch + " circle"), "cx") == "32"
+}
