@@ -13,7 +13,9 @@ pub type Color = open | harmonic | pressed | dull
 
 pub fn light_touch(position: Position, reach: Size) -> Contact {
   claim match result {
-    :node(node) => distance(node, position) <= reach
+    :node(found) => every node: Node {
+      distance(found, position) <= min(reach, distance(node, position))
+    }
     :between(_) => every node: Node { distance(node, position) > reach }
     :open | :pressed(_) => false
   }

@@ -44,6 +44,21 @@ pub fn Vibration.pitch(self) -> Int? {
 pub fn Vibration.fundamental(self) -> F64 { hertz(stopped_pitch(@string, @length)) }
 
 pub fn Vibration.play(edit self, gesture: Gesture) {
+  // A touch at a node leaves the multiples of its denominator, out of all the harmonics if the
+  // string is plucked, and otherwise out of those that were still ringing.
+  claim if gesture.fingering.contact is :node(node)
+      and (gesture.is_plucked or old @length == string_length) {
+    every harmonic: Harmonic {
+      @favors(harmonic)
+        == (harmonic % node.denominator == 0
+          and (gesture.is_plucked or (old self).favors(harmonic)))
+    }
+  }
+
+  claim if gesture.fingering.contact is :between(_) {
+    every harmonic: Harmonic { not @favors(harmonic) }
+  }
+
   if gesture.is_plucked {
     @pluck(gesture.fingering.contact)
   } else {
@@ -73,16 +88,6 @@ fn Vibration.place_finger(edit self, contact: Contact) {
   // A finger can only take vibrations away.
   claim every harmonic: Harmonic {
     if @favors(harmonic) { (old self).favors(harmonic) }
-  }
-
-  claim if contact is :node(node) and old @length == string_length {
-    every harmonic: Harmonic {
-      @favors(harmonic) == ((old self).favors(harmonic) and harmonic % node.denominator == 0)
-    }
-  }
-
-  claim if contact is :between(_) {
-    every harmonic: Harmonic { not @favors(harmonic) }
   }
 
   match contact {
