@@ -5,9 +5,9 @@
 :root {
   --font-heading: "Iowan Old Style", "Palatino Linotype", Palatino, Georgia, "Liberation Serif", serif;
   --radius: 8px;
-  --paper: light-dark(#f4eee1, #1f1d1b);
-  --panel: light-dark(#fbf8f0, #2a2724);
-  --secondary: light-dark(#e9e0cd, #38342f);
+  --paper: light-dark(#f8f4ea, #1b1917);
+  --panel: light-dark(#fffdf8, #262320);
+  --secondary: light-dark(#f1e9d8, #302c28);
   --muted: var(--secondary);
   --primary-text: light-dark(#125f56, #7fe3d2);
   --rule: light-dark(#ddd3bf, #443f39);
