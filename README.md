@@ -3,7 +3,7 @@
 A guqin, the long seven-string Chinese zither, to play in a browser. Touch a string lightly at a simple fraction of its length, and it divides into loops and rings like a bell. The page synthesizes all of its sound.
 
     stet run --watch    # serves it at http://127.0.0.1:8080
-    stet prove && stet test
+    stet prove && stet test --scripts
     stet release        # writes the site to site/dist
 
 It's written in Stet, whose pages are experimental. It has only been tried in Chromium. Sound needs https or localhost, and the page says so if it can't start.
@@ -47,8 +47,9 @@ Where the brief is silent, this is what was decided.
 - **The tables.** The open strings and harmonics offered for every note, at every tolerance, are compared with a separate calculation in hertz.
 - **Pressed fingerings,** which are all within a fifth of a cent.
 - **The page.** That covers where the pointer lands, the loops that are drawn, the readout, the lists, the lesson, two fingers at once, interrupted gestures and a phone's layout.
+- **What comes out of the browser.** site/test/listen.mjs plays the built page in Chromium, and records its output, past the audio thread, the reverb and the limiter. It hears open strings, a harmonic, a muted note, a slide, a chord that doesn't clip, and a note after the browser has suspended the sound. It only runs with `--scripts`.
 
-No test hears the browser's own output, so none covers the hand-over to its audio thread, the reverb or the limiter, beyond that they start. That output was checked by hand with a spectrum analyzer, but nobody has judged the tone by ear.
+Nobody has judged the tone by ear.
 
 ## The code
 

@@ -1,0 +1,99 @@
+#!/usr/bin/env node
+// Plays the built page in Chromium, and measures what comes out of it: past the hand-over to the
+// audio thread, the synthesizer, the room and the limiter. The fifth string is A at 110 Hz.
+import assert from "node:assert/strict";
+import { after, test } from "node:test";
+import { startBrowser } from "./support/chromium.mjs";
+import { ear, listen, now, onset } from "./support/ear.mjs";
+
+const browser = await startBrowser(process.env.SITE, ear);
+after(() => browser.close());
+
+const play = (title, steps) => test(title, { timeout: 90_000 }, () => browser.withTab(steps));
+
+// Waits for half a second, from the sample `start` on, in which each frequency in `loud` is plainly
+// heard, and each in `quiet` is 20 dB under all of those.
+async function expectPitches(tab, start, { loud, quiet }) {
+  const misses = [];
+  for (let from = 0; from < 8; from += 0.25) {
+    const sound = await listen(tab, start, from, from + 0.5);
+    const weakest = Math.min(...loud.map(sound.at));
+    if (weakest > 0.005 && Math.max(...quiet.map(sound.at)) < weakest / 10) return;
+    misses.push([...loud, ...quiet].map((hertz) => `${hertz} Hz at ${sound.at(hertz).toFixed(4)}`));
+  }
+
+  assert.fail(`It never sounded right. It began with:\n${misses.slice(0, 4).join("\n")}`);
+}
+
+// The bridge is at 1166 in the drawing and the nut at 46, and the fifth string is at about 193.
+async function onFifthString(tab, fraction) {
+  const qin = await tab.evaluate(`document.querySelector("#qin").getBoundingClientRect().toJSON()`);
+  const scale = qin.width / 1280;
+  return { x: qin.x + (1166 - 1120 * fraction) * scale, y: qin.y + 193 * scale };
+}
+
+async function click(tab, point) {
+  await tab.mouse("mousePressed", point);
+  await tab.mouse("mouseReleased", point);
+}
+
+play("the very first pluck is heard, at a comfortable level, and so is the next", async (tab) => {
+  await tab.press("5");
+  const start = await onset(tab);
+  await expectPitches(tab, start, { loud: [110, 220, 330], quiet: [55, 146.67, 165] });
+  const { peak } = await listen(tab, start, 0, 0.5);
+  assert.ok(peak > 0.15 && peak < 0.6, `It peaks at ${peak}.`);
+  await tab.press("7");
+  await expectPitches(tab, await now(tab), { loud: [146.67, 293.33], quiet: [55, 165] });
+});
+
+play("seven notes that come while it's loading are all heard, and don't clip", async (tab) => {
+  await tab.pressAtOnce(..."1234567");
+  const start = await onset(tab);
+  const strings = [65.19, 73.33, 86.91, 97.78, 110, 130.37, 146.67];
+  await expectPitches(tab, start, { loud: strings, quiet: [55, 120] });
+
+  // The second chord meets a limiter that has settled, and a room that's still ringing.
+  const second = await now(tab);
+  await tab.pressAtOnce(..."1234567");
+  const { peak } = await listen(tab, second, 0, 1.5);
+  assert.ok(peak < 1, `It peaks at ${peak}.`);
+});
+
+play("a pluck under a touch at 2/3 rings with the multiples of 3", async (tab) => {
+  await click(tab, await onFifthString(tab, 2 / 3));
+  await expectPitches(tab, await onset(tab), { loud: [330, 660], quiet: [110, 220, 440, 550] });
+});
+
+play("a touch between nodes is a thud, which the room answers, and then silence", async (tab) => {
+  const between = await onFifthString(tab, 0.54);
+  await click(tab, between);
+  const start = await onset(tab);
+  const answer = await listen(tab, start, 0.4, 0.6);
+  assert.ok(answer.isStereo && answer.peak < 0.02, `The room is at ${answer.peak}.`);
+  const silence = await listen(tab, start, 2.2, 2.4);
+  assert.ok(silence.peak < 1e-6, `It still rings at ${silence.peak}.`);
+
+  // Chromium's limiter fades in as it starts, so it's a second thud that shows its true level.
+  const quietUntil = await now(tab);
+  await click(tab, between);
+  const thud = await listen(tab, await onset(tab, quietUntil), 0, 0.1);
+  assert.ok(thud.peak > 0.05, `The thud peaks at ${thud.peak}.`);
+});
+
+play("a slide is heard, though it has no pluck of its own", async (tab) => {
+  const [from, to] = [await onFifthString(tab, 2 / 3), await onFifthString(tab, 1 / 2)];
+  await tab.press("p");
+  await tab.mouse("mousePressed", from);
+  const start = await onset(tab);
+  await tab.mouse("mouseMoved", to);
+  await expectPitches(tab, start, { loud: [220], quiet: [110, 165] });
+});
+
+play("a note wakes the sound after the browser has suspended it", async (tab) => {
+  await tab.press("5");
+  await onset(tab);
+  await tab.evaluate("ear.context.suspend()");
+  await tab.press("7");
+  await expectPitches(tab, await now(tab), { loud: [146.67], quiet: [165] });
+});
