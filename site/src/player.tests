@@ -95,3 +95,37 @@ test "a finger lifts when the window is left, and a right click puts none down" 
   point(tab, 6, 0.5)
   expect heard() == ["pluck 4 at 1/2"]
 }
+
+test "a mouse has a node within 0.8% of the string, whether it hovers, clicks or drags" {
+  tab = open_tab("/")
+  for fraction in [0.491, 0.493, 0.507, 0.509] {
+    point(tab, 4, fraction)
+    tab.press("1")
+    click_string(tab, 4, fraction)
+  }
+
+  expect heard() == [
+    "pluck 1 muted", "pluck 4 muted", "pluck 1 at 1/2", "pluck 4 at 1/2", "pluck 1 at 1/2",
+    "pluck 4 at 1/2", "pluck 1 muted", "pluck 4 muted",
+  ]
+  tab.pointer_down()
+  for fraction in [0.507, 0.493, 0.491] { point(tab, 4, fraction) }
+  expect heard()[8..] == ["pluck 4 muted", "pluck 4 at 1/2", "move 4 muted"]
+}
+
+test "a finger has a node within 1.5% of the string, whether it taps or drags" {
+  tab = open_tab("/")
+  for fraction in [0.484, 0.486, 0.514, 0.516] {
+    tab.finger_down(css("#qin"), x_at(fraction), y_of(4))
+    tab.finger_up()
+  }
+
+  expect heard() == ["pluck 4 muted", "pluck 4 at 1/2", "pluck 4 at 1/2", "pluck 4 muted"]
+  tab.finger_down(css("#qin"), x_at(0.514), y_of(4))
+  tab.finger_move(css("#qin"), x_at(0.486), y_of(4))
+  expect heard()[4..] == ["pluck 4 at 1/2"]
+
+  // A finger slides in eight moves, and each that's out of reach damps the string again.
+  tab.finger_move(css("#qin"), x_at(0.484), y_of(4))
+  expect Set.of(heard()[5..]) == Set.of(["move 4 muted"])
+}

@@ -1,5 +1,6 @@
 // Where things are in the drawing of the qin. It lies as it does before a player, with the bridge
 // at the right and the dots along the far side.
+import ./fingering { Pointer }
 import ./hands { Aim }
 import ./motion { Motion }
 import ./pitch { StringNumber, string_count }
@@ -51,17 +52,15 @@ pub fn Board.lay_flat(self, right: F64, down: F64) -> (F64, F64) {
   }
 }
 
-// A fingertip on glass is less exact than a mouse, so it finds a node from further off.
-const mouse_reach = 680
-const finger_reach = 1250
+pub fn Board.aim(self, x: F64, y: F64, pointer: Pointer) -> Aim {
+  claim result.pointer == pointer
 
-pub fn Board.aim(self, x: F64, y: F64, is_finger: Bool) -> Aim {
   along = (@bridge_x - x) / (@bridge_x - @nut_x) * F64(string_length)
   across = 4.0 + (y - middle_y) / @string_gap(x.clamp(@nut_x, @bridge_x))
   Aim {
     string: across.round().to_int_clamped(1, string_count),
     position: along.round().to_int_clamped(1, string_length),
-    reach: if is_finger { finger_reach } else { mouse_reach },
+    pointer,
   }
 }
 

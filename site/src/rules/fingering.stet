@@ -11,16 +11,42 @@ pub data Fingering { string: StringNumber, contact: Contact }
 // The qin's three colors of sound, and the thud of a touch that misses.
 pub type Color = open | harmonic | pressed | dull
 
-pub fn light_touch(position: Position, reach: Size) -> Contact {
-  claim match result {
-    :node(found) => every node: Node {
-      distance(found, position) <= min(reach, distance(node, position))
-    }
-    :between(_) => every node: Node { distance(node, position) > reach }
+// A fingertip on glass is less exact than a mouse, so it finds a node from further off.
+pub table Pointer | reach: Size {
+  mouse           | 672
+  finger          | 1260
+}
+
+pub fn light_touch(position: Position, pointer: Pointer) -> Contact {
+  claim is_light_touch(result, position, pointer)
+
+  if node_near(position, pointer.reach) is some(node) { :node(node) } else { :between(position) }
+}
+
+// A light touch lands on the nearest node if one is within reach, and is otherwise between them.
+pub spec fn is_light_touch(contact: Contact, position: Position, pointer: Pointer) -> Bool {
+  match contact {
+    :node(found) => is_within_reach(found, position, pointer)
+      and every node: Node { distance(found, position) <= distance(node, position) }
+    :between(place) => place == position
+      and every node: Node { not is_within_reach(node, position, pointer) }
     :open | :pressed(_) => false
   }
+}
 
-  if node_near(position, reach) is some(node) { :node(node) } else { :between(position) }
+// These are README.md's figures, 0.8% of the string and 1.5%, and not the table's.
+spec fn is_within_reach(node: Node, position: Position, pointer: Pointer) -> Bool {
+  thousandths = if pointer == :finger { 15 } else { 8 }
+  (position * node.denominator - string_length * node.numerator).abs() * 1000
+    <= thousandths * string_length * node.denominator
+}
+
+// However close two nodes are, a mouse can miss them both.
+pub proof fn halfway_is_muted(left: Node, right: Node) {
+  require left.position() < right.position()
+  require every node: Node { not (left.position() < node.position() < right.position()) }
+
+  claim light_touch((left.position() + right.position()) / 2, :mouse) is :between(_)
 }
 
 pub fn Contact.color(self) -> Color {

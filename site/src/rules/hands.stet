@@ -1,5 +1,5 @@
 // Turns what the pointers and the keys do into gestures on the strings.
-import ./fingering { Contact, Fingering, light_touch }
+import ./fingering { Contact, Fingering, Pointer, light_touch }
 import ./pitch { StringNumber }
 import ./places { Position, hui_count, hui_position, string_length }
 import ./vibration { Gesture }
@@ -7,8 +7,8 @@ import ./ways { left_hand_limit }
 
 pub type Mode = touch | press
 
-// The string that's nearest a pointer, where along it the pointer is, and how wide the pointer is.
-pub data Aim { string: StringNumber, position: Position, reach: Size }
+// The string that's nearest a pointer, where along it the pointer is, and what kind it is.
+pub data Aim { string: StringNumber, position: Position, pointer: Pointer }
 
 pub type Direction = toward_bridge | toward_nut
 
@@ -26,7 +26,7 @@ pub fn Hands.new() -> Hands { Hands {} }
 fn Hands.contact_at(self, aim: Aim) -> Contact {
   if not (left_hand_limit <= aim.position < string_length) { return :open }
   match @mode {
-    :touch => light_touch(aim.position, aim.reach)
+    :touch => light_touch(aim.position, aim.pointer)
     :press => :pressed(aim.position)
   }
 }
@@ -64,49 +64,49 @@ pub fn Hands.step(edit self, direction: Direction) {
     (some(from), :toward_bridge) => dots.last_where(dot => dot < from)
   }
 
-  if next is some(position) { @poised = Aim { string: 1, position, reach: 0 } }
+  if next is some(position) { @poised = Aim { string: 1, position, pointer: :mouse } }
 }
 
-pub fn Hands.put_down(edit self, pointer: Int, aim: Aim) -> Gesture {
-  @place(pointer, Fingering { string: aim.string, contact: @contact_at(aim) }, is_new_note: true)
+pub fn Hands.put_down(edit self, id: Int, aim: Aim) -> Gesture {
+  @place(id, Fingering { string: aim.string, contact: @contact_at(aim) }, is_new_note: true)
 }
 
-pub fn Hands.drag(edit self, pointer: Int, aim: Aim) -> List<Gesture> {
-  held = copy (@fingers.get(pointer) else return [])
+pub fn Hands.drag(edit self, id: Int, aim: Aim) -> List<Gesture> {
+  held = copy (@fingers.get(id) else return [])
   position = max(aim.position, left_hand_limit)
   contact: Contact = match held.contact {
     :open => :open
-    :node(_) | :between(_) => light_touch(position, aim.reach)
+    :node(_) | :between(_) => light_touch(position, aim.pointer)
     :pressed(_) => :pressed(position)
   }
 
   // A pressing finger stays on its string, so that a slide or a vibrato needn't be straight.
   if held.string == aim.string or contact is :pressed(_) {
     if contact == held.contact { return [] }
-    return [@place(pointer, Fingering { ..held, contact }, is_new_note: contact is :node(_))]
+    return [@place(id, Fingering { ..held, contact }, is_new_note: contact is :node(_))]
   }
 
   // A quick sweep can pass several strings between one event and the next.
   var gestures = List<Gesture>(), string: Int = held.string
   while string != aim.string {
     string += if string < aim.string { 1 } else { -1 }
-    gestures.push(@place(pointer, Fingering { string, contact }, is_new_note: true))
+    gestures.push(@place(id, Fingering { string, contact }, is_new_note: true))
   }
 
   gestures
 }
 
-fn Hands.place(edit self, pointer: Int, finger: Fingering, is_new_note: Bool) -> Gesture {
-  @fingers[pointer] = finger
+fn Hands.place(edit self, id: Int, finger: Fingering, is_new_note: Bool) -> Gesture {
+  @fingers[id] = finger
   if finger.contact == :open { return @pluck(finger.string) }
 
   // The newest finger on a string takes it over.
-  @fingers.retain((id, other) => id == pointer or not is_holding(other, finger.string))
+  @fingers.retain((other_id, other) => other_id == id or not is_holding(other, finger.string))
   Gesture { fingering: finger, is_plucked: is_new_note and @plucks_on_click }
 }
 
 // The note rings on, so that a quick click is enough to play it.
-pub fn Hands.lift(edit self, pointer: Int) { @fingers.retain((id, _) => id != pointer) }
+pub fn Hands.lift(edit self, id: Int) { @fingers.retain((other_id, _) => other_id != id) }
 
 pub fn Hands.lift_all(edit self) {
   @fingers = Map()

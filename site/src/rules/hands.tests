@@ -50,7 +50,7 @@ test "stepping stops at the last dot" {
 
 test "a step from just beside a dot goes on to the next one" {
   var hands = Hands()
-  hands.hover(Aim { string: 3, position: 41_800, reach: 600 })
+  hands.hover(Aim { string: 3, position: 41_800, pointer: :mouse })
   hands.step(:toward_nut)
   expect hands.hovering() == :node(hui_node(8))
 }

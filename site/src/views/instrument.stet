@@ -22,7 +22,7 @@ pub view Instrument() {
 
   fn aim_of(event: PointerEvent) -> Aim {
     (x, y) = @board.lay_flat(event.x / event.width, event.y / event.height)
-    @board.aim(x, y, is_finger: event.touch)
+    @board.aim(x, y, if event.touch { :finger } else { :mouse })
   }
 
   fn put_down(event: PointerEvent) {
