@@ -1,5 +1,5 @@
 // Turns what the pointers and the keys do into gestures on the strings.
-import ./fingering { Contact, Fingering, Pointer, light_touch }
+import ./fingering { Contact, Fingering, Pointer, is_light_touch, light_touch }
 import ./pitch { StringNumber }
 import ./places { Position, hui_count, hui_position, string_length }
 import ./vibration { Gesture }
@@ -20,8 +20,33 @@ pub type Hands {
   pub readonly fingers: Map<Int, Fingering> = Map(),
   poised: Aim? = none,
 }
+  // A string never has two fingers of the left hand on it.
+  claim every id, finger in @fingers {
+    every other_id, other in @fingers {
+      id == other_id or finger.contact == :open or not is_holding(other, finger.string)
+    }
+  }
 
 pub fn Hands.new() -> Hands { Hands {} }
+
+// What a hand does where it's aimed. The first tenth of a string is for plucking, as is the nut.
+spec fn is_made_at(contact: Contact, aim: Aim, mode: Mode) -> Bool {
+  if aim.position * 10 < string_length or aim.position == string_length { return contact == :open }
+  match mode {
+    :touch => is_light_touch(contact, aim.position, aim.pointer)
+    :press => contact == :pressed(aim.position)
+  }
+}
+
+// A finger that's dragged goes on touching, pressing or plucking, as it began.
+spec fn is_dragged_to(contact: Contact, aim: Aim, before: Contact) -> Bool {
+  position = max(aim.position, string_length / 10)
+  match before {
+    :open => contact == :open
+    :node(_) | :between(_) => is_light_touch(contact, position, aim.pointer)
+    :pressed(_) => contact == :pressed(position)
+  }
+}
 
 fn Hands.contact_at(self, aim: Aim) -> Contact {
   if not (left_hand_limit <= aim.position < string_length) { return :open }
@@ -33,6 +58,12 @@ fn Hands.contact_at(self, aim: Aim) -> Contact {
 
 // A hand that has come down on one string leaves the others open.
 pub fn Hands.hovering(self) -> Contact {
+  claim if @poised is some(aim) and @fingers.is_empty() {
+    is_made_at(result, aim, @mode)
+  } else {
+    result == :open
+  }
+
   if @poised is some(aim) and @fingers.is_empty() { @contact_at(aim) } else { :open }
 }
 
@@ -50,6 +81,16 @@ fn is_holding(finger: Fingering, string: StringNumber) -> Bool {
 }
 
 pub fn Hands.pluck(self, string: StringNumber) -> Gesture {
+  // It meets the finger that's on that string, or else the hovering hand.
+  claim result.is_plucked and result.fingering.string == string
+  claim every _, finger in @fingers {
+    if is_holding(finger, string) { result.fingering == finger }
+  }
+
+  claim if every _, finger in @fingers { not is_holding(finger, string) } {
+    result.fingering.contact == @hovering()
+  }
+
   Gesture { fingering: @fingering_of(string), is_plucked: true }
 }
 
@@ -68,10 +109,34 @@ pub fn Hands.step(edit self, direction: Direction) {
 }
 
 pub fn Hands.put_down(edit self, id: Int, aim: Aim) -> Gesture {
+  claim @fingers.get(id) is some(finger)
+    and finger.string == aim.string
+    and is_made_at(finger.contact, aim, old @mode)
+    and result
+      == if finger.contact == :open {
+        @pluck(aim.string)
+      } else {
+        Gesture { fingering: finger, is_plucked: @plucks_on_click }
+      }
+
   @place(id, Fingering { string: aim.string, contact: @contact_at(aim) }, is_new_note: true)
 }
 
 pub fn Hands.drag(edit self, id: Int, aim: Aim) -> List<Gesture> {
+  claim match (old @fingers).get(id) {
+    none => result.is_empty() and identical(self, old self)
+    some(before) => @fingers.get(id) is some(finger)
+      and is_dragged_to(finger.contact, aim, before.contact)
+      and finger.string == (if before.contact is :pressed(_) { before.string } else { aim.string })
+  }
+
+  // Each move is heard, and all that's heard of the left hand is where it now is.
+  claim result.is_empty() == (@fingers.get(id) == (old @fingers).get(id))
+  claim if @fingers.get(id) is some(finger) and finger.contact != :open {
+    (every gesture in result { gesture.fingering.contact == finger.contact })
+      and (result.is_empty() or result[result.size - 1].fingering == finger)
+  }
+
   held = copy (@fingers.get(id) else return [])
   position = max(aim.position, left_hand_limit)
   contact: Contact = match held.contact {
@@ -89,6 +154,8 @@ pub fn Hands.drag(edit self, id: Int, aim: Aim) -> List<Gesture> {
   // A quick sweep can pass several strings between one event and the next.
   var gestures = List<Gesture>(), string: Int = held.string
   while string != aim.string {
+    invariant contact == :open or every gesture in gestures { gesture.fingering.contact == contact }
+
     string += if string < aim.string { 1 } else { -1 }
     gestures.push(@place(id, Fingering { string, contact }, is_new_note: true))
   }
@@ -106,7 +173,13 @@ fn Hands.place(edit self, id: Int, finger: Fingering, is_new_note: Bool) -> Gest
 }
 
 // The note rings on, so that a quick click is enough to play it.
-pub fn Hands.lift(edit self, id: Int) { @fingers.retain((other_id, _) => other_id != id) }
+pub fn Hands.lift(edit self, id: Int) {
+  claim every other: Int {
+    @fingers.get(other) == if other == id { none } else { (old @fingers).get(other) }
+  }
+
+  @fingers.retain((other_id, _) => other_id != id)
+}
 
 pub fn Hands.lift_all(edit self) {
   @fingers = Map()
