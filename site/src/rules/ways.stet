@@ -3,7 +3,7 @@ import ./fingering { Fingering, marked_harmonic, open_string }
 import ./pitch {
   Note, StringNumber, cent, harmonic_interval, open_pitch, ratio_of, semitone, string_count,
 }
-import ./places { Hui, Position, hui_count, hui_node, string_length }
+import ./places { Hui, Node, Position, hui_count, hui_node, string_length }
 
 // How many cents a fingering may be from a note. At 50, one pitch could count as two notes.
 pub type Tolerance = Int where 1 <= it <= 49
@@ -25,8 +25,15 @@ pub fn ways_to_play(note: Note, tolerance: Tolerance) -> List<Fingering> {
     }
   }
 
+  // No other touch is offered, even where it would ring at the right pitch.
+  claim every way in result {
+    if way.contact is :node(node) { has_dot(node) }
+  }
+
   // A learner is never sent to a place where the note would be muted.
   claim every way in result { way.contact is not :between(_) }
+
+  claim has_no_repeats(result)
 
   open_ways(note, tolerance) + harmonic_ways(note, tolerance) + pressed_ways(note)
 }
@@ -39,11 +46,28 @@ spec fn hui_pitch(string: StringNumber, hui: Hui) -> Int {
   open_pitch(string) + harmonic_interval(hui_node(hui).denominator)
 }
 
+// The dots are at the halves, thirds, quarters, fifths and sixths, and the two outer eighths.
+spec fn has_dot(node: Node) -> Bool {
+  node.denominator <= 6 or (node.denominator == 8 and node.numerator is 1 | 7)
+}
+
+// So the claims about every hui are about every place that has a dot.
+pub proof fn every_dot_is_numbered(node: Node) {
+  claim has_dot(node) == any hui: Hui { hui_node(hui) == node }
+}
+
+spec fn has_no_repeats(ways: [Fingering]) -> Bool {
+  every later in 0..ways.size {
+    every earlier in 0..later { ways[earlier] != ways[later] }
+  }
+}
+
 pub fn is_in_tune(fingering: Fingering, note: Note, tolerance: Tolerance) -> Bool {
   fingering.pitch() is some(pitch) and (pitch - note * semitone).abs() <= tolerance * cent
 }
 
 fn open_ways(note: Note, tolerance: Tolerance) -> List<Fingering> {
+  claim has_no_repeats(result)
   claim every way in result { way.contact is :open and is_in_tune(way, note, tolerance) }
   claim every string: StringNumber {
     if is_in_tune(open_string(string), note, tolerance) { result.has(open_string(string)) }
@@ -59,7 +83,11 @@ fn open_ways(note: Note, tolerance: Tolerance) -> List<Fingering> {
 }
 
 fn harmonic_ways(note: Note, tolerance: Tolerance) -> List<Fingering> {
-  claim every way in result { way.contact is :node(_) and is_in_tune(way, note, tolerance) }
+  claim has_no_repeats(result)
+  claim every way in result {
+    way.contact is :node(node) and has_dot(node) and is_in_tune(way, note, tolerance)
+  }
+
   claim every string: StringNumber { has_harmonics(result, string, hui_count, note, tolerance) }
 
   var ways = List<Fingering>()
@@ -67,6 +95,8 @@ fn harmonic_ways(note: Note, tolerance: Tolerance) -> List<Fingering> {
     for hui in 1..=hui_count {
       invariant every done in 1..string { has_harmonics(ways, done, hui_count, note, tolerance) }
       invariant has_harmonics(ways, string, hui - 1, note, tolerance)
+      invariant has_no_repeats(ways)
+      invariant every way in ways { comes_before(way, string, hui) }
 
       way = marked_harmonic(string, hui)
       if is_in_tune(way, note, tolerance) { ways.push(way) }
@@ -74,6 +104,12 @@ fn harmonic_ways(note: Note, tolerance: Tolerance) -> List<Fingering> {
   }
 
   ways
+}
+
+spec fn comes_before(way: Fingering, string: StringNumber, hui: Int) -> Bool {
+  way.string < string
+    or (way.string == string
+      and every later: Hui { later < hui or way != marked_harmonic(string, later) })
 }
 
 // Whether `ways` has each of a string's harmonics that's in tune, as far as the dot `last`.
@@ -93,6 +129,7 @@ spec fn has_harmonics(
 
 // The qin has no frets, so a pressed note can be exactly in tune, whatever the tolerance.
 fn pressed_ways(note: Note) -> List<Fingering> {
+  claim has_no_repeats(result)
   claim every way in result { way.contact is :pressed(_) }
 
   var ways = List<Fingering>()
