@@ -1,7 +1,8 @@
 // The different ways to play one note.
 import ./fingering { Fingering, marked_harmonic, open_string }
 import ./pitch {
-  Note, StringNumber, cent, harmonic_interval, open_pitch, ratio_of, semitone, string_count,
+  Note, StringNumber, cent, harmonic_interval, highest_note, lowest_note, open_pitch, ratio_of,
+  semitone, string_count,
 }
 import ./places { Hui, Node, Position, hui_count, hui_node, string_length }
 
@@ -30,6 +31,15 @@ pub fn ways_to_play(note: Note, tolerance: Tolerance) -> List<Fingering> {
     if way.contact is :node(node) { has_dot(node) }
   }
 
+  // Each string that can be pressed for the note is offered, at one place, which is in tune.
+  claim every string: StringNumber {
+    result.count(way => is_press_on(way, string)) == if can_press(string, note) { 1 } else { 0 }
+  }
+
+  claim every way in result {
+    if way.contact is :pressed(position) { is_place_for(note, way.string, position) }
+  }
+
   // A learner is never sent to a place where the note would be muted.
   claim every way in result { way.contact is not :between(_) }
 
@@ -54,6 +64,35 @@ spec fn has_dot(node: Node) -> Bool {
 // So the claims about every hui are about every place that has a dot.
 pub proof fn every_dot_is_numbered(node: Node) {
   claim has_dot(node) == any hui: Hui { hui_node(hui) == node }
+}
+
+spec fn is_press_on(way: Fingering, string: StringNumber) -> Bool {
+  way.string == string and way.contact is :pressed(_)
+}
+
+// A string plays from a semitone above its own note up to the last one that leaves a tenth of it.
+spec fn can_press(string: StringNumber, note: Note) -> Bool {
+  1 <= note - [36, 38, 41, 43, 45, 48, 50][string - 1] <= 39
+}
+
+// Whether the left hand can press there, and the frequency is then within one part in 10,000 of the
+// note's, which is under a fifth of a cent. This shares no table with the code.
+spec fn is_place_for(note: Note, string: StringNumber, position: Position) -> Bool {
+  // Both frequencies are in units of 55 Hz / 81,000,000.
+  open = [48, 54, 64, 72, 81, 96, 108][string - 1] * 2_000_000
+  wanted = 81 * semitone_ratio((note - 33) % 12) * [1, 2, 4, 8, 16][(note - 33) / 12]
+  string_length <= position * 10 < string_length * 10
+    and (open * string_length - wanted * position).abs() * 10_000 <= wanted * position
+}
+
+// The powers of the twelfth root of 2, in millionths.
+spec fn semitone_ratio(semitones: Int) -> Int {
+  require 0 <= semitones < 12
+
+  [
+    1_000_000, 1_059_463, 1_122_462, 1_189_207, 1_259_921, 1_334_840, 1_414_214, 1_498_307,
+    1_587_401, 1_681_793, 1_781_797, 1_887_749,
+  ][semitones]
 }
 
 spec fn has_no_repeats(ways: [Fingering]) -> Bool {
@@ -130,10 +169,21 @@ spec fn has_harmonics(
 // The qin has no frets, so a pressed note can be exactly in tune, whatever the tolerance.
 fn pressed_ways(note: Note) -> List<Fingering> {
   claim has_no_repeats(result)
-  claim every way in result { way.contact is :pressed(_) }
+  claim every way in result {
+    way.contact is :pressed(position) and is_place_for(note, way.string, position)
+  }
+
+  claim every string: StringNumber {
+    result.count(way => is_press_on(way, string)) == if can_press(string, note) { 1 } else { 0 }
+  }
 
   var ways = List<Fingering>()
   for string in 1..=string_count {
+    invariant every other: StringNumber {
+      ways.count(way => is_press_on(way, other))
+        == if other < string and can_press(other, note) { 1 } else { 0 }
+    }
+
     if place_to_press(string, note) is some(position) {
       ways.push(Fingering { string, contact: :pressed(position) })
     }
@@ -144,6 +194,22 @@ fn pressed_ways(note: Note) -> List<Fingering> {
 
 // It's none if the note is the string's own or lower, or is too high for the left hand.
 pub fn place_to_press(string: StringNumber, note: Note) -> Position? {
+  claim (result is not none) == can_press(string, note)
+  claim if result is some(position) { is_place_for(note, string, position) }
+
+  places_to_press[string - 1][note - lowest_note]
+}
+
+// The build works these out, since a proof can read a constant but can't follow a power of 2.
+const places_to_press: List<List<Position?>> = List.filled_by(
+  string_count,
+  index => List.filled_by(
+    highest_note - lowest_note + 1,
+    step => measure_place(index + 1, lowest_note + step),
+  ),
+)
+
+fn measure_place(string: StringNumber, note: Note) -> Position? {
   interval = note * semitone - open_pitch(string)
   if interval < semitone / 2 { return none }
   length = (F64(string_length) / ratio_of(interval)).round()

@@ -54,3 +54,13 @@ expect names(ways_to_play(48, 25))
 // The lowest string is 6 cents flat, and no string is below it to press.
 expect ways_to_play(36, 5).is_empty()
 expect names(ways_to_play(86, 25)) == ["7 at 1/8", "7 at 7/8", "6 pressed", "7 pressed"]
+
+test "each string is pressed for every note from a semitone up, until a tenth of it is left" {
+  for index, ratio in [48.0, 54.0, 64.0, 72.0, 81.0, 96.0, 108.0] {
+    for note in lowest_note..=highest_note {
+      left = 110.0 * ratio / 81.0 / (440.0 * 2.0.pow(F64(note - 69) / 12.0))
+      listed = names(ways_to_play(note, 1)).count(name => name == "{index + 1} pressed")
+      expect listed == if 0.1 <= left <= 0.97 { 1 } else { 0 }
+    }
+  }
+}
