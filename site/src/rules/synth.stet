@@ -50,19 +50,21 @@ fn Voice.add_to(edit self, edit mix: [F64], sample_rate: F64) {
   @fundamental += (@vibration.fundamental() - @fundamental) * (1.0 - (-seconds / glide_time).exp())
   for index, edit wave in @waves {
     frequency = @fundamental * F64(index + 1)
-
-    // A wave above half the sample rate would be heard as a lower one, out of tune.
     is_audible = frequency < sample_rate / 2.0
     amplitude = if is_audible { @vibration.level(index + 1) * body_gain(frequency) } else { 0.0 }
-    wave.add_to(edit mix, tau * frequency / sample_rate, amplitude)
+    wave.add_to(edit mix, frequency, sample_rate, amplitude)
   }
 
   @vibration.advance(seconds)
 }
 
 // The amplitude moves to its new value over the block, since a jump would click.
-fn Wave.add_to(edit self, edit mix: [F64], step: F64, amplitude: F64) {
+fn Wave.add_to(edit self, edit mix: [F64], frequency: F64, sample_rate: F64, amplitude: F64) {
+  // A wave above half the sample rate would be heard as a lower one, out of tune.
+  proved require amplitude == 0.0 or frequency < sample_rate / 2.0
+
   if amplitude == 0.0 and @amplitude == 0.0 { return }
+  step = tau * frequency / sample_rate
 
   // Each sample of a sine follows from the two before it, which is far cheaper than calling `sin`.
   factor = 2.0 * step.cos()

@@ -91,3 +91,55 @@ test "all seven strings at once don't overload the output" {
   for string in 1..=7 { synth.play(pluck(string, contact)) }
   expect 0.2 < peak(record(edit synth, 0.2)) < 0.8
 }
+
+// This note's sixth harmonic is the first that's too high. The false pitches would fall midway
+// between the true ones, which are then too far off to blur into them.
+test "a harmonic above half the sample rate doesn't come back as a lower pitch" {
+  var synth = Synth(test_rate)
+  synth.play(pluck(7, :pressed(8_855)))
+  samples = record(edit synth, 0.1)
+  fundamental = 110.0 * 4.0 / 3.0 * 84_000.0 / 8_855.0
+  expect strength(samples, 5.0 * fundamental) > 0.0001
+  for harmonic in 6..=9 {
+    expect strength(samples, test_rate - F64(harmonic) * fundamental) < 0.000001
+  }
+}
+
+// One note, a sample at a time, with `sin`. It takes from the code the harmonics' levels, the
+// body's tone and the phases at the start.
+fn plain_samples(gesture: Gesture, rate: F64, blocks: Int) -> List<F64> {
+  var vibration = Vibration(gesture.fingering.string)
+  vibration.play(gesture)
+  phases = Voice(gesture.fingering.string).waves.map(wave => wave.phase)
+  var sums = List.filled(blocks * 128, 0.0), amplitudes = List.filled(harmonic_count, 0.0)
+  for block in 0..blocks {
+    for index, edit amplitude in amplitudes {
+      frequency = vibration.fundamental() * F64(index + 1)
+      if 2.0 * frequency >= rate { continue }
+      next = vibration.level(index + 1) * body_gain(frequency)
+      for step in 0..128 {
+        time = F64(block * 128 + step) / rate
+        gain = amplitude + (next - amplitude) * F64(step + 1) / 128.0
+        sums[block * 128 + step] += gain * (phases[index] + tau * frequency * time).sin()
+      }
+
+      amplitude = next
+    }
+
+    vibration.advance(128.0 / rate)
+  }
+
+  sums.map(sum => (0.05 * sum).tanh())
+}
+
+test "a note is the sum of its harmonics under half the sample rate" (fingering: Fingering) {
+  gesture = Gesture { fingering, is_plucked: true }
+  for rate in [8_000.0, 44_100.0, 48_000.0] {
+    var synth = Synth(rate)
+    synth.play(gesture)
+    samples = record(edit synth, 500.0 / rate)
+    for index, sample in plain_samples(gesture, rate, blocks: 4) {
+      expect samples[index].is_near(sample, 1e-7)
+    }
+  }
+}
