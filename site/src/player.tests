@@ -129,3 +129,16 @@ test "a finger has a node within 1.5% of the string, whether it taps or drags" {
   tab.finger_move(css("#qin"), x_at(0.484), y_of(4))
   expect Set.of(heard()[5..]) == Set.of(["move 4 muted"])
 }
+
+test "a string that's still ringing after the tab was hidden can be muted" {
+  tab = open_tab("/")
+  tab.click("A click also plucks")
+  tab.press("1")
+  wait(50ms)
+  tab.hide()
+  wait(6s)
+  tab.show()
+  wait(50ms)
+  click_string(tab, 1, 0.54)
+  expect heard() == ["pluck 1 open", "move 1 muted"]
+}

@@ -13,13 +13,14 @@ pub type Harmonic = Int where 1 <= it <= harmonic_count
 pub data Gesture { fingering: Fingering, is_plucked: Bool }
 
 // A harmonic that a finger has caught goes on dying away after the finger lifts. So the briefest
-// tap gives as clean a note as a long touch.
+// tap gives as clean a note as a long touch. A string is loudest for a moment after the pluck, and
+// `attack` is how many nepers of that it has yet to lose.
 pub type Vibration {
   pub readonly string: StringNumber,
   pub readonly length: Position = string_length,
   levels: [F64; harmonic_count] = [0.0; harmonic_count],
   is_damped: [Bool; harmonic_count] = [false; harmonic_count],
-  age: F64 = 0.0,
+  attack: F64 = 0.0,
 }
 
 pub fn Vibration.new(string: StringNumber) -> Vibration { Vibration { string } }
@@ -81,7 +82,7 @@ fn Vibration.pluck(edit self, contact: Contact) {
   @is_damped = [false; harmonic_count]
   @place_finger(contact)
   @levels = plucked_levels(contact)
-  @age = 0.0
+  @attack = 0.5
 }
 
 fn Vibration.place_finger(edit self, contact: Contact) {
@@ -117,17 +118,19 @@ const finger_decay = 35.0
 
 pub fn Vibration.advance(edit self, seconds: F64) {
   fundamental = @fundamental()
+  attack_left = @attack * (-seconds / 0.25).exp()
 
-  // A string is loudest for a moment after the pluck, and a finger is a softer end than the nut.
-  shared_decay = 2.0 * (-@age / 0.25).exp() + if @length < string_length { 0.55 } else { 0.35 }
+  // A finger is a softer end than the nut.
+  end_decay = if @length < string_length { 0.55 } else { 0.35 }
+  free_loss = @attack - attack_left + end_decay * seconds
   for index in 0..harmonic_count {
     if @levels[index] == 0.0 { continue }
-    decay = if @is_damped[index] { finger_decay } else { shared_decay }
-    level = @levels[index] * (-(decay + air_decay(fundamental * F64(index + 1))) * seconds).exp()
+    loss = if @is_damped[index] { finger_decay * seconds } else { free_loss }
+    level = @levels[index] * (-loss - air_decay(fundamental * F64(index + 1)) * seconds).exp()
     @levels[index] = if level < quietest_level { 0.0 } else { level }
   }
 
-  @age += seconds
+  @attack = attack_left
 }
 
 // High harmonics fade sooner, so a note mellows as it rings.

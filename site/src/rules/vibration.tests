@@ -67,3 +67,14 @@ test "whatever is played, the string comes to rest" (gestures: List<Gesture>) {
   for _ in 0..25 { vibration.advance(1.0) }
   expect not vibration.is_moving()
 }
+
+test "a string fades as much in one long step as in many short ones" {
+  var at_once = plucked(each(Contact.open, :node(hui_node(7)), :pressed(56_000)))
+  var by_blocks = copy at_once
+  at_once.advance(4.0)
+  for _ in 0..1500 { by_blocks.advance(128.0 / 48_000.0) }
+  expect by_blocks.is_moving()
+  for harmonic in 1..=harmonic_count {
+    expect at_once.level(harmonic).is_near(by_blocks.level(harmonic), 0.001)
+  }
+}
