@@ -1,9 +1,10 @@
 // One string's motion, as the level of each of its harmonics. Both the sound and the picture are
 // made from this.
 import math { pi }
+import ./decay { faded, has_faded, lost_attack }
 import ./fingering { Contact, Fingering, stopped_pitch }
-import ./pitch { StringNumber, hertz, interval_of }
-import ./places { Position, string_length }
+import ./pitch { StringNumber, hertz, interval_of, open_pitch, string_count }
+import ./places { Node, Position, finest_division, string_length }
 
 pub const harmonic_count = 40
 
@@ -13,8 +14,7 @@ pub type Harmonic = Int where 1 <= it <= harmonic_count
 pub data Gesture { fingering: Fingering, is_plucked: Bool }
 
 // A harmonic that a finger has caught goes on dying away after the finger lifts. So the briefest
-// tap gives as clean a note as a long touch. A string is loudest for a moment after the pluck, and
-// `attack` is how many nepers of that it has yet to lose.
+// tap gives as clean a note as a long touch. `attack` is what's left of the pluck's first loudness.
 pub type Vibration {
   pub readonly string: StringNumber,
   pub readonly length: Position = string_length,
@@ -22,6 +22,8 @@ pub type Vibration {
   is_damped: [Bool; harmonic_count] = [false; harmonic_count],
   attack: F64 = 0.0,
 }
+  claim every level in @levels { 0.0 <= level <= 1.25 }
+  claim 0.0 <= @attack <= 0.5
 
 pub fn Vibration.new(string: StringNumber) -> Vibration { Vibration { string } }
 
@@ -42,7 +44,14 @@ pub fn Vibration.pitch(self) -> Int? {
 }
 
 // The frequency of the first harmonic.
-pub fn Vibration.fundamental(self) -> F64 { hertz(stopped_pitch(@string, @length)) }
+pub fn Vibration.fundamental(self) -> F64 {
+  claim 60.0 <= result <= 1e8
+
+  open_frequencies[@string - 1] * F64(string_length) / F64(@length)
+}
+
+const open_frequencies: List<F64> =
+  List.filled_by(string_count, index => hertz(open_pitch(index + 1)))
 
 pub fn Vibration.play(edit self, gesture: Gesture) {
   // A touch at a node leaves the multiples of its denominator, out of all the harmonics if the
@@ -60,10 +69,37 @@ pub fn Vibration.play(edit self, gesture: Gesture) {
     every harmonic: Harmonic { not @favors(harmonic) }
   }
 
+  // An open or a pressed string is plucked with nothing damped.
+  claim if gesture.is_plucked and gesture.fingering.contact is :open | :pressed(_) {
+    every harmonic: Harmonic { @favors(harmonic) }
+  }
+
+  // A pluck gives each harmonic a level, and a full one to the harmonic that's heard as the note.
+  claim if gesture.is_plucked {
+    (every harmonic: Harmonic { @level(harmonic) >= 0.001 })
+      and (keynote(gesture.fingering.contact) is not some(note) or @level(note) >= 0.99)
+  }
+
+  // A finger by itself adds no sound, and frees no harmonic.
+  claim if not gesture.is_plucked {
+    every harmonic: Harmonic {
+      @level(harmonic) == (old self).level(harmonic)
+        and ((old self).favors(harmonic) or not @favors(harmonic))
+    }
+  }
+
   if gesture.is_plucked {
     @pluck(gesture.fingering.contact)
   } else {
     @place_finger(gesture.fingering.contact)
+  }
+}
+
+spec fn keynote(contact: Contact) -> Harmonic? {
+  match contact {
+    :open | :pressed(_) => 1
+    :node(node) => node.denominator
+    :between(_) => none
   }
 }
 
@@ -110,36 +146,72 @@ fn Vibration.place_finger(edit self, contact: Contact) {
 
 fn Vibration.mute(edit self) { @is_damped = [true; harmonic_count] }
 
-// Below this, which is 70 dB under a pluck, a harmonic counts as still.
-const quietest_level = 0.0003
-
-// Rates of decay are in nepers a second. This one takes off 30 dB in a tenth of a second.
-const finger_decay = 35.0
-
 pub fn Vibration.advance(edit self, seconds: F64) {
+  require 0.0 <= seconds <= 1e9
+
+  claim @string == old @string and @length == old @length
+  claim every harmonic: Harmonic { @favors(harmonic) == (old self).favors(harmonic) }
+  claim every harmonic: Harmonic {
+    has_faded(
+      @level(harmonic),
+      (old self).level(harmonic),
+      @favors(harmonic),
+      @fundamental() * F64(harmonic),
+      seconds,
+    )
+  }
+
   fundamental = @fundamental()
-  attack_left = @attack * (-seconds / 0.25).exp()
+  attack_loss = lost_attack(@attack, seconds)
 
   // A finger is a softer end than the nut.
   end_decay = if @length < string_length { 0.55 } else { 0.35 }
-  free_loss = @attack - attack_left + end_decay * seconds
+  shared_loss = attack_loss + end_decay * seconds
+  prove 0.0 <= shared_loss <= 2.6 * seconds + 1e-9
+  spec before = @levels
   for index in 0..harmonic_count {
-    if @levels[index] == 0.0 { continue }
-    loss = if @is_damped[index] { finger_decay * seconds } else { free_loss }
-    level = @levels[index] * (-loss - air_decay(fundamental * F64(index + 1)) * seconds).exp()
-    @levels[index] = if level < quietest_level { 0.0 } else { level }
+    invariant every later in index..harmonic_count { @levels[later] == before[later] }
+    invariant every done in 0..index {
+      has_faded(
+        @levels[done],
+        before[done],
+        not @is_damped[done],
+        fundamental * F64(done + 1),
+        seconds,
+      )
+    }
+
+    frequency = fundamental * F64(index + 1)
+    @levels[index] = faded(@levels[index], not @is_damped[index], frequency, seconds, shared_loss)
   }
 
-  @attack = attack_left
+  @attack -= attack_loss
 }
-
-// High harmonics fade sooner, so a note mellows as it rings.
-fn air_decay(frequency: F64) -> F64 { frequency / 1100.0 + (frequency / 1800.0).powi(2) }
 
 // The right hand plucks this fraction of the way from the bridge.
 const plucking_point = 0.068
 
+// The build works out each pluck, since a proof can read a constant but can't follow a sine.
+const open_pluck = measure_pluck(:open)
+const muted_pluck = measure_pluck(:between(1))
+
+const touched_plucks: List<[F64; harmonic_count]> = List.filled_by(
+  finest_division - 1,
+  index => measure_pluck(:node(Node { numerator: 1, denominator: index + 2 })),
+)
+
 fn plucked_levels(contact: Contact) -> [F64; harmonic_count] {
+  claim every level in result { 0.001 <= level <= 1.25 }
+  claim keynote(contact) is not some(note) or result[note - 1] >= 0.99
+
+  match contact {
+    :open | :pressed(_) => open_pluck
+    :node(node) => touched_plucks[node.denominator - 2]
+    :between(_) => muted_pluck
+  }
+}
+
+fn measure_pluck(contact: Contact) -> [F64; harmonic_count] {
   var levels = [0.0; harmonic_count]
   for index in 0..harmonic_count { levels[index] = plucked_level(index + 1, contact) }
   levels

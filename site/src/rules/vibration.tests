@@ -78,3 +78,14 @@ test "a string fades as much in one long step as in many short ones" {
     expect at_once.level(harmonic).is_near(by_blocks.level(harmonic), 0.001)
   }
 }
+
+// An open A loses half a neper of attack, 0.35 a second at its ends, and 0.104 to the air.
+test "after two seconds an open string has a quarter of its level, and a pressed one less" {
+  var open = plucked(:open, string: 5), pressed = plucked(:pressed(56_000), string: 5)
+  for _ in 0..200 {
+    open.advance(0.01)
+    pressed.advance(0.01)
+  }
+
+  expect open.level(1).is_near(0.245, 0.001) and pressed.level(1).is_near(0.147, 0.001)
+}
