@@ -68,3 +68,16 @@ test "an echo takes over from the study" {
   wait(5s)
   expect plucks() == ["pluck 2 open", "pluck 1 open", "pluck 2 open", "pluck 1 pressed 0.89"]
 }
+
+test "a note of the study that began while the tab was hidden is still ringing when it's back" {
+  tab = open_tab("/")
+  tab.set_frame_rate(4)
+  tab.click("Listen")
+  wait(600ms)
+  tab.hide()
+  wait(15s)
+  tab.show()
+  expect heard().last() == "move 7 pressed 0.75"
+  wait(300ms)
+  expect tab.count(css(`[data-string="7"].moving`)) == 1
+}

@@ -7,6 +7,7 @@ import ./rules/vibration { Gesture }
 
 pub var motions: List<Motion> = List.filled_by(string_count, index => Motion(index + 1))
 
+var caught_up_at = Clock.monotonic()
 var latest_string: StringNumber? = none
 
 // The string that was played last.
@@ -19,22 +20,27 @@ pub fn is_sounding(fingering: Fingering) -> Bool {
 
 // Returns whether there was anything to hear.
 pub fn play(gesture: Gesture) -> Bool {
+  catch_up()
   if not @motions[gesture.fingering.string - 1].play(gesture) { return false }
   @latest_string = gesture.fingering.string
   Speaker.play(gesture)
   true
 }
 
+// The sound goes on fading while a hidden tab gets no frames, and a piece goes on playing there. So
+// the strings are brought up to the present before each gesture, as well as for each frame.
+fn catch_up() {
+  now = Clock.monotonic()
+  seconds = (now - @caught_up_at).float_seconds()
+  for edit motion in @motions { motion.advance(seconds) }
+  @caught_up_at = now
+}
+
 task animate {
   run while @motions.any(motion => motion.is_moving())
 
-  var last_frame = await Window.next_frame()
   loop {
-    now = await Window.next_frame()
-
-    // The sound goes on fading while a hidden tab gets no frames, so a long gap counts in full.
-    seconds = (now - last_frame) / 1000.0
-    for edit motion in @motions { motion.advance(seconds) }
-    last_frame = now
+    _ = await Window.next_frame()
+    catch_up()
   }
 }
