@@ -2,11 +2,15 @@
 // beside this one hold the page's state.
 import ./keys
 import ./speaker { Speaker }
+import ./strings
 import ./views/controls { Controls }
 import ./views/instrument { Instrument }
 import ./views/masthead { Masthead }
 import ./views/readout { Readout }
 import ./views/ways { Ways }
+
+// Nothing is sounded without being drawn.
+claim never uses Speaker.play except [strings.play]
 
 with Speaker = speaker.WebAudio {}
 

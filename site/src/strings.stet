@@ -20,6 +20,11 @@ pub fn is_sounding(fingering: Fingering) -> Bool {
 
 // Returns whether there was anything to hear.
 pub fn play(gesture: Gesture) -> Bool {
+  // Every pluck goes to the speaker, once and unchanged.
+  claim result or not gesture.is_plucked
+  claim Speaker.play.calls.size == if result { 1 } else { 0 }
+  claim before Speaker.play(sent) { sent == gesture }
+
   catch_up()
   if not @motions[gesture.fingering.string - 1].play(gesture) { return false }
   @latest_string = gesture.fingering.string

@@ -21,6 +21,9 @@ pub fn Motion.new(string: StringNumber) -> Motion { Motion { vibration: Vibratio
 
 // Returns false if there's nothing to hear, because a finger has only come down on a still string.
 pub fn Motion.play(edit self, gesture: Gesture) -> Bool {
+  claim result
+    == (gesture.is_plucked or any harmonic: Harmonic { (old @vibration).level(harmonic) > 0.0 })
+
   if not gesture.is_plucked and not @vibration.is_moving() { return false }
   @vibration.play(gesture)
   @contact = gesture.fingering.contact

@@ -67,7 +67,12 @@ pub fn Node.hui(self) -> Hui? {
   none
 }
 
-pub fn distance(node: Node, position: Position) -> Int { (node.position() - position).abs() }
+pub fn distance(node: Node, position: Position) -> Int {
+  claim result * node.denominator
+    == (position * node.denominator - string_length * node.numerator).abs()
+
+  (node.position() - position).abs()
+}
 
 // A fingertip has some width, so it finds the nearest node that's within `reach` of its middle.
 pub fn node_near(position: Position, reach: Size) -> Node? {
