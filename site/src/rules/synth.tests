@@ -105,41 +105,78 @@ test "a harmonic above half the sample rate doesn't come back as a lower pitch" 
   }
 }
 
-// One note, a sample at a time, with `sin`. It takes from the code the harmonics' levels, the
-// body's tone and the phases at the start.
-fn plain_samples(gesture: Gesture, rate: F64, blocks: Int) -> List<F64> {
-  var vibration = Vibration(gesture.fingering.string)
-  vibration.play(gesture)
-  phases = Voice(gesture.fingering.string).waves.map(wave => wave.phase)
-  var sums = List.filled(blocks * 128, 0.0), amplitudes = List.filled(harmonic_count, 0.0)
-  for block in 0..blocks {
-    for index, edit amplitude in amplitudes {
-      frequency = vibration.fundamental() * F64(index + 1)
-      if 2.0 * frequency >= rate { continue }
-      next = vibration.level(index + 1) * body_gain(frequency)
-      for step in 0..128 {
-        time = F64(block * 128 + step) / rate
-        gain = amplitude + (next - amplitude) * F64(step + 1) / 128.0
-        sums[block * 128 + step] += gain * (phases[index] + tau * frequency * time).sin()
-      }
+const block_size = 128
 
-      amplitude = next
+// One string's part in `gestures`, which come a block apart, worked out a sample at a time with
+// `sin`. It takes from the code the harmonics' levels, the body's tone and the first phases.
+fn plain_samples(string: Int, gestures: [Gesture], rate: F64, blocks: Int) -> List<F64> {
+  var vibration = Vibration(string), waves = Voice(string).waves
+  var samples = List.filled(blocks * block_size, 0.0), fundamental = vibration.fundamental()
+  seconds = F64(block_size) / rate
+  for block in 0..blocks {
+    if gestures.get(block) is some(gesture) and gesture.fingering.string == string {
+      vibration.play(gesture)
+      if gesture.is_plucked { fundamental = vibration.fundamental() }
     }
 
-    vibration.advance(128.0 / rate)
+    // A slide's pitch follows 25 ms behind the finger.
+    target = vibration.fundamental()
+    fundamental = target + (fundamental - target) * (-seconds / 0.025).exp()
+    for index, edit wave in waves {
+      frequency = fundamental * F64(index + 1)
+      level = if 2.0 * frequency < rate { vibration.level(index + 1) } else { 0.0 }
+      (from, to) = (copy wave.amplitude, level * body_gain(frequency))
+      if from == 0.0 and to == 0.0 { continue }
+      for step in 0..block_size {
+        gain = from + (to - from) * F64(step + 1) / F64(block_size)
+        samples[block * block_size + step] += gain * wave.phase.sin()
+        wave.phase += tau * frequency / rate
+      }
+
+      wave.amplitude = to
+    }
+
+    vibration.advance(seconds)
   }
 
-  sums.map(sum => (0.05 * sum).tanh())
+  samples
+}
+
+fn expect_plain_sound(gestures: [Gesture], rate: F64) {
+  blocks = gestures.size + 3
+  parts = List.filled_by(7, index => plain_samples(index + 1, gestures, rate, blocks))
+  var synth = Synth(rate), samples = List.filled(block_size, F32(0.0))
+  for block in 0..blocks {
+    if gestures.get(block) is some(gesture) { synth.play(gesture) }
+    synth.fill(edit samples)
+    for step, sample in samples {
+      sum = parts.sum(part => part[block * block_size + step])
+      expect F64(sample).is_near((0.05 * sum).tanh(), 1e-7)
+    }
+  }
 }
 
 test "a note is the sum of its harmonics under half the sample rate" (fingering: Fingering) {
-  gesture = Gesture { fingering, is_plucked: true }
   for rate in [8_000.0, 44_100.0, 48_000.0] {
-    var synth = Synth(rate)
-    synth.play(gesture)
-    samples = record(edit synth, 500.0 / rate)
-    for index, sample in plain_samples(gesture, rate, blocks: 4) {
-      expect samples[index].is_near(sample, 1e-7)
-    }
+    expect_plain_sound([Gesture { fingering, is_plucked: true }], rate)
   }
+}
+
+type Phrase = List<Gesture> where it.size <= 8
+
+test "each gesture changes the sound of its own string, and of no other" (phrase: Phrase) {
+  expect_plain_sound([pluck(1, :open), pluck(2, :pressed(56_000))] + phrase, test_rate)
+}
+
+test "a touch divides or mutes a string that's ringing, and its neighbor rings on" {
+  (contact, is_divided) = each((Contact.node(hui_node(5)), true), (Contact.between(45_000), false))
+  var synth = Synth(test_rate)
+  for string in [4, 5] { synth.play(pluck(string, :open)) }
+  _ = record(edit synth, 0.1)
+  synth.play(Gesture { ..pluck(5, contact), is_plucked: false })
+  _ = record(edit synth, 0.25)
+  samples = record(edit synth, 0.5)
+  expect strength(samples, 110.0) < 0.0001 and strength(samples, 220.0) < 0.0001
+  expect (strength(samples, 330.0) > 0.001) == is_divided
+  expect strength(samples, 110.0 * 8.0 / 9.0) > 0.01
 }
