@@ -97,3 +97,11 @@ play("a note wakes the sound after the browser has suspended it", async (tab) =>
   await tab.press("7");
   await expectPitches(tab, await now(tab), { loud: [146.67], quiet: [165] });
 });
+
+play("the page says so if it can't make sound", async (tab) => {
+  const alert = `document.querySelector("[role=alert]")?.textContent`;
+  assert.equal(await tab.evaluate(alert), undefined);
+  await tab.evaluate("delete window.AudioContext");
+  await tab.press("5");
+  await tab.waitFor(`${alert}?.startsWith("The sound couldn't start.")`, "It says nothing.");
+});

@@ -1,5 +1,8 @@
 import test_tabs { BrowserTab, css, open_tab }
 import ../helpers { SilentSpeaker, heard }
+import ../rules/pitch { note_name }
+import ../rules/ways { ways_to_play }
+import ../rules/words { way_place }
 import ../speaker { Speaker }
 
 with test_tabs, Speaker = SilentSpeaker {}
@@ -99,4 +102,27 @@ test "a way's sketch has its number of loops, with the finger in its place" {
   path = tab.attribute(css(sketch + " path"), "d") else ""
   expect path.bytes.count(letter => letter == 'q') == 10
   expect tab.attribute(css(sketch + " circle"), "cx") == "32"
+}
+
+test "the tolerance starts at 25 cents, and goes from 1 to 49" {
+  tab = open_tab("/")
+  expect tab.is_visible("In tune within ±25 cents")
+  tab.press_in("Tolerance in cents", "home")
+  expect tab.is_visible("In tune within ±1 cent")
+  tab.press("end")
+  expect tab.is_visible("In tune within ±49 cents")
+}
+
+test "each key of the piano lists and marks all of its note's ways" {
+  set_time_limit(120s)
+  tab = open_tab("/")
+  tab.set_frame_rate(1)
+  expect tab.count(css(".piano-key")) == 51
+  for note in 36..=86 {
+    tab.click(note_name(note))
+    offered = ways_to_play(note, 25)
+    expect tab.texts(css(".way > span"))
+      == offered.map(way => "String {way.string}, {way_place(way.contact)}")
+    expect tab.count(css(".mark")) == offered.size
+  }
 }
