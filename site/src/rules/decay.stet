@@ -54,11 +54,8 @@ fn rung(level: F64, frequency: F64, seconds: F64, shared_loss: F64) -> F64 {
   claim if seconds <= 0.1 and frequency <= 1500.0 { result >= level * (1.0 - 5.0 * seconds) - 1e-6 }
 
   nepers = shared_loss + air_decay(frequency) * seconds
-  prove 0.0 <= nepers <= 1e30
   prove if seconds <= 0.1 and frequency <= 1500.0 { nepers <= 4.9 * seconds + 1e-8 }
-  share = fade(nepers)
-  prove if seconds <= 0.1 and frequency <= 1500.0 { share >= 1.0 - 5.0 * seconds - 1e-7 }
-  level * share
+  level * fade(nepers)
 }
 
 fn damped(level: F64, frequency: F64, seconds: F64) -> F64 {
@@ -68,11 +65,8 @@ fn damped(level: F64, frequency: F64, seconds: F64) -> F64 {
   claim if seconds <= 0.1 { result <= level / (1.0 + 30.0 * seconds) + 1e-9 }
 
   nepers = (finger_decay + air_decay(frequency)) * seconds
-  prove 0.0 <= nepers <= 1e30
   prove if seconds <= 0.1 { nepers >= 30.0 * seconds - 1e-12 }
-  share = fade(nepers)
-  prove if seconds <= 0.1 { share <= 1.0 / (1.0 + 30.0 * seconds) + 1e-10 }
-  level * share
+  level * fade(nepers)
 }
 
 // A string is loudest for a moment after the pluck. `attack` is the nepers of that which it has yet
@@ -83,11 +77,7 @@ pub fn lost_attack(attack: F64, seconds: F64) -> F64 {
   claim 0.0 <= result <= attack
   claim result <= 2.01 * seconds + 1e-10
 
-  share = 1.0 - fade(4.0 * seconds)
-  prove 0.0 <= share <= 1.0
-  prove share <= 4.01 * seconds + 1e-11
-  prove attack * share <= 0.5 * share + 1e-12
-  attack * share
+  attack * (1.0 - fade(4.0 * seconds))
 }
 
 // High harmonics fade sooner, so a note mellows as it rings.

@@ -167,10 +167,8 @@ pub fn Vibration.advance(edit self, seconds: F64) {
   // A finger is a softer end than the nut.
   end_decay = if @length < string_length { 0.55 } else { 0.35 }
   shared_loss = attack_loss + end_decay * seconds
-  prove 0.0 <= shared_loss <= 2.6 * seconds + 1e-9
   spec before = @levels
   for index in 0..harmonic_count {
-    invariant every later in index..harmonic_count { @levels[later] == before[later] }
     invariant every done in 0..index {
       has_faded(
         @levels[done],
