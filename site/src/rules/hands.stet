@@ -77,6 +77,9 @@ pub fn Hands.fingering_of(self, string: StringNumber) -> Fingering {
 }
 
 fn is_holding(finger: Fingering, string: StringNumber) -> Bool {
+  // The claims on Hands use this too, so it's stated a second way.
+  claim result == (finger.string == string and finger.contact.position() is not none)
+
   finger.string == string and finger.contact != :open
 }
 

@@ -89,3 +89,13 @@ test "after two seconds an open string has a quarter of its level, and a pressed
 
   expect open.level(1).is_near(0.245, 0.001) and pressed.level(1).is_near(0.147, 0.001)
 }
+
+test "a string sounds at the pitch that the readout names" (fingering: Fingering) {
+  vibration = plucked(fingering.contact, string: fingering.string)
+  if vibration.lowest_harmonic() is some(lowest) {
+    sounded = vibration.fundamental() * F64(lowest)
+    for named in [vibration.pitch(), fingering.pitch()] {
+      expect named is some(pitch) and (sounded / hertz(pitch)).is_near(1.0, 1e-6)
+    }
+  }
+}
