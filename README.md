@@ -33,29 +33,36 @@ Where the brief is silent, this is what was decided.
 - A note rings on after the finger lifts, even a pressed one, so that a click is enough to play it. Pressing has no frets, and doesn't snap.
 - A string has 40 harmonics. The picture shows 16 of them, in slow motion.
 
+**An open question.** On a touch screen, eight of the twenty gaps between neighboring fractions are narrower than a fingertip, so a finger in one always finds a fraction. That leaves it no muted place between dots 1 and 2, or 12 and 13. A narrower finger would have one, but would miss the dots more often.
+
 ## What's proved
 
-`stet prove` shows these for every input.
+`stet prove` shows these for every input, of each call that returns. They're about the page's model of the strings, and stop short of its samples and its picture.
 
-- A pluck under a touch at a simple fraction leaves undamped exactly the multiples of its denominator. A touch on an unpressed string that's already ringing keeps just those multiples among what was left.
-- A light touch lands on the nearest simple fraction if one is within the fingertip's reach. Otherwise it's between them, and every harmonic is damped.
-- For each note and tolerance, an open string or a marked harmonic is among the fingerings if its pitch is within the tolerance, and only then. No fingering is a muted one. The pitches and the dots' fractions come from tables, which are only tested.
+- **Where a touch lands.** A light touch lands on the nearest simple fraction if one is within 0.8% of the string, or 1.5% for a finger, and is otherwise between them. That holds for a hover, a click and a drag. A mouse that's halfway between two neighboring fractions finds neither. Turning a point of the screen into a place on a string is only tested.
+- **The hands.** A key plucks under the finger that's on its string, or else under the hovering hand. A string never has two fingers of the left hand on it.
+- **What a touch favors.** A pluck under a touch at a simple fraction leaves undamped exactly the multiples of its denominator. A touch on an unpressed string that's already ringing keeps just those multiples among what was left. A touch between fractions damps every harmonic.
+- **That the others die away.** A pluck gives every harmonic a level, and a finger alone adds none. About a third of a second after a pluck, at 44.1 or 48 kHz and with no other gesture on that string, each damped harmonic is exactly zero. An open string's first harmonic, or a touch's lowest, then still has a level of 0.08 or more, where an open string starts at 1. For a touch on a ringing string, and for higher harmonics, there's only a bound on each short step: a damped one fades fast, and a favored one up to 1,500 Hz slowly. The frequencies themselves are only tested.
+- **The fingerings.** For each note and tolerance, an open string or a marked harmonic is offered if its pitch is within the tolerance, and only then. Those pitches come from two tables, which are only tested. Each string has one pressed fingering for every note from 1 to 39 semitones above its own, and for no other, within a fifth of a cent. No fingering is muted, is a touch with no dot, or is listed twice.
+- **No false pitch.** The synthesizer gives no level to a harmonic at or above half the sample rate. One that was sounding when a new note or a slide took it there fades out within a block of 128 samples, which is only tested.
+- **The way to the speaker.** `strings.play` passes on each pluck, once and unchanged, and nothing else can call the speaker. This relies on Stet's experimental model of a page. All that comes before and after that call is only tested.
+
+One thing is checked at run time, which is that a step of time is between zero and about 30 years.
 
 ## What's only tested
 
-- **That damping is heard.** Tests measure the synthesizer's samples at all 21 fractions, for a muted note, for a slide, and for the fingerings of five notes.
-- **The tables.** The open strings and harmonics offered for every note, at every tolerance, are compared with a separate calculation in hertz.
-- **Pressed fingerings,** which are all within a fifth of a cent.
-- **The page.** That covers where the pointer lands, the loops that are drawn, the readout, the lists, the lesson, two fingers at once, interrupted gestures and a phone's layout.
+- **That damping is heard.** Tests measure the synthesizer's samples at all 21 fractions, for a muted note, a slide, a touch on a ringing string, and the fingerings of five notes. They also compare it, sample by sample, with a plain sum of sines, over generated phrases.
 - **What comes out of the browser.** site/test/listen.mjs plays the built page in Chromium, and records its output, past the audio thread, the reverb and the limiter. It hears open strings, a harmonic, a muted note, a slide, a chord that doesn't clip, and a note after the browser has suspended the sound. It only runs with `--scripts`.
+- **The tables.** The open strings and harmonics offered for every note, at every tolerance, are compared with a separate calculation in hertz.
+- **The page.** That covers where the pointer lands on each size of board, the loops that are drawn, the readout, the lists for every note, the lesson, two fingers at once, interrupted gestures, a hidden tab and a phone's layout.
 
-Nobody has judged the tone by ear.
+Nothing checks how much the limiter holds back, and nobody has judged the tone by ear.
 
 ## The code
 
 | In site/src | |
 |-|-|
-| rules/ | Plain types and functions. Start with `places`, `vibration` and `ways`, which hold the three rules. `synth` makes a vibration into sound, and `motion` makes it into a picture. |
+| rules/ | Plain types and functions. Start with `places`, `vibration` and `ways`, which hold the three rules. `decay` fades a harmonic, and `ringing` proves what's left after a pluck. `synth` makes a vibration into sound, and `motion` makes it into a picture. |
 | `strings`, `player`, `finder`, `performer`, `speaker`, `keys` | The page's state. Every note goes through `strings.play`. |
 | views/ | What's drawn, each with its own style sheet. |
 
