@@ -47,7 +47,7 @@ Where the brief is silent, this is what was decided.
 - **No false pitch.** The synthesizer gives no level to a harmonic at or above half the sample rate. One that was sounding when a new note or a slide took it there fades out within a block of 128 samples, which is only tested.
 - **The way to the speaker.** `strings.play` passes on each pluck, once and unchanged, and nothing else can call the speaker. This relies on Stet's experimental model of a page. All that comes before and after that call is only tested.
 
-One thing is checked at run time, which is that a step of time is between zero and about 30 years.
+The proofs about fading need each step of time to be between zero and about 30 years, which is checked on every call.
 
 ## What's only tested
 
