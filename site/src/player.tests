@@ -130,6 +130,17 @@ test "a finger has a node within 1.5% of the string, whether it taps or drags" {
   expect Set.of(heard()[5..]) == Set.of(["move 4 muted"])
 }
 
+test "a finger that lands between dot 1, the first seventh and dot 2 gives a muted note" {
+  tab = open_tab("/")
+  for fraction in [0.125, 0.134, 0.143, 0.155, 0.167] {
+    tab.finger_down(css("#qin"), x_at(fraction), y_of(4))
+    tab.finger_up()
+  }
+
+  expect heard()
+    == ["pluck 4 at 1/8", "pluck 4 muted", "pluck 4 at 1/7", "pluck 4 muted", "pluck 4 at 1/6"]
+}
+
 test "a string that's still ringing after the tab was hidden can be muted" {
   tab = open_tab("/")
   tab.click("A click also plucks")
