@@ -41,12 +41,21 @@ spec fn is_within_reach(node: Node, position: Position, pointer: Pointer) -> Boo
     <= thousandths * string_length * node.denominator
 }
 
-// However close two nodes are, a mouse can miss them both.
-pub proof fn halfway_is_muted(left: Node, right: Node) {
-  require left.position() < right.position()
+// However close two nodes are, and however wide the fingertip, the middle fifth of the gap between
+// them is muted.
+pub proof fn middle_is_muted(left: Node, right: Node, position: Position, pointer: Pointer) {
   require every node: Node { not (left.position() < node.position() < right.position()) }
+  require 3 * left.position() + 2 * right.position() < 5 * position
+  require 5 * position < 2 * left.position() + 3 * right.position()
 
-  claim light_touch((left.position() + right.position()) / 2, :mouse) is :between(_)
+  claim light_touch(position, pointer) is :between(_)
+}
+
+// Nor does a neighbor crowd a node out. Anything within 0.7% of the string finds it.
+pub proof fn every_node_can_be_found(node: Node, position: Position, pointer: Pointer) {
+  require (position - node.position()).abs() * 1000 <= 7 * string_length
+
+  claim light_touch(position, pointer) == :node(node)
 }
 
 pub fn Contact.color(self) -> Color {
