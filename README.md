@@ -27,19 +27,17 @@ A lesson of eight tasks runs along the top, and **Listen** plays a short study t
 Where the brief is silent, this is what was decided.
 
 - The simple fractions are the 21 with a denominator up to 8. Thirteen have dots. The sevenths, 3/8 and 5/8 ring too, but aren't marked, so they aren't offered. Finer fractions count as between.
-- A fingertip has width. It finds the nearest fraction within 0.8% of the string's length, or 1.5% on a touch screen.
+- A fingertip has width. It finds the nearest fraction within 0.8% of the string's length, or 1.5% on a touch screen. Where two fractions are closer than that allows for, the middle fifth of the gap between them is still muted.
 - The strings are C2 D2 F2 G2 A2 C3 D3, in pure fifths from A at 110 Hz. The notes to choose are the equal-tempered ones from C2 to D6.
 - The tolerance is shown beside the piano. It starts at ±25 cents, and goes from 1 to 49.
 - A note rings on after the finger lifts, even a pressed one, so that a click is enough to play it. Pressing has no frets, and doesn't snap.
 - A string has 40 harmonics. The picture shows 16 of them, in slow motion.
 
-**An open question.** On a touch screen, eight of the twenty gaps between neighboring fractions are narrower than a fingertip, so a finger in one always finds a fraction. That leaves it no muted place between dots 1 and 2, or 12 and 13. A narrower finger would have one, but would miss the dots more often.
-
 ## What's proved
 
 `stet prove` shows these for every input, of each call that returns. They're about the page's model of the strings, and stop short of its samples and its picture.
 
-- **Where a touch lands.** A light touch lands on the nearest simple fraction if one is within 0.8% of the string, or 1.5% for a finger, and is otherwise between them. That holds for a hover, a click and a drag. A mouse that's halfway between two neighboring fractions finds neither. Turning a point of the screen into a place on a string is only tested.
+- **Where a touch lands.** A light touch lands on a simple fraction that's within 0.8% of the string, or 1.5% for a finger, and at most two fifths of the way to the next. Otherwise it's between them. That holds for a hover, a click and a drag. So the middle fifth of every gap is muted, and every fraction is found from 0.7% away, by a mouse or a finger. Turning a point of the screen into a place on a string is only tested.
 - **The hands.** A key plucks under the finger that's on its string, or else under the hovering hand. A string never has two fingers of the left hand on it.
 - **What a touch favors.** A pluck under a touch at a simple fraction leaves undamped exactly the multiples of its denominator. A touch on an unpressed string that's already ringing keeps just those multiples among what was left. A touch between fractions damps every harmonic.
 - **That the others die away.** A pluck gives every harmonic a level, and a finger alone adds none. About a third of a second after a pluck, at 44.1 or 48 kHz and with no other gesture on that string, each damped harmonic is exactly zero. An open string's first harmonic, or a touch's lowest, then still has a level of 0.08 or more, where an open string starts at 1. For a touch on a ringing string, and for higher harmonics, there's only a bound on each short step: a damped one fades fast, and a favored one up to 1,500 Hz slowly. The frequencies themselves are only tested.

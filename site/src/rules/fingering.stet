@@ -1,6 +1,8 @@
 // What the left hand does to a string, and the pitch that comes of it.
 import ./pitch { StringNumber, harmonic_interval, interval_of, open_pitch }
-import ./places { Node, Position, distance, hui_node, Hui, node_near, string_length }
+import ./places {
+  Hui, Node, Position, distance, hui_node, is_clearly_nearest, node_near, string_length,
+}
 
 // A light touch is either at a `node` or `between` nodes. A string that's `pressed` is held against
 // the wood, and sounds only from there to the bridge.
@@ -20,17 +22,26 @@ pub table Pointer | reach: Size {
 pub fn light_touch(position: Position, pointer: Pointer) -> Contact {
   claim is_light_touch(result, position, pointer)
 
-  if node_near(position, pointer.reach) is some(node) { :node(node) } else { :between(position) }
+  if node_near(position, pointer.reach) is some(node) and is_clearly_nearest(node, position) {
+    :node(node)
+  } else {
+    :between(position)
+  }
 }
 
-// A light touch lands on the nearest node if one is within reach, and is otherwise between them.
+// A light touch lands on a node that's within reach, unless it's in the middle fifth of the gap to
+// the next one. Anywhere else, it's between them.
 pub spec fn is_light_touch(contact: Contact, position: Position, pointer: Pointer) -> Bool {
   match contact {
-    :node(found) => is_within_reach(found, position, pointer)
-      and every node: Node { distance(found, position) <= distance(node, position) }
-    :between(place) => place == position
-      and every node: Node { not is_within_reach(node, position, pointer) }
+    :node(found) => finds(found, position, pointer)
+    :between(place) => place == position and every node: Node { not finds(node, position, pointer) }
     :open | :pressed(_) => false
+  }
+}
+
+spec fn finds(node: Node, position: Position, pointer: Pointer) -> Bool {
+  is_within_reach(node, position, pointer) and every other: Node {
+    other == node or 3 * distance(node, position) <= 2 * distance(other, position)
   }
 }
 
@@ -56,6 +67,13 @@ pub proof fn every_node_can_be_found(node: Node, position: Position, pointer: Po
   require (position - node.position()).abs() * 1000 <= 7 * string_length
 
   claim light_touch(position, pointer) == :node(node)
+
+  // No two nodes are closer than 1/8 and 1/7.
+  prove every other: Node {
+    other == node or (other.position() - node.position()).abs() >= 1500
+  }
+
+  prove finds(node, position, pointer)
 }
 
 pub fn Contact.color(self) -> Color {

@@ -86,6 +86,15 @@ pub fn node_near(position: Position, reach: Size) -> Node? {
   if distance(nearest, position) <= reach { nearest } else { none }
 }
 
+// Whether a place is at most two fifths of the way from `node` to the next one. Some nodes are
+// closer together than a fingertip is wide, and there still has to be room to miss them both.
+pub fn is_clearly_nearest(node: Node, position: Position) -> Bool {
+  prove every other: Node { all_nodes.has(other) }
+  all_nodes.all(
+    other => other == node or 3 * distance(node, position) <= 2 * distance(other, position)
+  )
+}
+
 pub const all_nodes: List<Node> = list_nodes()
 
 fn list_nodes() -> List<Node> {
