@@ -55,3 +55,16 @@ test "two touches on one pluck leave what both of them spare" {
   expect note(tab) == ["E5", "Harmonic 6 of string 5", "660.0 Hz, 2 cents sharp"]
   expect favored(tab) == "6 12"
 }
+
+test "a touch that comes after its harmonics have died away is muted" {
+  tab = open_tab("/")
+  tab.set_frame_rate(2)
+  tab.click("A click also plucks")
+  tab.press("5")
+  wait(6s)
+  click_string(tab, 5, 0.125)
+  wait(1s)
+  expect tall_bars(tab) == ""
+  expect note(tab) == ["×", "Muted, on string 5", "No clear pitch"]
+  expect tab.is_visible("The finger caught all that was still ringing. Pluck the string again.")
+}
