@@ -88,11 +88,22 @@ pub fn Vibration.play(edit self, gesture: Gesture) {
     }
   }
 
+  // The harmonic that's named as the note is the lowest that can be heard, if any can.
+  claim match @lowest_harmonic() {
+    some(lowest) => rings(self, lowest)
+      and every harmonic: Harmonic { harmonic >= lowest or not rings(self, harmonic) }
+    none => every harmonic: Harmonic { not rings(self, harmonic) }
+  }
+
   if gesture.is_plucked {
     @pluck(gesture.fingering.contact)
   } else {
     @place_finger(gesture.fingering.contact)
   }
+}
+
+spec fn rings(vibration: Vibration, harmonic: Harmonic) -> Bool {
+  vibration.favors(harmonic) and vibration.level(harmonic) > 0.0
 }
 
 spec fn keynote(contact: Contact) -> Harmonic? {
