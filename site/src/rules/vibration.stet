@@ -21,6 +21,7 @@ pub type Vibration {
   levels: [F64; harmonic_count] = [0.0; harmonic_count],
   is_damped: [Bool; harmonic_count] = [false; harmonic_count],
   attack: F64 = 0.0,
+  lowest: Harmonic? = 1,
 }
   claim every level in @levels { 0.0 <= level <= 1.25 }
   claim 0.0 <= @attack <= 0.5
@@ -34,10 +35,9 @@ pub fn Vibration.favors(self, harmonic: Harmonic) -> Bool { not @is_damped[harmo
 
 pub fn Vibration.is_moving(self) -> Bool { @levels.any(level => level > 0.0) }
 
-// The lowest harmonic that's left is the pitch that one hears. A muted string has none.
-pub fn Vibration.lowest_harmonic(self) -> Harmonic? {
-  Harmonic.of((try @is_damped.find(false)) + 1)
-}
+// The lowest harmonic that the last gesture left ringing is the pitch that one hears, and is still
+// the note's name once it has faded. A muted string has none.
+pub fn Vibration.lowest_harmonic(self) -> Harmonic? { @lowest }
 
 pub fn Vibration.pitch(self) -> Int? {
   stopped_pitch(@string, @length) + interval_of(F64(try @lowest_harmonic()))
@@ -127,9 +127,9 @@ fn Vibration.pluck(edit self, contact: Contact) {
 
   @length = string_length
   @is_damped = [false; harmonic_count]
-  @place_finger(contact)
   @levels = plucked_levels(contact)
   @attack = 0.5
+  @place_finger(contact)
 }
 
 fn Vibration.place_finger(edit self, contact: Contact) {
@@ -153,6 +153,17 @@ fn Vibration.place_finger(edit self, contact: Contact) {
       @length = position
     }
   }
+
+  @lowest = @lowest_ringing()
+}
+
+// High harmonics fade first, so a late touch may favor only ones that have already gone.
+fn Vibration.lowest_ringing(self) -> Harmonic? {
+  for harmonic in 1..=harmonic_count {
+    if @favors(harmonic) and @level(harmonic) > 0.0 { return harmonic }
+  }
+
+  none
 }
 
 fn Vibration.mute(edit self) { @is_damped = [true; harmonic_count] }
