@@ -55,3 +55,13 @@ test "the lesson goes back for a task that was skipped" {
   click_string(tab, 1, 4.0 / 7.0)
   expect task_of(tab) == "Pluck a string." and tab.is_visible("Find the hidden bell, done")
 }
+
+test "six loops don't count as dividing the string in three" {
+  tab = open_tab("/")
+  tab.click("A click also plucks")
+  tab.press("5")
+  click_string(tab, 5, 0.5)
+  click_string(tab, 5, 1.0 / 3.0)
+  expect tab.is_visible("Harmonic 6 of string 5")
+  expect task_of(tab) == "Divide it in three."
+}
