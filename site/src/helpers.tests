@@ -37,3 +37,10 @@ pub fn click_string(tab: BrowserTab, string: Int, fraction: F64) {
   tab.pointer_down()
   tab.pointer_up()
 }
+
+// Plucks the fifth string open, at 1/4, muted or pressed, and leaves the hand touching lightly.
+pub fn pluck_in_some_way(tab: BrowserTab, way: Int) {
+  (mode, fraction) = [("t", 0.04), ("t", 0.25), ("t", 0.54), ("p", 0.6)][way]
+  point(tab, 5, fraction)
+  for key in [mode, "5", "t"] { tab.press(key) }
+}

@@ -1,5 +1,5 @@
 import test_tabs { BrowserTab, css, open_tab, wait }
-import ../helpers { SilentSpeaker, click_string, point }
+import ../helpers { SilentSpeaker, click_string, pluck_in_some_way, point }
 import ../speaker { Speaker }
 
 with test_tabs, Speaker = SilentSpeaker {}
@@ -64,4 +64,21 @@ test "six loops don't count as dividing the string in three" {
   click_string(tab, 5, 1.0 / 3.0)
   expect tab.is_visible("Harmonic 6 of string 5")
   expect task_of(tab) == "Divide it in three."
+}
+
+test "a touch finishes its task just when the string then rings in that many loops" {
+  set_time_limit(120s)
+  (title, loops) = each(
+    ("Divide it in two", 2),
+    ("Divide it in three", 3),
+    ("Find five loops", 5),
+    ("Find the hidden bell", 7),
+  )
+  tab = open_tab("/")
+  tab.set_frame_rate(4)
+  tab.click("A click also plucks")
+  tab.click(title)
+  pluck_in_some_way(tab, each(0..4))
+  click_string(tab, 5, 1.0 / F64(loops))
+  expect (task_of(tab) != "{title}.") == tab.is_visible("Harmonic {loops} of string 5")
 }

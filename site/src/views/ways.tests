@@ -1,5 +1,5 @@
 import test_tabs { BrowserTab, css, open_tab }
-import ../helpers { SilentSpeaker, heard }
+import ../helpers { SilentSpeaker, click_string, heard, pluck_in_some_way }
 import ../rules/pitch { note_name }
 import ../rules/ways { ways_to_play }
 import ../rules/words { way_place }
@@ -125,4 +125,16 @@ test "each key of the piano lists and marks all of its note's ways" {
       == offered.map(way => "String {way.string}, {way_place(way.contact)}")
     expect tab.count(css(".mark")) == offered.size
   }
+}
+
+test "a way lights up just when the string that's touched there sounds its note" {
+  set_time_limit(120s)
+  tab = open_tab("/")
+  tab.set_frame_rate(4)
+  tab.click("A click also plucks")
+  tab.click("A3")
+  pluck_in_some_way(tab, each(0..4))
+  click_string(tab, 5, 0.5)
+  expect (tab.texts(css(".sounding > span")) == ["String 5, dot 7"])
+    == (tab.texts(css(".note .name")) == ["A3"])
 }
