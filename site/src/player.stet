@@ -9,9 +9,12 @@ import ./rules/vibration { Gesture }
 pub var hands = Hands()
 pub var lesson = Lesson()
 
-// The lesson hears only what she plays herself, and not what the page plays for her.
+// The lesson hears only what she plays herself, and not what the page plays for her. Nor does it
+// hear a touch or a press that failed to give its note.
 fn play(gesture: Gesture) {
-  if strings.play(gesture) { @lesson.hear(gesture, finder.tolerance) }
+  if strings.play(gesture) and strings.is_sounding(gesture.fingering) {
+    @lesson.hear(gesture, finder.tolerance)
+  }
 }
 
 pub fn pluck(string: StringNumber) { play(@hands.pluck(string)) }

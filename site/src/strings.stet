@@ -15,7 +15,7 @@ pub live latest: Motion? = if @latest_string is some(string) { @motions[string -
 
 pub fn is_sounding(fingering: Fingering) -> Bool {
   motion = @motions[fingering.string - 1]
-  @latest_string == fingering.string and motion.contact == fingering.contact and motion.is_moving()
+  @latest_string == fingering.string and motion.sounds_as(fingering) and motion.is_moving()
 }
 
 // Returns whether there was anything to hear.

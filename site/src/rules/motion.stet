@@ -1,7 +1,7 @@
 // A string as it's drawn. A real one is a blur, and a finger stills it in a tenth of a second, so
 // the picture follows the vibration in slow motion.
 import math { pi, tau }
-import ./fingering { Color, Contact }
+import ./fingering { Color, Contact, Fingering }
 import ./pitch { StringNumber }
 import ./vibration { Gesture, Harmonic, Vibration }
 
@@ -60,6 +60,12 @@ fn Motion.settled_swing(self, harmonic: Harmonic) -> F64 {
 }
 
 pub fn Motion.is_moving(self) -> Bool { @vibration.is_moving() or @widest_swing() > 0.0 }
+
+// Whether a fingering was the last one, and gave its own note. On a string that's already ringing
+// it may give a higher one, or none.
+pub fn Motion.sounds_as(self, fingering: Fingering) -> Bool {
+  @contact == fingering.contact and @vibration.pitch() == fingering.pitch()
+}
 
 pub fn Motion.color(self) -> Color {
   if @vibration.lowest_harmonic() is none { :dull } else { @contact.color() }

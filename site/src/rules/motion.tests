@@ -1,4 +1,3 @@
-import ./fingering { Fingering }
 import ./places { all_nodes }
 
 fn after(seconds: F64, contact: Contact) -> Motion {
@@ -25,6 +24,21 @@ test "a touched string starts as one loop, and divides into as many as the denom
     settled = after(1.2, :node(node))
     expect loops(settled) == node.denominator
     expect settled.shape(840)[node.position() / 100].reach < 0.01
+  }
+}
+
+test "a pluck always gives its fingering's note, whatever came before" (
+  before: List<(Contact, Bool)>,
+  fingering: Fingering,
+) {
+  var motion = Motion(fingering.string)
+  for (contact, is_plucked) in before {
+    _ = motion.play(Gesture { fingering: Fingering { ..fingering, contact }, is_plucked })
+  }
+
+  for contact in all_nodes.map(node => Contact.node(node)) + [fingering.contact] {
+    played = Fingering { ..fingering, contact }
+    expect motion.play(Gesture { fingering: played, is_plucked: true }) and motion.sounds_as(played)
   }
 }
 
