@@ -6,6 +6,13 @@ with test_tabs, Speaker = SilentSpeaker {}
 
 fn task_of(tab: BrowserTab) -> Text { tab.texts(css(".coach b")).join("") }
 
+// Chooses the left hand's mode if the task names one, and otherwise leaves it as it is.
+fn choose_as_told(tab: BrowserTab) {
+  for mode in ["Touch lightly", "Press and slide"] {
+    if tab.has_text(css(".coach p"), "Choose {mode}") { tab.click(mode) }
+  }
+}
+
 test "doing what each task says finishes the lesson" {
   set_time_limit(120s)
   tab = open_tab("/")
@@ -81,4 +88,14 @@ test "a touch finishes its task just when the string then rings in that many loo
   pluck_in_some_way(tab, each(0..4))
   click_string(tab, 5, 1.0 / F64(loops))
   expect (task_of(tab) != "{title}.") == tab.is_visible("Harmonic {loops} of string 5")
+}
+
+test "the ring in the echo task gives a harmonic, though the task before it was to press" {
+  tab = open_tab("/")
+  tab.click("Press and slide")
+  tab.click("Echo a note")
+  choose_as_told(tab)
+  tab.click("C3")
+  click_string(tab, 1, 0.5)
+  expect tab.texts(css(".note h2")) == ["Harmonic 2 of string 1"]
 }
