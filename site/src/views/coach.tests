@@ -13,34 +13,48 @@ fn choose_as_told(tab: BrowserTab) {
   }
 }
 
-test "doing what each task says finishes the lesson" {
+// Clicks a string in the mode that the lesson has led to, and returns what the note is called.
+fn play_as_told(tab: BrowserTab, string: Int, fraction: F64) -> Text {
+  choose_as_told(tab)
+  click_string(tab, string, fraction)
+  tab.texts(css(".note h2")).join("")
+}
+
+test "doing just what each task says makes the sound that it describes, and finishes the lesson" {
   set_time_limit(120s)
   tab = open_tab("/")
   tab.press("2")
   expect task_of(tab) == "Divide it in two." and tab.attribute(css(".beacon"), "cx") == "606"
-  click_string(tab, 3, 0.5)
+  expect play_as_told(tab, 3, 0.5) == "Harmonic 2 of string 3"
   expect task_of(tab) == "Divide it in three." and tab.count(css(".beacon")) == 2
   click_string(tab, 3, 0.25)
   expect task_of(tab) == "Divide it in three."
-  click_string(tab, 3, 0.667)
-  click_string(tab, 3, 0.55)
+  expect play_as_told(tab, 3, 0.667) == "Harmonic 3 of string 3"
+  expect play_as_told(tab, 3, 0.55) == "Muted, on string 3"
   expect task_of(tab) == "Find five loops."
-  click_string(tab, 3, 0.8)
-  tab.click("Press and slide")
+  expect play_as_told(tab, 3, 0.8) == "Harmonic 5 of string 3"
+  choose_as_told(tab)
   point(tab, 4, 0.7)
   tab.pointer_down()
   point(tab, 4, 0.695)
   expect task_of(tab) == "Make it sing."
   point(tab, 4, 0.6)
   tab.pointer_up()
-  expect task_of(tab) == "Echo a note."
+  expect task_of(tab) == "Echo a note." and tab.is_visible("Pressed, on string 4")
   tab.click("C3")
+  expect play_as_told(tab, 6, 0.048) == "Open string 6"
+  expect play_as_told(tab, 1, 0.5) == "Harmonic 2 of string 1"
+  expect task_of(tab) == "Find the hidden bell."
+  expect play_as_told(tab, 7, 0.43) == "Harmonic 7 of string 7"
+  expect task_of(tab) == "That's the whole lesson." and tab.count(css(".coach .done")) == 8
+}
+
+test "a pressed note counts as an echo too" {
+  tab = open_tab("/")
+  for control in ["Echo a note", "Press and slide"] { tab.click(control) }
   click_string(tab, 6, 0.048)
   click_string(tab, 3, 0.665)
   expect task_of(tab) == "Find the hidden bell."
-  tab.click("Touch lightly")
-  click_string(tab, 7, 0.43)
-  expect task_of(tab) == "That's the whole lesson." and tab.count(css(".coach .done")) == 8
 }
 
 test "an echo has to be the same note in another color, and her own playing" {
