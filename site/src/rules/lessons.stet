@@ -12,7 +12,7 @@ pub table Task | title: Str             | loops: Int? | shows_dots: Bool | instr
   miss         | "Miss on purpose"      | none        | false            | "Touch halfway between dots 7 and 8, and hear the note go dull."
   fifths       | "Find five loops"      | 5           | false            | "Four of the dots give five loops. Read the fractions to find one."
   slide        | "Make it sing"         | none        | false            | "Choose Press and slide, then hold a string down and drag along it."
-  echo         | "Echo a note"          | none        | false            | "Choose C3 on the piano. Then click its diamond on the qin, and after that its ring."
+  echo         | "Echo a note"          | none        | false            | "Choose Touch lightly, and C3 on the piano. On the qin, click its diamond, then its ring."
   sevenths     | "Find the hidden bell" | 7           | false            | "No dot gives seven loops. Choose Touch lightly, and hunt between dots 6 and 7."
 }
 
