@@ -49,7 +49,7 @@ test "on a phone the qin stands upright, with its bridge at the top, and fits th
 test "the qin stays where it is, whichever task is showing" {
   set_time_limit(120s)
   tab = open_tab("/")
-  for width in [320, 360, 700, 1100] {
+  for width in [240, 280, 320, 360, 640, 700, 1100] {
     tab.resize(width, 800)
     top = tab.bounding_box(css("#qin")).y
     for task in 1..=8 {
