@@ -1,6 +1,7 @@
 .coach { display: flex; flex: 1; align-items: center; gap: 6px 16px; min-height: 56px; padding: 6px 12px 6px 16px; border: 1px solid var(--rule); border-radius: 12px; background: var(--panel); }
-.words { flex: 1; }
-p { margin: 0; font-size: 0.875rem; line-height: 1.4; animation: arrive 500ms; }
+.words { display: grid; flex: 1; align-items: center; }
+.spacer { visibility: hidden; }
+p { grid-area: 1 / 1; margin: 0; font-size: 0.875rem; line-height: 1.4; animation: arrive 500ms; }
 b { color: var(--primary-text); }
 
 ol { display: flex; gap: 2px; margin: 0; padding: 0; list-style: none; }
@@ -14,9 +15,8 @@ button[aria-current="true"] { background: var(--primary); color: var(--primary-f
   from { opacity: 0; }
 }
 
-/* The words have room for their longest task, so that the qin doesn't move under a finger. */
 @media (max-width: 639px) {
   .coach { flex-direction: column; align-items: stretch; gap: 0; padding: 8px 12px 6px; }
-  p { min-height: 2.8em; font-size: 0.8125rem; }
+  p { font-size: 0.8125rem; }
   ol { justify-content: space-between; }
 }

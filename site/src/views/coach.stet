@@ -6,14 +6,11 @@ import ../rules/lessons { Task }
 pub view Coach() {
   <section class="coach" aria-label="First lesson">
     <div class="words" role="status">
-      if player.lesson.current is some(task) {
-        <p key={task}><b>"{task.title}. "</b>{task.instruction}</p>
-      } else {
-        <p>
-          <b>"That's the whole lesson. "</b>
-          "Try sweeping across the strings at one dot, and then at another."
-        </p>
-      }
+      <p key={player.lesson.current}><Words task={player.lesson.current}/></p>
+
+      // These keep room for the longest words, so that the qin doesn't move under a finger.
+      for task in Task.all { <p class="spacer"><Words task={task}/></p> }
+      <p class="spacer"><Words task={none}/></p>
     </div>
     <ol>
       for task in Task.all {
@@ -32,4 +29,13 @@ pub view Coach() {
       }
     </ol>
   </section>
+}
+
+view Words(task: Task?) {
+  if task is some(shown) {
+    <b>"{shown.title}. "</b>{shown.instruction}
+  } else {
+    <b>"That's the whole lesson. "</b>
+    "Try sweeping across the strings at one dot, and then at another."
+  }
 }
