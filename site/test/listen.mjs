@@ -90,6 +90,18 @@ play("a slide is heard, though it has no pluck of its own", async (tab) => {
   await expectPitches(tab, start, { loud: [220], quiet: [110, 165] });
 });
 
+play("a finger lifts even if a menu swallows the button's release", async (tab) => {
+  const [dot, between] = [await onFifthString(tab, 2 / 3), await onFifthString(tab, 0.54)];
+  const fingers = `document.querySelectorAll(".held").length`;
+  await tab.mouse("mousePressed", dot);
+  await onset(tab);
+  await tab.waitFor(`${fingers} === 1`, "No finger came down.");
+  await tab.mouse("mousePressed", dot, "right");
+  await tab.mouse("mouseMoved", between, "none");
+  await tab.waitFor(`${fingers} === 0`, "The finger is still down.");
+  await expectPitches(tab, await now(tab), { loud: [330], quiet: [110, 220] });
+});
+
 play("a note wakes the sound after the browser has suspended it", async (tab) => {
   await tab.press("5");
   await onset(tab);

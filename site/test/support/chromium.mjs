@@ -85,8 +85,8 @@ class Tab {
   }
 
   // `type` is "mousePressed", "mouseMoved" or "mouseReleased".
-  mouse(type, { x, y }) {
-    return this.send("Input.dispatchMouseEvent", { type, x, y, button: "left", clickCount: 1 });
+  mouse(type, { x, y }, button = "left") {
+    return this.send("Input.dispatchMouseEvent", { type, x, y, button, clickCount: 1 });
   }
 }
 
