@@ -49,6 +49,7 @@ pub view Instrument() {
       on.pointermove={follow(event)}
       on.pointerup={player.lift(event.id)}
       on.pointercancel={player.lift(event.id)}
+      on.lostpointercapture={player.lift(event.id)}
       on.pointerleave={player.hover(none)}
     >
       <g transform={@board.transform()}>
