@@ -117,3 +117,23 @@ play("the page says so if it can't make sound", async (tab) => {
   await tab.press("5");
   await tab.waitFor(`${alert}?.startsWith("The sound couldn't start.")`, "It says nothing.");
 });
+
+// The synthesizer's script is fetched for the first note, when the network may have gone.
+function loseScript(tab, times) {
+  return tab.evaluate(`{
+    const load = AudioWorklet.prototype.addModule;
+    window.lost = 0;
+    AudioWorklet.prototype.addModule = function (address) {
+      if (address === "/recorder.js" || lost === ${times}) return load.call(this, address);
+      return load.call(this, "/missing.js").finally(() => setTimeout(() => lost++, 200));
+    };
+  }`);
+}
+
+play("a note is heard after the synthesizer has once failed to load", async (tab) => {
+  await loseScript(tab, 1);
+  await tab.press("5");
+  await tab.waitFor("lost === 1", "It didn't try to load.");
+  await tab.press("7");
+  await expectPitches(tab, await onset(tab), { loud: [146.67], quiet: [165] });
+});
