@@ -110,8 +110,9 @@ play("a note wakes the sound after the browser has suspended it", async (tab) =>
   await expectPitches(tab, await now(tab), { loud: [146.67], quiet: [165] });
 });
 
+const alert = `document.querySelector("[role=alert]")?.textContent`;
+
 play("the page says so if it can't make sound", async (tab) => {
-  const alert = `document.querySelector("[role=alert]")?.textContent`;
   assert.equal(await tab.evaluate(alert), undefined);
   await tab.evaluate("delete window.AudioContext");
   await tab.press("5");
@@ -130,10 +131,17 @@ function loseScript(tab, times) {
   }`);
 }
 
-play("a note is heard after the synthesizer has once failed to load", async (tab) => {
-  await loseScript(tab, 1);
-  await tab.press("5");
-  await tab.waitFor("lost === 1", "It didn't try to load.");
-  await tab.press("7");
-  await expectPitches(tab, await onset(tab), { loud: [146.67], quiet: [165] });
-});
+for (const times of [1, 3]) {
+  play(`each note tries again, until the synthesizer loads on try ${times + 1}`, async (tab) => {
+    await loseScript(tab, times);
+    for (let tried = 1; tried <= times; tried++) {
+      await tab.press("5");
+      await tab.waitFor(`lost === ${tried} && !!${alert}`, "It didn't try, and say that it failed.");
+    }
+
+    // The notes that were missed don't come late, and the warning goes.
+    await tab.press("7");
+    await expectPitches(tab, await onset(tab), { loud: [146.67], quiet: [110, 165] });
+    await tab.waitFor(`!${alert}`, "It still says that there's no sound.");
+  });
+}
