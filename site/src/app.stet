@@ -19,7 +19,8 @@ view Page() {
     <Masthead/>
     if speaker.is_unavailable {
       <p class="alert warning" role="alert">
-        "The sound couldn't start. It needs a recent browser, and an address that begins with https."
+        "The sound couldn't start. It needs a recent browser, an address that begins with https, "
+        "and a connection. The next note will try again."
       </p>
     }
     <Instrument/>

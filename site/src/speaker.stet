@@ -23,8 +23,11 @@ var context: AudioContext? = none
 var waiting: List<Gesture> = []
 
 fn enqueue(gesture: Gesture) {
-  if not window.supports("AudioContext") { @is_unavailable = true }
-  if @is_unavailable { return }
+  if not window.supports("AudioContext") {
+    @is_unavailable = true
+    return
+  }
+
   if @context is none { @context = AudioContext(latency_hint: :interactive) }
   @waiting.push(gesture)
   wake()
@@ -46,10 +49,11 @@ task synthesize {
   audio = @context else return
   rate = audio.sample_rate
   var (node, synth) = await sound.keep(audio, () => Synth(rate), Synth.fill) else {
-    @is_unavailable = true
+    give_up(audio)
     return
   }
 
+  @is_unavailable = false
   connect_through_room(node, audio)
   loop {
     await until not @waiting.is_empty()
@@ -58,6 +62,17 @@ task synthesize {
       for gesture in gestures { it.play(gesture) }
     })
   }
+}
+
+// The network may only have dropped for a moment, so the next note tries again. A context remembers
+// that a script failed, so that takes a new one.
+action give_up(audio: AudioContext) {
+  overlap if running
+
+  @is_unavailable = true
+  @context = none
+  @waiting = []
+  await audio.close() catch _ {}
 }
 
 // One note is made comfortably loud, and the limiter holds back a chord.
