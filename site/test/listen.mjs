@@ -60,6 +60,23 @@ play("seven notes that come while it's loading are all heard, and don't clip", a
   assert.ok(peak < 1, `It peaks at ${peak}.`);
 });
 
+// These peak at about 2.5 times one note, and at 3.5 times or more without the limiter.
+play("a chord that's struck again and again is held back, and doesn't clip", async (tab) => {
+  await tab.press("5");
+  await listen(tab, await onset(tab), 0.9, 1);
+  const second = await now(tab);
+  await tab.press("5");
+  const note = await listen(tab, second, 0, 1);
+  const start = await now(tab);
+  for (let strike = 1; strike <= 20; strike++) {
+    await tab.pressAtOnce(..."1234567");
+    await listen(tab, start, strike / 10 - 0.01, strike / 10);
+  }
+
+  const { peak } = await listen(tab, start, 0, 2.5);
+  assert.ok(peak < 1 && peak < 3 * note.peak, `It peaks at ${peak}, and a note at ${note.peak}.`);
+});
+
 play("a pluck under a touch at 2/3 rings with the multiples of 3", async (tab) => {
   await click(tab, await onFifthString(tab, 2 / 3));
   await expectPitches(tab, await onset(tab), { loud: [330, 660], quiet: [110, 220, 440, 550] });
