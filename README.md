@@ -38,7 +38,8 @@ Where the brief is silent, this is what was decided.
 `stet prove` shows these for every input, of each call that returns. They're about the page's model of the strings, and stop short of its samples and its picture.
 
 - **Where a touch lands.** A light touch lands on a simple fraction that's within 0.8% of the string, or 1.5% for a finger, and at most two fifths of the way to the next. Otherwise it's between them. That holds for a hover, a click and a drag. So the middle fifth of every gap is muted, and every fraction is found from 0.7% away, by a mouse or a finger. Turning a point of the screen into a place on a string is only tested.
-- **The hands.** A key plucks under the finger that's on its string, or else under the hovering hand. A string never has two fingers of the left hand on it.
+- **The hands.** A key plucks under the finger that's on its string, or else under the hovering hand, which is away while any pointer is down. A string never has two fingers of the left hand on it. A slide never plucks, and with **A click also plucks** off, nor does any click or drag of the left hand.
+- **Pressing.** A press or a slide shortens the string to the finger, and damps nothing on a string that was ringing freely.
 - **What a touch favors.** A pluck under a touch at a simple fraction leaves undamped exactly the multiples of its denominator. A touch on an unpressed string that's already ringing keeps just those multiples among what was left. A touch between fractions damps every harmonic. The harmonic that's then named as the note is the lowest one that's undamped and still has a level, and if there's none, the note is muted.
 - **That the others die away.** A pluck gives every harmonic a level, and a finger alone adds none. About a third of a second after a pluck, at 44.1 or 48 kHz and with no other gesture on that string, each damped harmonic is exactly zero. An open string's first harmonic, or a touch's lowest, then still has a level of 0.08 or more, where an open string starts at 1. For a touch on a ringing string, and for higher harmonics, there's only a bound on each short step: a damped one fades fast, and a favored one up to 1,500 Hz slowly. The frequencies themselves are only tested.
 - **The fingerings.** For each note and tolerance, an open string or a marked harmonic is offered if its pitch is within the tolerance, and only then. Those pitches come from two tables, which are only tested. Each string has one pressed fingering for every note from 1 to 39 semitones above its own, and for no other, within a fifth of a cent. No fingering is muted, is a touch with no dot, or is listed twice.

@@ -97,7 +97,11 @@ pub fn Hands.pluck(self, string: StringNumber) -> Gesture {
   Gesture { fingering: @fingering_of(string), is_plucked: true }
 }
 
-pub fn Hands.hover(edit self, aim: Aim?) { @poised = aim }
+pub fn Hands.hover(edit self, aim: Aim?) {
+  claim identical(self, Hands { ..old self, poised: aim })
+
+  @poised = aim
+}
 
 // Moves the hovering hand to the next dot. It starts from the middle one.
 pub fn Hands.step(edit self, direction: Direction) {
@@ -140,6 +144,13 @@ pub fn Hands.drag(edit self, id: Int, aim: Aim) -> List<Gesture> {
       and (result.is_empty() or result[result.size - 1].fingering == finger)
   }
 
+  // A slide never plucks, and with plucking turned off, nor does any move of the left hand.
+  claim if (old @fingers).get(id) is some(before)
+      and (before.contact is :pressed(_)
+        or (before.contact != :open and not old @plucks_on_click)) {
+    every gesture in result { not gesture.is_plucked }
+  }
+
   held = copy (@fingers.get(id) else return [])
   position = max(aim.position, left_hand_limit)
   contact: Contact = match held.contact {
@@ -157,7 +168,9 @@ pub fn Hands.drag(edit self, id: Int, aim: Aim) -> List<Gesture> {
   // A quick sweep can pass several strings between one event and the next.
   var gestures = List<Gesture>(), string: Int = held.string
   while string != aim.string {
-    invariant contact == :open or every gesture in gestures { gesture.fingering.contact == contact }
+    invariant contact == :open or every gesture in gestures {
+      gesture.fingering.contact == contact and gesture.is_plucked == @plucks_on_click
+    }
 
     string += if string < aim.string { 1 } else { -1 }
     gestures.push(@place(id, Fingering { string, contact }, is_new_note: true))

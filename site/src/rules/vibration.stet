@@ -74,6 +74,18 @@ pub fn Vibration.play(edit self, gesture: Gesture) {
     every harmonic: Harmonic { @favors(harmonic) }
   }
 
+  // A press shortens the string to the finger, and any other pluck has the whole of it.
+  claim @length == match gesture.fingering.contact {
+    :pressed(position) => position
+    else => if gesture.is_plucked { string_length } else { old @length }
+  }
+
+  // A slide damps nothing.
+  claim if gesture.fingering.contact is :pressed(_)
+      and (every harmonic: Harmonic { (old self).favors(harmonic) }) {
+    every harmonic: Harmonic { @favors(harmonic) }
+  }
+
   // A pluck gives each harmonic a level, and a full one to the harmonic that's heard as the note.
   claim if gesture.is_plucked {
     (every harmonic: Harmonic { @level(harmonic) >= 0.001 })
