@@ -6,7 +6,7 @@ A guqin, the long seven-string Chinese zither, to play in a browser. Touch a str
     stet prove && stet test --scripts
     stet release        # writes the site to site/dist
 
-It's written in Stet, whose pages are experimental. It has only been tried in Chromium. Sound needs https or localhost, and the page says so if it can't start.
+It's written in Stet, whose pages are experimental. It has only been tried in Chromium. Sound needs https or localhost, and the page says so if it can't start, and tries again with each note.
 
 ## Playing
 
@@ -16,7 +16,7 @@ It's written in Stet, whose pages are experimental. It has only been tried in Ch
 - Turn off **A click also plucks** to touch a string that's already ringing, or to play with two fingers on a touch screen.
 - **Choose a note** on the piano to see its open, harmonic and pressed fingerings, and hear them echoed one after another.
 
-A lesson of eight tasks runs along the top, and **Listen** plays a short study that was written for the page. Nothing is saved.
+A lesson of eight tasks runs along the top. A touch counts toward one only if it gives its own note. **Listen** plays a short study that was written for the page. Nothing is saved.
 
 ## The rules
 
@@ -32,6 +32,13 @@ Where the brief is silent, this is what was decided.
 - The tolerance is shown beside the piano. It starts at ±25 cents, and goes from 1 to 49.
 - A note rings on after the finger lifts, even a pressed one, so that a click is enough to play it. Pressing has no frets, and doesn't snap.
 - A string has 40 harmonics. The picture shows 16 of them, in slow motion.
+
+### Questions for the owner
+
+1. **Should the keyboard do all that the pointer does?** The brief gives the left hand to the pointer, and the arrow keys stop only at dots. So the keys alone can't touch between fractions or at an unmarked one, press between dots, slide, or touch a string that's ringing, and can't finish tasks 4, 6 and 8. It would take a fine step, such as Shift with an arrow, and a key that lowers the hand.
+2. **What should two fingers on one string do?** The newer one takes the string, and the older is forgotten until it's put down again. So once the newer lifts, a pluck sounds the open string, though a finger is still on the glass. The older one could take the string back instead.
+3. **Should a light touch divide a pressed note that's still ringing?** It mutes it, even at a dot, since the dots aren't the fractions of the shortened string. This is an exception to rule 1. It could instead favor the harmonics of the part that's swinging.
+4. **Are ninths and finer fractions simple?** Here they aren't, so a mouse at 1/9 is muted, and a finger there finds 1/8. Each one that's added would leave less room to miss.
 
 ## What's proved
 
@@ -51,11 +58,11 @@ The proofs about fading need each step of time to be between zero and about 30 y
 ## What's only tested
 
 - **That damping is heard.** Tests measure the synthesizer's samples at all 21 fractions, for a muted note, a slide, a touch on a ringing string, and the fingerings of five notes. They also compare it, sample by sample, with a plain sum of sines, over generated phrases.
-- **What comes out of the browser.** site/test/listen.mjs plays the built page in Chromium, and records its output, past the audio thread, the reverb and the limiter. It hears open strings, a harmonic, a muted note, a slide, a chord that doesn't clip, and a note after the browser has suspended the sound. It only runs with `--scripts`.
+- **What comes out of the browser.** site/test/listen.mjs plays the built page in Chromium, and records its output, past the audio thread, the reverb and the limiter. It hears open strings, a harmonic, a muted note, a slide, chords that the limiter holds back and that don't clip, and a note after the browser has suspended the sound, or the synthesizer has failed to load. It only runs with `--scripts`.
 - **The tables.** The open strings and harmonics offered for every note, at every tolerance, are compared with a separate calculation in hertz.
 - **The page.** That covers where the pointer lands on each size of board, the loops that are drawn, the readout, the lists for every note, the lesson, two fingers at once, interrupted gestures, a hidden tab and a phone's layout.
 
-Nothing checks how much the limiter holds back, and nobody has judged the tone by ear.
+Nobody has judged the tone by ear.
 
 ## The code
 

@@ -1,4 +1,4 @@
-// The keyboard. It's the player's right hand, and can stand in for the left as well.
+// The keyboard. It's the player's right hand, and can hold the left one over a dot.
 import widgets/shortcuts { Command }
 import ./player
 import ./rules/hands { Direction, Mode }
