@@ -35,6 +35,7 @@ pub fn level_after_pluck(
   }
 
   for done in 0..blocks {
+    // Time changes only the levels, so the harmonic keeps its frequency and whether it is favored.
     invariant vibration.favors(harmonic) == is_favored
     invariant vibration.string == start.string and vibration.length == start.length
     invariant is_favored or vibration.level(harmonic) <= ceilings[done]
