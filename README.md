@@ -20,25 +20,25 @@ A lesson of eight tasks runs along the top. A touch counts toward one only if it
 
 ## The rules
 
-1. A touch at a fraction in lowest terms favors exactly the harmonics that are multiples of its denominator.
+1. A touch at a fraction in lowest terms favors exactly the harmonics that are multiples of its denominator. This is about a string that swings over its whole length.
 2. A touch between those points gives a muted note.
 3. The fingerings offered include every open string and marked harmonic within the stated tolerance.
 
 Where the brief is silent, this is what was decided.
 
-- The simple fractions are the 21 with a denominator up to 8. Thirteen have dots. The sevenths, 3/8 and 5/8 ring too, but aren't marked, so they aren't offered. Finer fractions count as between.
+- The simple fractions are the 21 with a denominator up to 8. Thirteen have dots. The sevenths, 3/8 and 5/8 ring too, but aren't marked, so they aren't offered.
 - A fingertip has width. It finds the nearest fraction within 0.8% of the string's length, or 1.5% on a touch screen. Where two fractions are closer than that allows for, the middle fifth of the gap between them is still muted.
 - The strings are C2 D2 F2 G2 A2 C3 D3, in pure fifths from A at 110 Hz. The notes to choose are the equal-tempered ones from C2 to D6.
 - The tolerance is shown beside the piano. It starts at ±25 cents, and goes from 1 to 49.
 - A note rings on after the finger lifts, even a pressed one, so that a click is enough to play it. Pressing has no frets, and doesn't snap.
 - A string has 40 harmonics. The picture shows 16 of them, in slow motion.
 
-### Questions for the owner
+The owner has decided these.
 
-1. **Should the keyboard do all that the pointer does?** The brief gives the left hand to the pointer, and the arrow keys stop only at dots. So the keys alone can't touch between fractions or at an unmarked one, press between dots, slide, or touch a string that's ringing, and can't finish tasks 4, 6 and 8. It would take a fine step, such as Shift with an arrow, and a key that lowers the hand.
-2. **What should two fingers on one string do?** The newer one takes the string, and the older is forgotten until it's put down again. So once the newer lifts, a pluck sounds the open string, though a finger is still on the glass. The older one could take the string back instead.
-3. **Should a light touch divide a pressed note that's still ringing?** It mutes it, even at a dot, since the dots aren't the fractions of the shortened string. This is an exception to rule 1. It could instead favor the harmonics of the part that's swinging.
-4. **Are ninths and finer fractions simple?** Here they aren't, so a mouse at 1/9 is muted, and a finger there finds 1/8. Each one that's added would leave less room to miss.
+- **The keyboard needn't do all that the pointer does.** The keys alone can't touch between fractions or at an unmarked one, press between dots, slide, or touch a string that's ringing. So tasks 4 (Miss on purpose), 6 (Make it sing) and 8 (Find the hidden bell) need a pointer.
+- **Of the left hand's fingers on a string, the one that came last decides.** When it lifts, is interrupted or moves to another string, the one before takes over, from wherever it now is. Taking over makes no sound, and leaves the ringing note alone. So does moving a waiting finger along its string. All of them are shown.
+- **A light touch mutes a ringing pressed note,** even at a dot, since the dots aren't the fractions of the shortened string.
+- **Ninths and finer fractions count as between,** and the middle fifth of each gap is muted.
 
 ## What's proved
 
