@@ -48,6 +48,13 @@ spec fn is_dragged_to(contact: Contact, aim: Aim, before: Contact) -> Bool {
   }
 }
 
+// Whatever one pointer does, every other finger stays down, just where it was.
+spec fn keeps_others(now: Hands, before: Hands, id: Int) -> Bool {
+  every other: Int {
+    other == id or now.fingers.get(other) == before.fingers.get(other)
+  }
+}
+
 fn Hands.contact_at(self, aim: Aim) -> Contact {
   if not (left_hand_limit <= aim.position < string_length) { return :open }
   match @mode {
@@ -116,6 +123,7 @@ pub fn Hands.step(edit self, direction: Direction) {
 }
 
 pub fn Hands.put_down(edit self, id: Int, aim: Aim) -> Gesture {
+  claim keeps_others(self, old self, id)
   claim @fingers.get(id) is some(finger)
     and finger.string == aim.string
     and is_made_at(finger.contact, aim, old @mode)
@@ -130,6 +138,7 @@ pub fn Hands.put_down(edit self, id: Int, aim: Aim) -> Gesture {
 }
 
 pub fn Hands.drag(edit self, id: Int, aim: Aim) -> List<Gesture> {
+  claim keeps_others(self, old self, id)
   claim match (old @fingers).get(id) {
     none => result.is_empty() and identical(self, old self)
     some(before) => @fingers.get(id) is some(finger)
