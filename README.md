@@ -31,6 +31,7 @@ Where the brief is silent, this is what was decided.
 - The strings are C2 D2 F2 G2 A2 C3 D3, in pure fifths from A at 110 Hz. The notes to choose are the equal-tempered ones from C2 to D6.
 - The tolerance is shown beside the piano. It starts at ±25 cents, and goes from 1 to 49.
 - A note rings on after the finger lifts, even a pressed one, so that a click is enough to play it. Pressing has no frets, and doesn't snap.
+- What the page plays for her, from **Listen**, the piano or the list of ways, has its own fingering, wherever her fingers are.
 - A string has 40 harmonics. The picture shows 16 of them, in slow motion.
 
 The owner has decided these.
@@ -45,7 +46,7 @@ The owner has decided these.
 `stet prove` shows these for every input, of each call that returns. They're about the page's model of the strings, and stop short of its samples and its picture.
 
 - **Where a touch lands.** A light touch lands on a simple fraction that's within 0.8% of the string, or 1.5% for a finger, and at most two fifths of the way to the next. Otherwise it's between them. That holds for a hover, a click and a drag. So the middle fifth of every gap is muted, and every fraction is found from 0.7% away, by a mouse or a finger. Turning a point of the screen into a place on a string is only tested.
-- **The hands.** A key plucks under the finger that's on its string, or else under the hovering hand, which is away while any pointer is down. A string never has two fingers of the left hand on it. A slide never plucks, and with **A click also plucks** off, nor does any click or drag of the left hand.
+- **The hands.** A key plucks under the last finger that came to its string, or else under the hovering hand, which is away while any pointer is down. No key, click or sweep of hers plucks the open string while a finger of the left hand is on it. A finger that comes, moves or lifts leaves every other one in its place and its turn. A waiting finger's move along its string plays nothing. That a lift is silent, and that each finger is drawn, are only tested. A slide never plucks, and with **A click also plucks** off, nor does any click or drag of the left hand.
 - **Pressing.** A press or a slide shortens the string to the finger, and damps nothing on a string that was ringing freely.
 - **What a touch favors.** A pluck under a touch at a simple fraction leaves undamped exactly the multiples of its denominator. A touch on an unpressed string that's already ringing keeps just those multiples among what was left. A touch between fractions damps every harmonic. The harmonic that's then named as the note is the lowest one that's undamped and still has a level, and if there's none, the note is muted.
 - **That the others die away.** A pluck gives every harmonic a level, and a finger alone adds none. About a third of a second after a pluck, at 44.1 or 48 kHz and with no other gesture on that string, each damped harmonic is exactly zero. An open string's first harmonic, or a touch's lowest, then still has a level of 0.08 or more, where an open string starts at 1. For a touch on a ringing string, and for higher harmonics, there's only a bound on each short step: a damped one fades fast, and a favored one up to 1,500 Hz slowly. The frequencies themselves are only tested.
@@ -60,6 +61,7 @@ The proofs about fading need each step of time to be between zero and about 30 y
 - **That damping is heard.** Tests measure the synthesizer's samples at all 21 fractions, for a muted note, a slide, a touch on a ringing string, and the fingerings of five notes. They also compare it, sample by sample, with a plain sum of sines, over generated phrases.
 - **What comes out of the browser.** site/test/listen.mjs plays the built page in Chromium, and records its output, past the audio thread, the reverb and the limiter. It hears open strings, a harmonic, a muted note, a slide, chords that the limiter holds back and that don't clip, and a note after the browser has suspended the sound, or the synthesizer has failed to load. It only runs with `--scripts`.
 - **The tables.** The open strings and harmonics offered for every note, at every tolerance, are compared with a separate calculation in hertz.
+- **Several fingers.** Generated moves of three fingers on three strings are compared with a plain model of who came last.
 - **The page.** That covers where the pointer lands on each size of board, the loops that are drawn, the readout, the lists for every note, the lesson, two fingers at once, interrupted gestures, a hidden tab and a phone's layout.
 
 Nobody has judged the tone by ear.

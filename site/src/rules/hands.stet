@@ -12,7 +12,8 @@ pub data Aim { string: StringNumber, position: Position, pointer: Pointer }
 
 pub type Direction = toward_bridge | toward_nut
 
-// `fingers` has each pointer that's down, by its id. One whose contact is open is plucking.
+// `fingers` has each pointer that's down, by its id, in the order that they came to their strings.
+// One whose contact is open is plucking.
 // `poised` is where the left hand hovers, ready to meet whichever string is plucked next.
 pub type Hands {
   pub mode: Mode = :touch,
@@ -20,12 +21,6 @@ pub type Hands {
   pub readonly fingers: Map<Int, Fingering> = Map(),
   poised: Aim? = none,
 }
-  // A string never has two fingers of the left hand on it.
-  claim every id, finger in @fingers {
-    every other_id, other in @fingers {
-      id == other_id or finger.contact == :open or not is_holding(other, finger.string)
-    }
-  }
 
 pub fn Hands.new() -> Hands { Hands {} }
 
@@ -48,11 +43,28 @@ spec fn is_dragged_to(contact: Contact, aim: Aim, before: Contact) -> Bool {
   }
 }
 
-// Whatever one pointer does, every other finger stays down, just where it was.
+// Whatever one pointer does, every other finger stays down, just where it was, and keeps its turn.
 spec fn keeps_others(now: Hands, before: Hands, id: Int) -> Bool {
-  every other: Int {
+  (every other: Int {
     other == id or now.fingers.get(other) == before.fingers.get(other)
-  }
+  })
+    and every a: Int {
+      every b: Int {
+        a == id or b == id or came_before(now, a, b) == came_before(before, a, b)
+      }
+    }
+}
+
+spec fn came_before(hands: Hands, first: Int, second: Int) -> Bool {
+  hands.fingers.position(first) is some(earlier)
+    and hands.fingers.position(second) is some(later)
+    and earlier < later
+}
+
+// Nothing sounds the open string while a finger of the left hand is on it.
+spec fn respects_fingers(gesture: Gesture, hands: Hands) -> Bool {
+  gesture.fingering.contact != :open
+    or every _, finger in hands.fingers { not is_holding(finger, gesture.fingering.string) }
 }
 
 fn Hands.contact_at(self, aim: Aim) -> Contact {
@@ -74,12 +86,23 @@ pub fn Hands.hovering(self) -> Contact {
   if @poised is some(aim) and @fingers.is_empty() { @contact_at(aim) } else { :open }
 }
 
-// What a string would sound as, if it were plucked now.
-pub fn Hands.fingering_of(self, string: StringNumber) -> Fingering {
-  for _, finger in @fingers {
-    if is_holding(finger, string) { return finger }
+// Of the left hand's fingers on a string, the one that came last decides, and the others wait.
+fn Hands.decider(self, string: StringNumber) -> Int? {
+  claim match result {
+    none => every _, finger in @fingers { not is_holding(finger, string) }
+    some(id) => @fingers.get(id) is some(finger)
+      and is_holding(finger, string)
+      and every other_id, other in @fingers {
+        not (is_holding(other, string) and came_before(self, id, other_id))
+      }
   }
 
+  @fingers.entry_list().last_where(entry => is_holding(entry.value, string))?.key
+}
+
+// What a string would sound as, if it were plucked now.
+pub fn Hands.fingering_of(self, string: StringNumber) -> Fingering {
+  if @decider(string) is some(id) { return @fingers[id] }
   Fingering { string, contact: @hovering() }
 }
 
@@ -91,12 +114,10 @@ fn is_holding(finger: Fingering, string: StringNumber) -> Bool {
 }
 
 pub fn Hands.pluck(self, string: StringNumber) -> Gesture {
-  // It meets the finger that's on that string, or else the hovering hand.
+  // It meets the finger that decides that string, or else the hovering hand.
   claim result.is_plucked and result.fingering.string == string
-  claim every _, finger in @fingers {
-    if is_holding(finger, string) { result.fingering == finger }
-  }
-
+  claim if @decider(string) is some(id) { @fingers.get(id) == result.fingering }
+  claim respects_fingers(result, self)
   claim if every _, finger in @fingers { not is_holding(finger, string) } {
     result.fingering.contact == @hovering()
   }
@@ -124,6 +145,7 @@ pub fn Hands.step(edit self, direction: Direction) {
 
 pub fn Hands.put_down(edit self, id: Int, aim: Aim) -> Gesture {
   claim keeps_others(self, old self, id)
+  claim respects_fingers(result, self)
   claim @fingers.get(id) is some(finger)
     and finger.string == aim.string
     and is_made_at(finger.contact, aim, old @mode)
@@ -134,11 +156,15 @@ pub fn Hands.put_down(edit self, id: Int, aim: Aim) -> Gesture {
         Gesture { fingering: finger, is_plucked: @plucks_on_click }
       }
 
-  @place(id, Fingering { string: aim.string, contact: @contact_at(aim) }, is_new_note: true)
+  // The finger that has just come decides.
+  claim @fingers[id].contact == :open or @decider(aim.string) == id
+
+  @arrive(id, Fingering { string: aim.string, contact: @contact_at(aim) })
 }
 
 pub fn Hands.drag(edit self, id: Int, aim: Aim) -> List<Gesture> {
   claim keeps_others(self, old self, id)
+  claim every gesture in result { respects_fingers(gesture, self) }
   claim match (old @fingers).get(id) {
     none => result.is_empty() and identical(self, old self)
     some(before) => @fingers.get(id) is some(finger)
@@ -146,8 +172,23 @@ pub fn Hands.drag(edit self, id: Int, aim: Aim) -> List<Gesture> {
       and finger.string == (if before.contact is :pressed(_) { before.string } else { aim.string })
   }
 
-  // Each move is heard, and all that's heard of the left hand is where it now is.
-  claim result.is_empty() == (@fingers.get(id) == (old @fingers).get(id))
+  // A finger keeps its turn along its own string, and decides one that it moves to.
+  claim if (old @fingers).get(id) is some(before) {
+    if @fingers[id].string == before.string {
+      @fingers.keys() == (old @fingers).keys()
+    } else {
+      before.contact == :open or @decider(aim.string) == id
+    }
+  }
+
+  // Each move is heard, unless the finger is waiting.
+  claim if @fingers.get(id) is some(finger) {
+    result.is_empty()
+      == ((old @fingers).get(id) == finger
+        or (finger.contact != :open and @decider(finger.string) != id))
+  }
+
+  // All that's heard of the left hand is where it now is.
   claim if @fingers.get(id) is some(finger) and finger.contact != :open {
     (every gesture in result { gesture.fingering.contact == finger.contact })
       and (result.is_empty() or result[result.size - 1].fingering == finger)
@@ -171,37 +212,38 @@ pub fn Hands.drag(edit self, id: Int, aim: Aim) -> List<Gesture> {
   // A pressing finger stays on its string, so that a slide or a vibrato needn't be straight.
   if held.string == aim.string or contact is :pressed(_) {
     if contact == held.contact { return [] }
-    return [@place(id, Fingering { ..held, contact }, is_new_note: contact is :node(_))]
+    moved = Fingering { ..held, contact }
+    @fingers[id] = moved
+    if @decider(held.string) != id { return [] }
+    return [Gesture { fingering: moved, is_plucked: contact is :node(_) and @plucks_on_click }]
   }
 
   // A quick sweep can pass several strings between one event and the next.
   var gestures = List<Gesture>(), string: Int = held.string
   while string != aim.string {
+    invariant contact == :open or string == held.string or @decider(string) == id
     invariant contact == :open or every gesture in gestures {
       gesture.fingering.contact == contact and gesture.is_plucked == @plucks_on_click
     }
 
     string += if string < aim.string { 1 } else { -1 }
-    gestures.push(@place(id, Fingering { string, contact }, is_new_note: true))
+    gestures.push(@arrive(id, Fingering { string, contact }))
   }
 
   gestures
 }
 
-fn Hands.place(edit self, id: Int, finger: Fingering, is_new_note: Bool) -> Gesture {
+// Puts a finger on a string, after all those that are already there.
+fn Hands.arrive(edit self, id: Int, finger: Fingering) -> Gesture {
+  @lift(id)
   @fingers[id] = finger
   if finger.contact == :open { return @pluck(finger.string) }
-
-  // The newest finger on a string takes it over.
-  @fingers.retain((other_id, other) => other_id == id or not is_holding(other, finger.string))
-  Gesture { fingering: finger, is_plucked: is_new_note and @plucks_on_click }
+  Gesture { fingering: finger, is_plucked: @plucks_on_click }
 }
 
 // The note rings on, so that a quick click is enough to play it.
 pub fn Hands.lift(edit self, id: Int) {
-  claim every other: Int {
-    @fingers.get(other) == if other == id { none } else { (old @fingers).get(other) }
-  }
+  claim not @fingers.has(id) and keeps_others(self, old self, id)
 
   @fingers.retain((other_id, _) => other_id != id)
 }

@@ -30,10 +30,6 @@ test "however two pointers interleave, a key plucks what was last played there" 
     if make(edit hands, move) is some(gesture) {
       expect hands.pluck(gesture.fingering.string).fingering == gesture.fingering
     }
-
-    for string in 1..=7 {
-      expect hands.fingers.count((_, it) => is_holding(it, string)) <= 1
-    }
   }
 
   hands.lift_all()
