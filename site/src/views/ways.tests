@@ -45,6 +45,24 @@ test "the third string's fifth harmonics are offered at 22 cents, and not at 21"
   expect listed(tab, "harmonic").size == 6 and tab.count(css(".mark.harmonic")) == 6
 }
 
+test "pressed notes beyond the first and last dots have their own directions" {
+  tab = open_tab("/")
+  tab.set_frame_rate(1)
+  for (note, directions) in [
+    ("C♯2", "String 1, dot 13.5"),
+    ("D2", "String 1, dot 13.1"),
+    ("C5", "String 1, dot 1"),
+    ("C♯5", "String 1, dot 0.94"),
+    ("D5", "String 1, dot 0.89"),
+    ("E♭5", "String 1, dot 0.84"),
+    ("B♭2", "String 5, dot 13.6"),
+    ("C3", "String 2, dot 7.6"),
+  ] {
+    tab.click(note)
+    expect listed(tab, "pressed").has(directions)
+  }
+}
+
 test "a note that nothing plays says so" {
   tab = open_tab("/")
   tab.type("Tolerance in cents", "5")
