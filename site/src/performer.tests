@@ -12,7 +12,7 @@ test "an echo plays each way in turn, and stops each before the next" {
   tab.click("D2")
   tab.click("Echo them all")
   wait(1500ms)
-  expect tab.texts(css(".sounding > span")) == ["String 1, past dot 13"]
+  expect tab.texts(css(".sounding > span")) == ["String 1, dot 13.1"]
   wait(1s)
   expect heard() == ["pluck 2 open", "pluck 2 open", "move 2 muted", "pluck 1 pressed 0.89"]
   expect tab.is_visible("Echo them all")

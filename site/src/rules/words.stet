@@ -4,20 +4,25 @@ import ./motion { Motion }
 import ./places { Node, Position, hui_count, hui_position, string_length }
 
 // Qin players name a place by the dot before it and the tenths of the way to the next, as in 7.6.
+// The notes crowd together between the bridge and dot 1, so that's counted in hundredths.
 pub fn place_name(position: Position) -> Text {
-  if position < hui_position(1) - half_tenth { return "before dot 1" }
-  for hui in 1..hui_count {
-    (from, to) = (hui_position(hui), hui_position(hui + 1))
-    tenths = (20 * (position - from) + to - from) / (2 * (to - from))
+  hundredths = parts_along(position, 0, hui_position(1), 100)
+  if hundredths < 100 { return "dot 0.{hundredths.zero_pad(2)}" }
+  for hui in 1..=hui_count {
+    next = if hui < hui_count { hui_position(hui + 1) } else { string_length }
+    tenths = parts_along(position, hui_position(hui), next, 10)
     if tenths <= 0 { return "dot {hui}" }
     if tenths < 10 { return "dot {hui}.{tenths}" }
   }
 
-  if position > hui_position(hui_count) + half_tenth { "past dot 13" } else { "dot 13" }
+  // The nut has no dot to round up to.
+  "dot {hui_count}.9"
 }
 
-// The gap at each end of the row of dots is 3,500 steps, and this is half of a tenth of that.
-const half_tenth = 175
+// How far a place is along a gap that's cut into `parts`, to the nearest one.
+fn parts_along(position: Position, from: Int, to: Int, parts: Int) -> Int {
+  (2 * parts * (position - from) + to - from) / (2 * (to - from))
+}
 
 // A few words on where the finger is.
 pub fn contact_name(contact: Contact) -> Text {

@@ -12,7 +12,7 @@ test "places between dots have their traditional names" {
     note => place_to_press(1, note).map(it => place_name(it)) else ""
   )
   expect names
-    == ["past dot 13", "dot 10.8", "dot 10", "dot 9", "dot 7.9", "dot 7.3", "dot 7", "dot 6.4"]
+    == ["dot 13.1", "dot 10.8", "dot 10", "dot 9", "dot 7.9", "dot 7.3", "dot 7", "dot 6.4"]
 }
 
 test "no two notes that are offered pressed on one string have the same place name" {
@@ -53,4 +53,6 @@ test "every place has the name that leads nearest to it" {
   }
 }
 
-expect place_name(9_000) == "before dot 1"
+expect place_name(9_000) == "dot 0.86"
+expect place_name(9_450) == "dot 0.90"
+expect place_name(84_000) == "dot 13.9"

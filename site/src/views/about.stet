@@ -29,8 +29,13 @@ pub view About(on.close) {
     </p>
     <shortcuts.Sheet commands={keys.left_hand}/>
     <p class="muted">
-      "“Dot 7.6” is six tenths of the way from dot 7 to dot 8. The strings are tuned in pure fifths, "
-      "and compared with a piano whose A4 is 440 Hz. A cent is a hundredth of a semitone."
+      "“Dot 7.6” is six tenths of the way from dot 7 to dot 8. Past the last dot, “dot 13.5” is "
+      "five tenths of the way to the nut. Before the first, “dot 0.90” is ninety hundredths of the "
+      "way from the bridge to dot 1."
+    </p>
+    <p class="muted">
+      "The strings are tuned in pure fifths, and compared with a piano whose A4 is 440 Hz. A cent "
+      "is a hundredth of a semitone."
     </p>
     <footer><button on.click={on.close()}>"Close"</button></footer>
   </Dialog>

@@ -46,6 +46,16 @@ test "pressing at 2/3 raises a string by a fifth" {
   expect tab.has_text(css(".explanation"), "(dot 9) leaves 67% of the string")
 }
 
+test "the qin, the readout and About name a press beyond the end dots alike" {
+  (fraction, name) = each((0.1125, "dot 0.90"), (0.9375, "dot 13.5"))
+  tab = open_tab("/")
+  tab.press("p")
+  click_string(tab, 5, fraction)
+  expect tab.texts(css(".place")) == [name] and tab.has_text(css(".explanation"), "({name})")
+  tab.click("About")
+  expect tab.has_text(css(".about"), "“{name}” is")
+}
+
 test "two touches on one pluck leave what both of them spare" {
   tab = open_tab("/")
   tab.click("A click also plucks")

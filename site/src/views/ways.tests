@@ -23,7 +23,7 @@ test "choosing a note lists its ways, and plays the first" {
     "String 3, dot 7.9",
     "String 4, dot 9",
     "String 5, dot 10",
-    "String 6, past dot 13",
+    "String 6, dot 13.1",
   ]
   tab.click("harmonic, string 2, dot 7, 2 cents flat")
   expect tab.texts(css(".sounding > span")) == ["String 2, dot 7"]
