@@ -71,9 +71,10 @@ class Tab {
     }
   }
 
-  async press(key) {
-    await this.send("Input.dispatchKeyEvent", { type: "keyDown", key, text: key });
-    await this.send("Input.dispatchKeyEvent", { type: "keyUp", key });
+  // `details` are DevTools' own, such as `code` and `modifiers`.
+  async press(key, details = {}) {
+    await this.send("Input.dispatchKeyEvent", { type: "keyDown", key, text: key, ...details });
+    await this.send("Input.dispatchKeyEvent", { type: "keyUp", key, ...details });
   }
 
   // No time passes between these keys, which real ones couldn't promise.
