@@ -10,7 +10,7 @@ It's written in Stet, whose pages are experimental. It has only been tried in Ch
 
 ## Playing
 
-- **Pluck** with the keys 1 to 7, or click a string beside the bridge.
+- **Pluck** with the keys 1 to 7, or click a string beside the bridge. The top row works on any layout, unless Ctrl, Alt or Meta is held. A key that types a digit from 1 to 7 plucks that string, wherever it is.
 - **Touch lightly** by clicking a string level with a dot. Or rest the pointer there, and each key that you pluck is touched at that place. The left and right arrows move from dot to dot, and Escape takes the hand away.
 - **Press and slide** (P, and T to go back) by holding a string down and dragging along it.
 - Turn off **A click also plucks** to touch a string that's already ringing, or to play with two fingers on a touch screen.
@@ -61,6 +61,7 @@ The proofs about fading need each step of time to be between zero and about 30 y
 
 - **That damping is heard.** Tests measure the synthesizer's samples at all 21 fractions, for a muted note, a slide, a touch on a ringing string, and the fingerings of five notes. They also compare it, sample by sample, with a plain sum of sines, over generated phrases.
 - **What comes out of the browser.** site/test/listen.mjs plays the built page in Chromium, and records its output, past the audio thread, the reverb and the limiter. It hears open strings, a harmonic, a muted note, a slide, chords that the limiter holds back and that don't clip, and a note after the browser has suspended the sound, or the synthesizer has failed to load. It only runs with `--scripts`.
+- **Other keyboards.** site/test/keyboards.mjs presses the top row as five layouts would.
 - **The tables.** The open strings and harmonics offered for every note, at every tolerance, are compared with a separate calculation in hertz.
 - **The names of places.** Every place on a string is checked, and so is every pressed way, for a name that another note has.
 - **Several fingers.** Generated moves of three fingers on three strings are compared with a plain model of who came last.

@@ -23,6 +23,12 @@ test "a key that's held down plucks once" {
   expect tab.count(css(".moving")) == 0
 }
 
+test "a key of the top row plucks once, whether it types a digit or a sign" {
+  tab = open_tab("/")
+  for key in ["5", "$", "shift+3", "ctrl+2", "alt+2", "meta+2"] { tab.press(key) }
+  expect heard() == ["pluck 5 open", "pluck 4 open", "pluck 3 open"]
+}
+
 test "the dialog says which dots give how many loops, and the keys work after it closes" {
   tab = open_tab("/")
   tab.click("About")

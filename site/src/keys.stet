@@ -23,8 +23,16 @@ pub const left_hand: List<Command<Action>> = [
 
 var listener = shortcuts.Listener()
 
+// On some layouts the top row types signs or letters, so its keys count as the digits in their
+// places. One that types a string's number is left to pluck that string.
+fn with_top_row_digit(event: KeyEvent) -> KeyEvent {
+  digit = event.code.strip_prefix("Digit") else return event
+  if plucks.any(command => command.keys == event.key) { return event }
+  KeyEvent { ..event, key: digit }
+}
+
 pub fn press(event: KeyEvent) {
-  chosen = @listener.press(event, plucks + left_hand) else return
+  chosen = @listener.press(with_top_row_digit(event), plucks + left_hand) else return
   match chosen {
     // A key that's held down plucks only once.
     :pluck(string) => if not event.repeat { player.pluck(string) }

@@ -73,7 +73,8 @@ class Tab {
 
   // `details` are DevTools' own, such as `code` and `modifiers`.
   async press(key, details = {}) {
-    await this.send("Input.dispatchKeyEvent", { type: "keyDown", key, text: key, ...details });
+    const text = key.length === 1 ? key : "";
+    await this.send("Input.dispatchKeyEvent", { type: "keyDown", key, text, ...details });
     await this.send("Input.dispatchKeyEvent", { type: "keyUp", key, ...details });
   }
 
