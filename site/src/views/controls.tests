@@ -41,3 +41,35 @@ test "a phone shows three loops, the numbers, the dots and the mode switch toget
     expect is_on_screen(part, 390, 664)
   }
 }
+
+test "on any phone the strings fit with the switch, and are 500 pixels long and 22 apart" {
+  (width, height) = each((320, 664), (360, 664), (390, 664), (390, 800), (430, 664), (639, 664))
+  tab = open_phone(width, height)
+  scroll_to_qin(tab)
+  for part in parts_of_qin(tab) + [tab.bounding_box(css(".segmented"))] {
+    expect is_on_screen(part, width, height)
+  }
+
+  // The strings lean toward the fourth, and are closest at the nut.
+  var ends = List<F64>()
+  for index, string in tab.bounding_boxes(css(".wave")) {
+    expect string.height >= 500.0
+    ends.push(if index < 3 { string.x + string.width } else { string.x })
+  }
+
+  for index in 1..7 { expect ends[index] - ends[index - 1] >= 22.0 }
+}
+
+test "however a phone is scrolled, the mode switch covers no part of the qin" {
+  set_time_limit(120s)
+  (width, height) = each((320, 480), (390, 664), (390, 800))
+  tab = open_phone(width, height)
+  for _ in 0..20 {
+    switch = tab.bounding_box(css(".segmented"))
+    expect not parts_of_qin(tab).any(part => part.overlaps(switch))
+    tab.press("down")
+  }
+
+  // By now the strings have gone off the top.
+  expect tab.bounding_box(css("#qin")).y < -500.0
+}
