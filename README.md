@@ -33,6 +33,7 @@ Where the brief is silent, this is what was decided.
 - A note rings on after the finger lifts, even a pressed one, so that a click is enough to play it. Pressing has no frets, and doesn't snap.
 - What the page plays for her, from **Listen**, the piano or the list of ways, has its own fingering, wherever her fingers are.
 - A pressed place is named by the dot before it and the nearest tenth of the way to the next, or to the nut, up to "dot 13.9". Before dot 1 it's the nearest hundredth of the way from the bridge, as in "dot 0.90". No two notes that are offered pressed on one string have the same name.
+- In a window from 320 to 639 pixels wide, the qin stands upright, with the mode switch below it. Both fit in a height of 664 pixels, and the strings are at least 500 long and 22 apart.
 - A string has 40 harmonics. The picture shows 16 of them, in slow motion.
 
 The owner has decided these.

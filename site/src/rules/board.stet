@@ -10,7 +10,7 @@ import ./places { string_length }
 pub table Board | length: F64 | nut_x: F64 | bridge_x: F64 {
   long          | 1280.0      | 46.0       | 1166.0
   short         | 920.0       | 34.0       | 834.0
-  upright       | 760.0       | 26.0       | 684.0
+  upright       | 638.0       | 26.0       | 562.0
 }
 
 pub table board_for(window_width: Int) -> Board {

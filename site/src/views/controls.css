@@ -5,9 +5,6 @@
   .hint, .controls :global(kbd) { display: none; }
 }
 
-/* An upright qin is taller than the screen, so the choice of touch stays in reach below it. */
 @media (max-width: 639px) {
-  .controls { display: contents; }
-  .segmented { position: sticky; bottom: 8px; z-index: 2; justify-self: center; box-shadow: 0 2px 10px #0005; }
-  label { justify-self: center; }
+  .controls { flex-direction: column; }
 }

@@ -4,8 +4,11 @@
 #qin { cursor: pointer; touch-action: none; }
 .body { filter: drop-shadow(0 10px 10px light-dark(#3a221055, #000a)); }
 
-/* The margins beside an upright qin are left for scrolling, and its words are turned back level. */
-.upright { width: min(80vw, 330px); margin-inline: auto; }
+/* At this width an upright qin and the mode switch fit in 664 pixels, and the margins are left for
+   scrolling. It doesn't follow the window's height, which changes as a phone's toolbar hides. */
+.upright { width: min(90vw, 288px); margin-inline: auto; }
+
+/* Its words are turned back level. */
 .upright :global(text:not(.place)) { transform-box: fill-box; transform-origin: center; rotate: 90deg; }
 .upright :global(.hui-number) { translate: 0 -4px; }
 

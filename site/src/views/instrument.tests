@@ -37,7 +37,7 @@ test "a pressed string moves only between the finger and the bridge" {
 test "on a phone the qin stands upright, with its bridge at the top, and fits the screen" {
   tab = open_tab("/")
   tab.resize(360, 800)
-  tab.finger_down(css("#qin"), 116.0, 76.0 + 658.0 / 3.0)
+  tab.finger_down(css("#qin"), 116.0, 76.0 + 536.0 / 3.0)
   tab.finger_up()
   tab.finger_down(css("#qin"), 250.0, 54.0)
   tab.finger_up()
