@@ -86,6 +86,18 @@ class Tab {
     return this.evaluate(steps, { userGesture: true });
   }
 
+  // A phone's scroll bar lies over the page, and a desktop's takes room from it.
+  resize(width, height, { mobile = false } = {}) {
+    const device = { width, height, mobile, deviceScaleFactor: 1 };
+    return this.send("Emulation.setDeviceMetricsOverride", device);
+  }
+
+  // Where each match is in the window.
+  boxes(selector) {
+    const matches = `[...document.querySelectorAll(${JSON.stringify(selector)})]`;
+    return this.evaluate(`${matches}.map((it) => it.getBoundingClientRect().toJSON())`);
+  }
+
   // `type` is "mousePressed", "mouseMoved" or "mouseReleased".
   mouse(type, { x, y }, button = "left") {
     return this.send("Input.dispatchMouseEvent", { type, x, y, button, clickCount: 1 });
