@@ -35,20 +35,43 @@ async function pluckWithSound(tab) {
 
 const overlap = (a, b) => a.left < b.right && b.left < a.right && a.top < b.bottom && b.top < a.bottom;
 
-// The warning has to be wholly in the window, and keep off all that `uncovered` matches.
-async function expectHarmlessWarning(tab, [width, height], uncovered) {
+// Shows the warning and takes it away again, and returns where it was. It has to leave the qin
+// still, and keep off all that `uncovered` matches.
+async function flashWarning(tab, uncovered = ".wave, .hui, .controls") {
   const qin = await tab.boxes("#qin");
   await pluckWithNoSound(tab);
   assert.deepEqual(await tab.boxes("#qin"), qin);
   const [box] = await tab.boxes("[role=alert]");
-  assert.ok(box.left >= 0 && box.right <= width && box.top >= 0 && box.bottom <= height);
   assert.deepEqual((await tab.boxes(uncovered)).filter((part) => overlap(part, box)), []);
   await pluckWithSound(tab);
   assert.deepEqual(await tab.boxes("#qin"), qin);
+  return box;
+}
+
+function isInWindow(box, [width, height]) {
+  return box.left >= 0 && box.right <= width && box.top >= 0 && box.bottom <= height;
 }
 
 for (const size of [[1280, 720], [390, 664]]) {
-  play("the warning comes and goes, and moves and covers nothing", size, (tab) =>
-    expectHarmlessWarning(tab, size, ".wave, .hui, .instrument text, header, .controls"),
-  );
+  play("the warning comes and goes, and moves and covers nothing", size, async (tab) => {
+    const box = await flashWarning(tab, ".wave, .hui, .instrument text, header, .controls");
+    assert.ok(isInWindow(box, size));
+  });
+}
+
+for (const size of [[390, 664], [390, 800], [844, 390]]) {
+  play("the warning is seen with the heading scrolled away", size, async (tab) => {
+    await tab.evaluate(`document.querySelector("#qin").scrollIntoView()`);
+    assert.ok(isInWindow(await flashWarning(tab, ".wave, .hui, .key, .controls"), size));
+  });
+}
+
+// These give the warning from one line to three, on each size of qin.
+for (const size of [[320, 568], [390, 664], [640, 360], [1000, 600], [1400, 500]]) {
+  for (const top of [0, 150, 300, 600]) {
+    play(`scrolled by ${top}, the warning keeps off the strings`, size, async (tab) => {
+      await tab.evaluate(`scrollTo(0, ${top})`);
+      await flashWarning(tab);
+    });
+  }
 }
