@@ -34,6 +34,7 @@ Where the brief is silent, this is what was decided.
 - What the page plays for her, from **Listen**, the piano or the list of ways, has its own fingering, wherever her fingers are.
 - A pressed place is named by the dot before it and the nearest tenth of the way to the next, or to the nut, up to "dot 13.9". Before dot 1 it's the nearest hundredth of the way from the bridge, as in "dot 0.90". No two notes that are offered pressed on one string have the same name.
 - In a window from 320 to 639 pixels wide, the qin stands upright, with the mode switch below it. Both fit in a height of 664 pixels, and the strings are at least 500 long and 22 apart.
+- Nothing that the page shows or hides moves the qin. The sound warning has room kept for it above the qin, and never covers a string.
 - A string has 40 harmonics. The picture shows 16 of them, in slow motion.
 
 The owner has decided these.
@@ -78,4 +79,4 @@ Nobody has judged the tone by ear.
 | `strings`, `player`, `finder`, `performer`, `speaker`, `keys` | The page's state. Every note goes through `strings.play`. |
 | views/ | What's drawn, each with its own style sheet. |
 
-The page uses Stet's look, icons, dialog and shortcuts. It leaves out extra/data_table, since the fingerings are buttons to play and not rows to sort, and widgets/tabs, since the three colors are meant to be seen together. It leaves out extra/zoomable, whose drag would compete with a slide, and widgets/tooltips, since a place's name has to follow the finger with no delay.
+The page uses Stet's look, icons, dialog and shortcuts. It leaves out extra/data_table, since the fingerings are buttons to play and not rows to sort, and widgets/tabs, since the three colors are meant to be seen together. It leaves out extra/zoomable, whose drag would compete with a slide, and widgets/tooltips, since a place's name has to follow the finger with no delay. The sound warning isn't one of widgets/toasts, which would lie over a phone's strings.

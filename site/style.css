@@ -21,7 +21,7 @@ html, body { background: var(--paper); }
 .pressed { --ink: light-dark(#ad3a23, #ff9479); --glow: #ff9479; }
 .dull { --ink: light-dark(#6b655c, #b0a99e); --glow: #b0a99e; }
 
-main { display: grid; grid-template-columns: minmax(0, 1fr); gap: 12px; max-width: 1360px; margin-inline: auto; padding: 16px 32px 32px; }
+main { --row-gap: 12px; display: grid; grid-template-columns: minmax(0, 1fr); gap: var(--row-gap); max-width: 1360px; margin-inline: auto; padding: 16px 32px 32px; }
 
 /* The same three signs stand for the colors everywhere: a diamond, a ring and a disc. */
 .swatch { display: inline-block; flex: none; width: 11px; height: 11px; border: 2px solid var(--ink); border-radius: 50%; }
@@ -37,6 +37,6 @@ main { display: grid; grid-template-columns: minmax(0, 1fr); gap: 12px; max-widt
 }
 
 @media (max-width: 639px) {
-  main { gap: 8px; padding: 10px 10px 20px; }
+  main { --row-gap: 8px; padding: 10px 10px 20px; }
   .panel { padding-inline: 12px; }
 }

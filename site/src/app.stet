@@ -7,6 +7,7 @@ import ./views/controls { Controls }
 import ./views/instrument { Instrument }
 import ./views/masthead { Masthead }
 import ./views/readout { Readout }
+import ./views/warning { SoundWarning }
 import ./views/ways { Ways }
 
 // Nothing is sounded without being drawn.
@@ -17,12 +18,7 @@ with Speaker = speaker.WebAudio {}
 view Page() {
   <main on.keydown={keys.press(event)} on.pointerup={speaker.wake()}>
     <Masthead/>
-    if speaker.is_unavailable {
-      <p class="alert warning" role="alert">
-        "The sound couldn't start. It needs a recent browser, an address that begins with https, "
-        "and a connection. The next note will try again."
-      </p>
-    }
+    <SoundWarning/>
     <Instrument/>
     <Controls/>
     <div class="panels"><Readout/><Ways/></div>
