@@ -75,3 +75,32 @@ for (const size of [[320, 568], [390, 664], [640, 360], [1000, 600], [1400, 500]
     });
   }
 }
+
+async function choose(tab, note) {
+  await tab.evaluate(`document.querySelector('.piano [aria-label="${note}"]').click()`);
+  const heading = `document.querySelector(".ways h2").textContent`;
+  await tab.waitFor(`${heading}.endsWith("${note}")`, "The note wasn't chosen.");
+}
+
+// The page hears of a scroll with its next frame, just before an observer is first called.
+function scrollToEnd(tab) {
+  return tab.evaluate(`new Promise((done) => {
+    scrollTo(0, 9999);
+    new ResizeObserver(() => done()).observe(document.body);
+  })`);
+}
+
+// A4 has more ways than fit in a row, and C3 doesn't.
+play("the qin stays still when the list of ways gets shorter", [1280, 720], async (tab) => {
+  await choose(tab, "A4");
+  await scrollToEnd(tab);
+  const qin = await tab.boxes("#qin");
+  await choose(tab, "C3");
+  assert.deepEqual(await tab.boxes("#qin"), qin);
+});
+
+play("the qin stays still when the list of ways outgrows the window", [1280, 820], async (tab) => {
+  const qin = await tab.boxes("#qin");
+  await choose(tab, "A4");
+  assert.deepEqual(await tab.boxes("#qin"), qin);
+});
