@@ -82,10 +82,11 @@ async function choose(tab, note) {
   await tab.waitFor(`${heading}.endsWith("${note}")`, "The note wasn't chosen.");
 }
 
-// The page hears of a scroll with its next frame, just before an observer is first called.
-function scrollToEnd(tab) {
+// Goes as far down as still leaves some of the qin to play. The page hears of that with its next
+// frame, just before an observer is first called.
+function scrollDown(tab) {
   return tab.evaluate(`new Promise((done) => {
-    scrollTo(0, 9999);
+    scrollBy(0, document.querySelector("#qin").getBoundingClientRect().bottom - 100);
     new ResizeObserver(() => done()).observe(document.body);
   })`);
 }
@@ -93,7 +94,7 @@ function scrollToEnd(tab) {
 // A4 has more ways than fit in a row, and C3 doesn't.
 play("the qin stays still when the list of ways gets shorter", [1280, 720], async (tab) => {
   await choose(tab, "A4");
-  await scrollToEnd(tab);
+  await scrollDown(tab);
   const qin = await tab.boxes("#qin");
   await choose(tab, "C3");
   assert.deepEqual(await tab.boxes("#qin"), qin);
@@ -104,3 +105,22 @@ play("the qin stays still when the list of ways outgrows the window", [1280, 820
   await choose(tab, "A4");
   assert.deepEqual(await tab.boxes("#qin"), qin);
 });
+
+// Between them, these show and hide each part of the page that a control can.
+const controls = [
+  `[aria-label="A4"]`, ".ways .primary", ".ways .primary", `[aria-label="C2"]`, `[aria-label="D4"]`,
+  `[aria-label="Clear"]`, ".harmonic .way", ".pressed .way", ".open .way", ".readout button",
+  ".buttons button", ".buttons button", ".segmented .pressed", "[role=switch]",
+  `[aria-label="Echo a note"]`, `[aria-label="About"]`, ".about footer button",
+];
+
+for (const size of [[320, 568], [390, 800], [768, 1024], [1100, 800], [1280, 720], [1280, 820]]) {
+  play("no control moves the qin, even with the page scrolled down", size, async (tab) => {
+    for (const control of controls) {
+      await scrollDown(tab);
+      const qin = await tab.boxes("#qin");
+      await tab.evaluate(`document.querySelector('${control}').click()`);
+      assert.deepEqual(await tab.boxes("#qin"), qin, `${control} moved it.`);
+    }
+  });
+}
