@@ -34,7 +34,7 @@ Where the brief is silent, this is what was decided.
 - What the page plays for her, from **Listen**, the piano or the list of ways, has its own fingering, wherever her fingers are.
 - A pressed place is named by the dot before it and the nearest tenth of the way to the next, or to the nut, up to "dot 13.9". Before dot 1 it's the nearest hundredth of the way from the bridge, as in "dot 0.90". No two notes that are offered pressed on one string have the same name.
 - In a window from 320 to 639 pixels wide, the qin stands upright, with the mode switch below it. Both fit in a height of 664 pixels, and the strings are at least 500 long and 22 apart.
-- Nothing that the page shows or hides moves the qin. The sound warning has room kept for it above the qin, and never covers a string.
+- Nothing that the page shows or hides moves the qin. The sound warning has room kept for it above the qin, and never covers a string. If the list of ways gets shorter while the page is scrolled down, it leaves a blank until she scrolls back up.
 - A string has 40 harmonics. The picture shows 16 of them, in slow motion.
 
 The owner has decided these.
@@ -64,6 +64,7 @@ The proofs about fading need each step of time to be between zero and about 30 y
 - **That damping is heard.** Tests measure the synthesizer's samples at all 21 fractions, for a muted note, a slide, a touch on a ringing string, and the fingerings of five notes. They also compare it, sample by sample, with a plain sum of sines, over generated phrases.
 - **What comes out of the browser.** site/test/listen.mjs plays the built page in Chromium, and records its output, past the audio thread, the reverb and the limiter. It hears open strings, a harmonic, a muted note, a slide, chords that the limiter holds back and that don't clip, and a note after the browser has suspended the sound, or the synthesizer has failed to load. It only runs with `--scripts`.
 - **Other keyboards.** site/test/keyboards.mjs presses the top row as five layouts would.
+- **That the qin stays still.** site/test/steady.mjs brings the warning on and off, and works each kind of control, at several sizes and scrolls.
 - **The tables.** The open strings and harmonics offered for every note, at every tolerance, are compared with a separate calculation in hertz.
 - **The names of places.** Every place on a string is checked, and so is every pressed way, for a name that another note has.
 - **Several fingers.** Generated moves of three fingers on three strings are compared with a plain model of who came last.

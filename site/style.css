@@ -15,13 +15,16 @@
 
 html, body { background: var(--paper); }
 
+/* A scroll bar that came and went would change the qin's size. */
+html { scrollbar-gutter: stable; }
+
 /* Each color of sound has an ink for the paper, and a glow for the lacquer. */
 .open { --ink: light-dark(#8a5c06, #f2bf5e); --glow: #f2bf5e; }
 .harmonic { --ink: light-dark(#146d63, #7fe3d2); --glow: #7fe3d2; }
 .pressed { --ink: light-dark(#ad3a23, #ff9479); --glow: #ff9479; }
 .dull { --ink: light-dark(#6b655c, #b0a99e); --glow: #b0a99e; }
 
-main { --row-gap: 12px; display: grid; grid-template-columns: minmax(0, 1fr); gap: var(--row-gap); max-width: 1360px; margin-inline: auto; padding: 16px 32px 32px; }
+main { --row-gap: 12px; display: grid; grid-template-columns: minmax(0, 1fr); align-content: start; gap: var(--row-gap); max-width: 1360px; margin-inline: auto; padding: 16px 32px 32px; }
 
 /* The same three signs stand for the colors everywhere: a diamond, a ring and a disc. */
 .swatch { display: inline-block; flex: none; width: 11px; height: 11px; border: 2px solid var(--ink); border-radius: 50%; }

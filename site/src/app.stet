@@ -1,5 +1,6 @@
 // A guqin to play in the browser. The rules are in rules/, the views are in views/, and the files
 // beside this one hold the page's state.
+import browser
 import ./keys
 import ./speaker { Speaker }
 import ./strings
@@ -16,7 +17,26 @@ claim never uses Speaker.play except [strings.play]
 with Speaker = speaker.WebAudio {}
 
 view Page() {
-  <main on.keydown={keys.press(event)} on.pointerup={speaker.wake()}>
+  var height_in_use = 0.0
+
+  // If the page shrank to end above the foot of the window, the browser would scroll it back, and
+  // move the qin. So it keeps as much of its height as has been scrolled to.
+  fn measure(page: HTMLElement) {
+    box = page.get_bounding_client_rect()
+    @height_in_use = min(box.height, F64(Window.size().1) - box.top)
+  }
+
+  fn follow_window(page: HTMLElement) {
+    window.on_scroll(_ => measure(page))
+    window.on_resize(_ => measure(page))
+  }
+
+  <main
+    style.min-height="{@height_in_use}px"
+    on.mount={follow_window(element)}
+    on.keydown={keys.press(event)}
+    on.pointerup={speaker.wake()}
+  >
     <Masthead/>
     <SoundWarning/>
     <Instrument/>
