@@ -1,4 +1,4 @@
-import test_tabs { BoundingBox, BrowserTab, css, open_blank_tab, wait }
+import test_tabs { BoundingBox, BrowserTab, css, open_blank_tab, open_tab, wait }
 import ../helpers { SilentSpeaker, heard }
 import ../speaker { Speaker }
 
@@ -72,4 +72,14 @@ test "however a phone is scrolled, the mode switch covers no part of the qin" {
 
   // By now the strings have gone off the top.
   expect tab.bounding_box(css("#qin")).y < -500.0
+}
+
+fn hint(tab: BrowserTab) -> Text { tab.texts(css(".hint")).join("") }
+
+test "the hint says that the piano has the arrows, and Escape gives them back to the hand" {
+  tab = open_tab("/")
+  tab.click("C3")
+  expect hint(tab) == "The arrows choose a note. Escape gives them back to the hand."
+  for key in ["escape", "left", "1"] { tab.press(key) }
+  expect tab.is_visible("Harmonic 2 of string 1") and tab.is_visible("7 ways to play C3")
 }
