@@ -83,3 +83,46 @@ test "the hint says that the piano has the arrows, and Escape gives them back to
   for key in ["escape", "left", "1"] { tab.press(key) }
   expect tab.is_visible("Harmonic 2 of string 1") and tab.is_visible("7 ways to play C3")
 }
+
+// What the arrows might change: the hand's place, the chosen note and the tolerance.
+fn settings(tab: BrowserTab) -> List<Text> {
+  [".place", ".ways h2", ".tolerance span"].map(part => tab.texts(css(part)).join(""))
+}
+
+fn move_focus(tab: BrowserTab, way: Int) {
+  match way {
+    0 => tab.click("C3")
+    1 => tab.focus("Tolerance in cents")
+    2 => tab.press("tab")
+    3 => tab.click("Touch lightly")
+    else => tab.press("escape")
+  }
+}
+
+test "wherever the focus goes, an arrow does what the hint says, and nothing else" {
+  set_time_limit(120s)
+  tab = if each(false, true) { open_phone(390, 664) } else { open_tab("/") }
+  tab.set_frame_rate(1)
+  for first in 0..5 {
+    for second in 0..5 {
+      for way in [first, second] { move_focus(tab, way) }
+      (said, before) = (hint(tab), settings(tab))
+      job = if said.contains("choose a note") {
+        1
+      } else if said.contains("tolerance") {
+        2
+      } else {
+        0
+      }
+
+      expect said.contains("Escape gives them back to the hand") == (job != 0)
+      tab.press("left")
+      after = settings(tab)
+      for index in 0..3 { expect (after[index] != before[index]) == (index == job) }
+
+      // Escape takes the hand away, and leaves the note and the tolerance.
+      tab.press("escape")
+      expect settings(tab) == ["", after[1], after[2]] and not hint(tab).contains("Escape")
+    }
+  }
+}
