@@ -14,7 +14,7 @@ It's written in Stet, whose pages are experimental. It has only been tried in Ch
 - **Touch lightly** by clicking a string level with a dot. Or rest the pointer there, and each key that you pluck is touched at that place. The left and right arrows move from dot to dot, and Escape takes the hand away.
 - **Press and slide** (P, and T to go back) by holding a string down and dragging along it.
 - Turn off **A click also plucks** to touch a string that's already ringing, or to play with two fingers on a touch screen.
-- **Choose a note** on the piano to see its open, harmonic and pressed fingerings, and hear them echoed one after another.
+- **Choose a note** on the piano to see its open, harmonic and pressed fingerings, and hear them echoed one after another. While the piano or the tolerance has the focus, it has the arrows too, and the hint under the qin says so. Escape gives them back to the hand.
 
 A lesson of eight tasks runs along the top. A touch counts toward one only if it gives its own note. **Listen** plays a short study that was written for the page. Nothing is saved.
 

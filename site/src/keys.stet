@@ -1,4 +1,5 @@
 // The keyboard. It's the player's right hand, and can hold the left one over a dot.
+import browser
 import widgets/shortcuts { Command }
 import ./player
 import ./rules/hands { Direction, Mode }
@@ -39,5 +40,20 @@ pub fn press(event: KeyEvent) {
     :step(direction) => player.step(direction)
     :choose(mode) => player.choose_mode(mode)
     :lift => player.lift_all()
+  }
+}
+
+// The arrows move the left hand, unless a control that needs them has the focus.
+pub type ArrowOwner = hand | piano | tolerance
+
+pub var arrow_owner = ArrowOwner.hand
+
+pub fn give_arrows_to(owner: ArrowOwner) { @arrow_owner = owner }
+
+// Such a control keeps them until Escape, which then goes on to take the hand away.
+pub fn keep_arrows(event: KeyEvent) {
+  if event.key is "ArrowLeft" | "ArrowRight" { event.stop_propagation() }
+  if event.key == "Escape" and document.active_element?.as<HTMLElement>() is some(control) {
+    control.blur()
   }
 }

@@ -1,10 +1,13 @@
 .controls { display: flex; flex-wrap: wrap; align-items: center; gap: 8px 24px; }
-.hint { margin: 0 0 0 auto; color: var(--muted-foreground); font-size: 0.875rem; }
+.hints { display: grid; margin-inline-start: auto; text-align: end; }
+p { grid-area: 1 / 1; margin: 0; color: var(--muted-foreground); font-size: 0.875rem; }
+.spacer { visibility: hidden; }
 
 @media (hover: none), (max-width: 639px) {
-  .hint, .controls :global(kbd) { display: none; }
+  .for-mouse, .controls :global(kbd) { display: none; }
 }
 
 @media (max-width: 639px) {
   .controls { flex-direction: column; }
+  .hints { margin: 0; text-align: center; }
 }

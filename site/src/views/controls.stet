@@ -1,7 +1,15 @@
 // The choice of what the left hand does.
 import widgets/shortcuts { KeyCaps }
 import ../finder
+import ../keys
 import ../player
+
+table Hint  | is_for_mouse: Bool | words: Str {
+  playing   | true               | "Rest the pointer on the qin, and pluck with the keys 1 to 7. Move it off for open strings."
+  marks     | true               | "On the qin, touch a ring lightly, press a disc, or pluck at a diamond."
+  piano     | false              | "The arrows choose a note. Escape gives them back to the hand."
+  tolerance | false              | "The arrows set the tolerance. Escape gives them back to the hand."
+}
 
 pub view Controls() {
   <div class="controls">
@@ -32,12 +40,23 @@ pub view Controls() {
       />
       "A click also plucks"
     </label>
-    <p class="hint">
-      if finder.note is none {
-        "Rest the pointer on the qin, and pluck with the keys 1 to 7. Move it off for open strings."
-      } else {
-        "On the qin, touch a ring lightly, press a disc, or pluck at a diamond."
-      }
-    </p>
+    <Hints/>
+  </div>
+}
+
+view Hints() {
+  live shown: Hint = match keys.arrow_owner {
+    :hand => if finder.note is none { :playing } else { :marks }
+    :piano => :piano
+    :tolerance => :tolerance
+  }
+
+  <div class="hints" aria-live="polite">
+    <p class="hint" class.for-mouse={@shown.is_for_mouse}>{@shown.words}</p>
+
+    // These keep room for the longest, so that the piano doesn't move in the middle of a click.
+    for hint in Hint.all {
+      <p class="spacer" class.for-mouse={hint.is_for_mouse}>{hint.words}</p>
+    }
   </div>
 }

@@ -126,3 +126,15 @@ test "wherever the focus goes, an arrow does what the hint says, and nothing els
     }
   }
 }
+
+test "a change of hint doesn't move the piano" {
+  tab = open_tab("/")
+  for width in [390, 700, 1000, 1280] {
+    tab.resize(width, 1800)
+    piano = tab.bounding_box(css(".piano"))
+    for control in ["C2", "Tolerance in cents", "Touch lightly"] {
+      tab.focus(control)
+      expect tab.bounding_box(css(".piano")) == piano
+    }
+  }
+}

@@ -3,6 +3,7 @@ header { display: flex; flex-wrap: wrap; align-items: center; gap: 4px 10px; min
 h2 { margin: 0 6px 0 0; font-size: 1.1rem; }
 .tolerance { display: flex; align-items: center; gap: 10px; margin-inline-start: auto; font-size: 0.8125rem; font-weight: 400; white-space: nowrap; }
 .tolerance input { width: 110px; }
+.keeps-arrows { display: contents; }
 .scroller { overflow-x: auto; margin-bottom: 2px; }
 
 .family { display: grid; grid-template-columns: auto 5.2rem minmax(0, 1fr); align-items: center; gap: 8px; min-height: 54px; }

@@ -1,6 +1,7 @@
 // The panel in which to choose a note, and see and hear each way to play it.
 import icons { Icon }
 import ../finder
+import ../keys { ArrowOwner }
 import ../strings
 import ../rules/fingering { Color, Fingering, marked_harmonic, open_string }
 import ../rules/pitch { note_name, tuning_label }
@@ -29,14 +30,21 @@ fn sample(family: Family) -> Fingering {
 pub view Ways() {
   <section class="panel ways" aria-label="Ways to play a note">
     <Heading/>
-    <div class="scroller" on.keydown={keep_arrows(event)}><Piano/></div>
+    <div class="scroller"><KeepsArrows owner={:piano}><Piano/></KeepsArrows></div>
     for family in Family.all { <FamilyRow family={family}/> }
   </section>
 }
 
 // The slider and the piano need the arrow keys, which otherwise move the left hand.
-fn keep_arrows(event: KeyEvent) {
-  if event.key is "ArrowLeft" | "ArrowRight" { event.stop_propagation() }
+view KeepsArrows(owner: ArrowOwner, children: view()) {
+  <div
+    class="keeps-arrows"
+    on.keydown={keys.keep_arrows(event)}
+    on.focusin={keys.give_arrows_to(owner)}
+    on.focusout={keys.give_arrows_to(:hand)}
+  >
+    children()
+  </div>
 }
 
 view Heading() {
@@ -56,16 +64,18 @@ view Heading() {
     } else {
       <h2>"Choose a note to see the ways to play it"</h2>
     }
-    <label class="tolerance" on.keydown={keep_arrows(event)}>
+    <label class="tolerance">
       <span>"In tune within ±{finder.tolerance.with_noun("cent", "cents")}"</span>
-      <input
-        type="range"
-        aria-label="Tolerance in cents"
-        min="1"
-        max="49"
-        value={finder.tolerance}
-        on.input={finder.set_tolerance(value)}
-      />
+      <KeepsArrows owner={:tolerance}>
+        <input
+          type="range"
+          aria-label="Tolerance in cents"
+          min="1"
+          max="49"
+          value={finder.tolerance}
+          on.input={finder.set_tolerance(value)}
+        />
+      </KeepsArrows>
     </label>
   </header>
 }
