@@ -31,6 +31,7 @@ Where the brief is silent, this is what was decided.
 - The strings are C2 D2 F2 G2 A2 C3 D3, in pure fifths from A at 110 Hz. The notes to choose are the equal-tempered ones from C2 to D6.
 - The tolerance is shown beside the piano. It starts at ±25 cents, and goes from 1 to 49.
 - A note rings on after the finger lifts, even a pressed one, so that a click is enough to play it. Pressing has no frets, and doesn't snap.
+- A finger counts as the left hand's unless it came down in the first tenth of a string or beyond the nut, where it plucks. Escape takes every finger away, even one that's still on the glass.
 - What the page plays for her, from **Listen**, the piano or the list of ways, has its own fingering, wherever her fingers are.
 - A pressed place is named by the dot before it and the nearest tenth of the way to the next, or to the nut, up to "dot 13.9". Before dot 1 it's the nearest hundredth of the way from the bridge, as in "dot 0.90". No two notes that are offered pressed on one string have the same name.
 - In a window from 320 to 639 pixels wide, the qin stands upright, with the mode switch below it. Both fit in a height of 664 pixels, and the strings are at least 500 long and 22 apart.
@@ -68,7 +69,7 @@ The proofs about fading need each step of time to be between zero and about 30 y
 - **The tables.** The open strings and harmonics offered for every note, at every tolerance, are compared with a separate calculation in hertz.
 - **The names of places.** Every place on a string is checked, and so is every pressed way, for a name that another note has.
 - **Several fingers.** Generated moves of three fingers on three strings are compared with a plain model of who came last.
-- **The page.** That covers where the pointer lands on each size of board, the loops that are drawn, the readout, the lists for every note, the lesson, two fingers at once, interrupted gestures, a hidden tab and a phone's layout.
+- **The page.** That covers where the pointer lands on each size of board, the loops that are drawn, the readout, the lists for every note, the lesson, the hint and the arrows, two fingers at once, interrupted gestures, a hidden tab and a phone's layout.
 
 Nobody has judged the tone by ear.
 
