@@ -16,13 +16,25 @@ It's written in Stet, whose pages are experimental. It has only been tried in Ch
 - Turn off **A click also plucks** to touch a string that's already ringing, or to play with two fingers on a touch screen.
 - **Choose a note** on the piano to see its open, harmonic and pressed fingerings, and hear them echoed one after another. While the piano or the tolerance has the focus, it has the arrows too, and the hint under the qin says so. Escape gives them back to the hand.
 
-A lesson of eight tasks runs along the top. A touch counts toward one only if it gives its own note. **Listen** plays a short study that was written for the page. Nothing is saved.
+A lesson of eight tasks runs along the top. A touch counts toward one only if it gives its own note. **Listen** plays a short study that was written for the page.
+
+## Phrases
+
+- **Record** keeps her playing from the first pluck until **Stop**. Each pluck begins a note, which includes what her left hand then does to it. It ends by itself 60 seconds after the first pluck, or at a 65th, which isn't kept. With no pluck, nothing is kept.
+- A new phrase is chosen, and called "Phrase N", with the lowest free number. It can be renamed, or deleted after confirming. Phrases are saved in the browser, and the page says if one couldn't be. With twelve kept, Record is refused. The study is listed too, and can't be renamed or deleted.
+- The chosen phrase is written out, with each note's name, color, string and place. A muted note is "×". A note whose name changes has each name where it turns back, and the last: "A3 → C4 → A3". Clicking a note plays it, and **Play** plays them all, in time.
+- **Open**, **Harmonic** and **Pressed** recolor it, a note at a time. One that's muted, has an arrow or has the color stays as played. Any other takes the offered way that's nearest to where the last fingered note now begins, or to dot 7, and loses its vibrato. Ties go to the lower-numbered string, then toward the bridge. A string is skipped if an earlier note has yet to finish on it, or another note plucks it within a tenth of a second. Notes that still lack the color are marked and counted.
+- **Practice** marks the next note on the qin, and waits for a pluck of that name and color, on any string, which then has to be taken through the note's other names. Any other pluck is a miss. Muted notes are skipped.
+- Starting one of the three ends whichever was under way, keeps a recording, and scrolls the qin into view unless a finger is on it. Changing the phrase, color or tolerance ends Play and Practice. Play, Listen and an echo stop one another.
 
 ## The rules
 
 1. A touch at a fraction in lowest terms favors exactly the harmonics that are multiples of its denominator. This is about a string that swings over its whole length.
 2. A touch between those points gives a muted note.
 3. The fingerings offered include every open string and marked harmonic within the stated tolerance.
+4. Play sounds each note as it's written, and recoloring never changes a note's name or moment.
+5. Nothing changes a kept phrase's notes, and only Delete loses it.
+6. Only her own playing is recorded, passes a note or counts toward the lesson.
 
 Where the brief is silent, this is what was decided.
 
