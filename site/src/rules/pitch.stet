@@ -51,7 +51,7 @@ pub fn ratio_of(interval: Int) -> F64 { (F64(interval) / F64(octave)).exp2() }
 
 pub fn hertz(pitch: Int) -> F64 { 440.0 * ratio_of(pitch - 69 * semitone) }
 
-fn nearest_note(pitch: Int) -> Int { (pitch + semitone / 2) / semitone }
+pub fn nearest_note(pitch: Int) -> Int { (pitch + semitone / 2) / semitone }
 
 // It's none for a pitch that's above the highest note.
 pub fn note_of(pitch: Int) -> Note? { Note.of(nearest_note(pitch)) }

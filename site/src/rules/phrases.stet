@@ -1,0 +1,104 @@
+// A phrase: what was plucked and when, and what the left hand then did to each note.
+import ./fingering { Color, Contact, Fingering }
+import ./pitch { StringNumber }
+import ./scores { Cue }
+import ./vibration { Gesture }
+
+pub const most_notes = 64
+pub const longest_ms = 60_000
+
+// Milliseconds since a phrase's first pluck.
+pub type Instant = Int where 0 <= it < longest_ms
+
+// A slide or a touch, on a note that's already ringing.
+pub data Move { at: Instant, contact: Contact }
+
+pub type PlayedNote {
+  pub readonly at: Instant,
+  pub readonly fingering: Fingering,
+  pub readonly moves: List<Move> = [],
+}
+  claim every move in @moves { @at <= move.at }
+  claim every index in 1..@moves.size { @moves[index - 1].at <= @moves[index].at }
+
+pub fn PlayedNote.new(at: Instant, fingering: Fingering) -> PlayedNote {
+  PlayedNote { at, fingering }
+}
+
+pub fn PlayedNote.string(self) -> StringNumber { @fingering.string }
+
+// A note has the color that it was plucked in.
+pub fn PlayedNote.color(self) -> Color { @fingering.contact.color() }
+
+// When the left hand has finished with it.
+pub fn PlayedNote.end(self) -> Instant { @moves.last()?.at else @at }
+
+pub type Phrase { pub readonly notes: List<PlayedNote> = [] }
+  claim @notes.size <= most_notes
+  claim is_playable(@notes)
+
+// The notes are in order, and no slide or touch of one can land on another.
+pub fn is_playable(notes: [PlayedNote]) -> Bool {
+  every later in 0..notes.size {
+    every earlier in 0..later {
+      notes[earlier].at <= notes[later].at
+        and (notes[earlier].string() != notes[later].string()
+          or notes[earlier].end() <= notes[later].at)
+    }
+  }
+}
+
+pub fn Phrase.new() -> Phrase { Phrase {} }
+
+// A pluck begins a note, and anything else belongs to the last note on its string, if it has one.
+// Returns false for a pluck that there's no room for.
+pub fn Phrase.add(edit self, gesture: Gesture, at: Instant) -> Bool {
+  require every note in @notes { note.end() <= at }
+
+  if gesture.is_plucked {
+    if @notes.size == most_notes { return false }
+    @notes.push(PlayedNote(at, gesture.fingering))
+  } else if @notes.find_last_where(note => note.string() == gesture.fingering.string)
+      is some(last) {
+    @notes[last].moves.push(Move { at, contact: gesture.fingering.contact })
+  }
+
+  true
+}
+
+pub const study: Phrase = phrase_of(scores.study())
+
+fn phrase_of(cues: [Cue]) -> Phrase {
+  var phrase = Phrase(), at = 0
+  for cue in cues {
+    if not phrase.add(cue.gesture, at) { panic("the study fits in a phrase") }
+    at += cue.pause.ms()
+  }
+
+  phrase
+}
+
+// The last note stays marked for this long.
+const last_pause = 1s
+
+// The gestures that play some notes, from the first one's pluck.
+pub fn cues_of(notes: [PlayedNote]) -> List<Cue> {
+  var timed = List<(Instant, Gesture)>()
+  for note in notes {
+    timed.push((note.at, Gesture { fingering: note.fingering, is_plucked: true }))
+    for move in note.moves {
+      fingering = Fingering { string: note.string(), contact: move.contact }
+      timed.push((move.at, Gesture { fingering, is_plucked: false }))
+    }
+  }
+
+  // The sort is stable, so a note's last move comes before a pluck at the same instant.
+  timed.sort_by(((at, _)) => at)
+  var cues = List<Cue>()
+  for index, (at, gesture) in timed {
+    pause = timed.get(index + 1).map(next => Duration.from_ms(next.0 - at)) else last_pause
+    cues.push(Cue { gesture, pause })
+  }
+
+  cues
+}

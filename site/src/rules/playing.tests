@@ -1,0 +1,55 @@
+// Helpers that make phrases for tests.
+import ./fingering { Contact, Fingering }
+import ./phrases { Phrase }
+import ./pitch { StringNumber }
+import ./places { Hui, all_nodes, hui_node, hui_position }
+import ./vibration { Gesture }
+
+pub data Step { at: Int, gesture: Gesture }
+
+pub fn touch(hui: Hui) -> Contact { :node(hui_node(hui)) }
+
+pub fn press(hui: Hui) -> Contact { :pressed(hui_position(hui)) }
+
+pub fn pluck(at: Int, string: StringNumber, contact: Contact) -> Step {
+  Step { at, gesture: Gesture { fingering: Fingering { string, contact }, is_plucked: true } }
+}
+
+pub fn move(at: Int, string: StringNumber, contact: Contact) -> Step {
+  Step { at, gesture: Gesture { fingering: Fingering { string, contact }, is_plucked: false } }
+}
+
+pub fn phrase_from(steps: [Step]) -> Phrase {
+  var phrase = Phrase()
+  for step in steps { _ = phrase.add(step.gesture, step.at) }
+  phrase
+}
+
+// A gesture to generate. It has few strings and places, and gaps on each side of a tenth of a
+// second, so that notes often get in one another's way.
+pub data Whim { gap: u8, string: u8, kind: u8, place: u8, is_plucked: Bool }
+
+pub fn steps_from(whims: [Whim]) -> List<Step> {
+  var steps = List<Step>(), at = 0
+  for whim in whims[..min(whims.size, 60)] {
+    if not steps.is_empty() { at += [0, 30, 100, 101, 400, 900][whim.gap % 6] }
+    string = [1, 4, 6, 2][whim.string % 4]
+    hui = [7, 9, 10, 5, 4, 6][whim.place % 6]
+    contact: Contact = match whim.kind % 8 {
+      0 | 1 => :open
+      2 => touch(hui)
+      3 => :node(all_nodes[Int(whim.place) % all_nodes.size])
+      4 | 5 => press(hui)
+      6 => :pressed(hui_position(hui) + Int(whim.place) * 7)
+      else => :between(hui_position(hui) + 1500)
+    }
+
+    steps.push(if whim.is_plucked or contact is :open or steps.is_empty() {
+      pluck(at, string, contact)
+    } else {
+      move(at, string, contact)
+    })
+  }
+
+  steps
+}
