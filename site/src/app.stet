@@ -7,6 +7,7 @@ import ./strings
 import ./views/controls { Controls }
 import ./views/instrument { Instrument }
 import ./views/masthead { Masthead }
+import ./views/phrases { Phrases }
 import ./views/readout { Readout }
 import ./views/warning { SoundWarning }
 import ./views/ways { Ways }
@@ -41,6 +42,7 @@ view Page() {
     <SoundWarning/>
     <Instrument/>
     <Controls/>
+    <Phrases/>
     <div class="panels"><Readout/><Ways/></div>
   </main>
 }

@@ -19,31 +19,31 @@ pub live offered: List<Fingering> = if @note is some(note) {
 }
 
 pub fn choose(chosen: Note) {
-  performer.stop_echo()
+  performer.stop(:echo)
   @note = chosen
   if @offered.first() is some(way) { demonstrate(way) }
 }
 
 pub fn clear() {
-  performer.stop_echo()
+  performer.stop(:echo)
   @note = none
 }
 
 pub fn set_tolerance(cents: Tolerance) {
-  performer.stop_echo()
+  performer.stop(:echo)
   @tolerance = cents
 }
 
 pub fn demonstrate(way: Fingering) {
-  performer.stop_echo()
-  _ = strings.play(Gesture { fingering: way, is_plucked: true })
+  performer.stop(:echo)
+  _ = strings.play(Gesture { fingering: way, is_plucked: true }, :pages)
 }
 
 pub fn toggle_echo() { performer.toggle(:echo, scores.echo(@offered)) }
 
 // Chooses the note of a sound that has just been played, and plays it in each of its ways.
 pub fn echo(chosen: Note) {
-  performer.stop_echo()
+  performer.stop(:echo)
   @note = chosen
   toggle_echo()
 }

@@ -44,3 +44,12 @@ pub fn pluck_in_some_way(tab: BrowserTab, way: Int) {
   point(tab, 5, fraction)
   for key in [mode, "5", "t"] { tab.press(key) }
 }
+
+// What's written for each note of the chosen phrase, as in "G3 harmonic string 4, dot 7".
+pub fn written(tab: BrowserTab) -> List<Text> {
+  (colors, places) = (tab.texts(css(".written .color")), tab.texts(css(".written small")))
+  names = tab.texts(css(".written b"))
+  List.filled_by(names.size, index => "{names[index]} {colors[index]} {places[index]}")
+}
+
+pub fn click_note(tab: BrowserTab, number: Int) { tab.click(css(".staff li:nth-child({number}) button")) }

@@ -1,29 +1,54 @@
 // Plays a score on the strings. There's only ever one under way.
+import ./speaker
 import ./strings
 import ./rules/scores { Cue }
 
-pub type Piece = echo | study
+// `study` is Listen's. `phrase` is the one that's written out, and `note` is one of its notes.
+pub type Piece = echo | study | phrase | note
 
 var latest_piece = Piece.echo
 
 pub live playing: Piece? = if perform.running { @latest_piece } else { none }
 
+// After a longer stall than this, a piece goes on from where it was, and doesn't rush to catch up.
+const longest_lag = 250ms
+
 action perform(cues: List<Cue>) {
   restart if running
 
-  for cue in cues {
-    _ = strings.play(cue.gesture)
-    if cue.pause > 0ms { await sleep(cue.pause) }
+  // Every sleep runs a little over, and a slide has hundreds, so the cues are timed by the clock.
+  var due = Clock.monotonic()
+  for index, cue in cues {
+    if not leaves_to_her(cue) { _ = strings.play(cue.gesture, :pages) }
+    if index == 0 and speaker.is_starting {
+      await until not speaker.is_starting
+      due = Clock.monotonic()
+    }
+
+    now = Clock.monotonic()
+    if now - due > longest_lag { due = now }
+    due += cue.pause
+    if due > now { await sleep(due - now) }
   }
 }
 
-// Starts a piece, or stops it if it's the one that's playing.
-pub fn toggle(piece: Piece, cues: List<Cue>) {
-  if @playing == piece { return perform.stop() }
+// If she plucks a string while a written note is sliding on it, the rest of the slide is left out.
+fn leaves_to_her(cue: Cue) -> Bool {
+  @latest_piece is :phrase | :note
+    and not cue.gesture.is_plucked
+    and strings.is_hers(cue.gesture.fingering.string)
+}
+
+pub fn start(piece: Piece, cues: List<Cue>) {
   @latest_piece = piece
   perform(cues)
 }
 
-pub fn stop_echo() {
-  if @playing == :echo { perform.stop() }
+pub fn stop(piece: Piece) {
+  if @playing == piece { perform.stop() }
+}
+
+// Starts a piece, or stops it if it's the one that's playing.
+pub fn toggle(piece: Piece, cues: List<Cue>) {
+  if @playing == piece { perform.stop() } else { start(piece, cues) }
 }

@@ -12,7 +12,7 @@ pub var lesson = Lesson()
 // The lesson hears only what she plays herself, and not what the page plays for her. Nor does it
 // hear a touch or a press that failed to give its note.
 fn play(gesture: Gesture) {
-  if strings.play(gesture) and strings.is_sounding(gesture.fingering) {
+  if strings.play(gesture, :hers) and strings.is_sounding(gesture.fingering) {
     @lesson.hear(gesture, finder.tolerance)
   }
 }

@@ -21,6 +21,10 @@ pub var is_unavailable = false
 // A browser allows sound only after a click or a key press, so this is made for the first note.
 var context: AudioContext? = none
 var waiting: List<Gesture> = []
+var has_synth = false
+
+// The first note has to wait for the synthesizer to load.
+pub live is_starting = @context is not none and not @has_synth
 
 fn enqueue(gesture: Gesture) {
   if not window.supports("AudioContext") {
@@ -54,6 +58,7 @@ task synthesize {
   }
 
   @is_unavailable = false
+  @has_synth = true
   connect_through_room(node, audio)
   loop {
     await until not @waiting.is_empty()

@@ -7,6 +7,9 @@ import ./rules/vibration { Gesture }
 
 pub var motions: List<Motion> = List.filled_by(string_count, index => Motion(index + 1))
 
+// The strings that she has plucked herself, and that the page hasn't played since.
+var hers = Set<StringNumber>()
+
 var caught_up_at = Clock.monotonic()
 var latest_string: StringNumber? = none
 
@@ -18,8 +21,12 @@ pub fn is_sounding(fingering: Fingering) -> Bool {
   @latest_string == fingering.string and motion.sounds_as(fingering) and motion.is_moving()
 }
 
+pub fn is_hers(string: StringNumber) -> Bool { @hers.has(string) }
+
+pub type Hand = hers | pages
+
 // Returns whether there was anything to hear.
-pub fn play(gesture: Gesture) -> Bool {
+pub fn play(gesture: Gesture, hand: Hand) -> Bool {
   // Every pluck goes to the speaker, once and unchanged.
   claim result or not gesture.is_plucked
   claim Speaker.play.calls.size == if result { 1 } else { 0 }
@@ -28,6 +35,12 @@ pub fn play(gesture: Gesture) -> Bool {
   catch_up()
   if not @motions[gesture.fingering.string - 1].play(gesture) { return false }
   @latest_string = gesture.fingering.string
+  if hand == :pages {
+    _ = @hers.swap_remove(gesture.fingering.string)
+  } else if gesture.is_plucked {
+    @hers.add(gesture.fingering.string)
+  }
+
   Speaker.play(gesture)
   true
 }
