@@ -1,5 +1,6 @@
 // The note that has been chosen, and the ways to play it.
 import ./performer
+import ./session
 import ./strings
 import ./rules/fingering { Fingering }
 import ./rules/pitch { Note }
@@ -31,6 +32,7 @@ pub fn clear() {
 
 pub fn set_tolerance(cents: Tolerance) {
   performer.stop(:echo)
+  session.stop_reading()
   @tolerance = cents
 }
 

@@ -1,4 +1,4 @@
-import test_tabs { BrowserTab, css }
+import test_tabs { BoundingBox, BrowserTab, css, open_blank_tab }
 import ./speaker { Speaker }
 import ./rules/vibration { Gesture }
 
@@ -53,3 +53,26 @@ pub fn written(tab: BrowserTab) -> List<Text> {
 }
 
 pub fn click_note(tab: BrowserTab, number: Int) { tab.click(css(".staff li:nth-child({number}) button")) }
+
+pub fn open_phone(width: Int, height: Int) -> BrowserTab {
+  tab = open_blank_tab()
+  tab.add_touch_screen()
+  tab.resize(width, height)
+  tab.visit("/")
+  tab.set_frame_rate(4)
+  tab
+}
+
+// The seven strings, their numbers and the thirteen dots.
+pub fn parts_of_qin(tab: BrowserTab) -> List<BoundingBox> {
+  parts = tab.bounding_boxes(css(".wave, .key, .hui"))
+  expect parts.size == 27
+  parts
+}
+
+pub fn is_on_screen(box: BoundingBox, width: Int, height: Int) -> Bool {
+  0.0 <= box.x <= F64(width) - box.width and 0.0 <= box.y <= F64(height) - box.height
+}
+
+// What the line under the qin says.
+pub fn prompt(tab: BrowserTab) -> Text { tab.texts(css("#prompter p")).join(" | ") }

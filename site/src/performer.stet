@@ -10,6 +10,8 @@ var latest_piece = Piece.echo
 
 pub live playing: Piece? = if perform.running { @latest_piece } else { none }
 
+pub var notes_begun = 0
+
 // After a longer stall than this, a piece goes on from where it was, and doesn't rush to catch up.
 const longest_lag = 250ms
 
@@ -18,8 +20,10 @@ action perform(cues: List<Cue>) {
 
   // Every sleep runs a little over, and a slide has hundreds, so the cues are timed by the clock.
   var due = Clock.monotonic()
+  @notes_begun = 0
   for index, cue in cues {
     if not leaves_to_her(cue) { _ = strings.play(cue.gesture, :pages) }
+    if cue.gesture.is_plucked { @notes_begun += 1 }
     if index == 0 and speaker.is_starting {
       await until not speaker.is_starting
       due = Clock.monotonic()

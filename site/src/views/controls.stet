@@ -3,6 +3,7 @@ import widgets/shortcuts { KeyCaps }
 import ../finder
 import ../keys
 import ../player
+import ./prompter { Prompter }
 
 table Hint  | is_for_mouse: Bool | words: Str {
   playing   | true               | "Rest the pointer on the qin, and pluck with the keys 1 to 7. Move it off for open strings."
@@ -31,6 +32,7 @@ pub view Controls() {
         <span class="swatch"></span>"Press and slide"<KeyCaps keys="p"/>
       </button>
     </div>
+    <Prompter/>
     <label>
       <input
         type="checkbox"

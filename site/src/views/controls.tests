@@ -1,31 +1,11 @@
-import test_tabs { BoundingBox, BrowserTab, css, open_blank_tab, open_tab, wait }
-import ../helpers { SilentSpeaker, heard }
+import test_tabs { BrowserTab, css, open_tab, wait }
+import ../helpers { SilentSpeaker, heard, is_on_screen, open_phone, parts_of_qin }
 import ../speaker { Speaker }
 
 with test_tabs, Speaker = SilentSpeaker {}
 
-fn open_phone(width: Int, height: Int) -> BrowserTab {
-  tab = open_blank_tab()
-  tab.add_touch_screen()
-  tab.resize(width, height)
-  tab.visit("/")
-  tab.set_frame_rate(4)
-  tab
-}
-
 fn scroll_to_qin(tab: BrowserTab) {
   tab.scroll_by(css("h1"), 0.0, tab.bounding_box(css("#qin")).y)
-}
-
-// The seven strings, their numbers and the thirteen dots.
-fn parts_of_qin(tab: BrowserTab) -> List<BoundingBox> {
-  parts = tab.bounding_boxes(css(".wave, .key, .hui"))
-  expect parts.size == 27
-  parts
-}
-
-fn is_on_screen(box: BoundingBox, width: Int, height: Int) -> Bool {
-  0.0 <= box.x <= F64(width) - box.width and 0.0 <= box.y <= F64(height) - box.height
 }
 
 test "a phone shows three loops, the numbers, the dots and the mode switch together" {

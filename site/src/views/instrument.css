@@ -8,6 +8,9 @@
    scrolling. It doesn't follow the window's height, which changes as a phone's toolbar hides. */
 .upright { width: min(90vw, 288px); margin-inline: auto; }
 
+/* Its top edge is blank, and can be scrolled away to leave room for the prompter. */
+.upright #qin { scroll-margin-top: -15px; }
+
 /* Its words are turned back level. */
 .upright :global(text:not(.place)) { transform-box: fill-box; transform-origin: center; rotate: 90deg; }
 .upright :global(.hui-number) { translate: 0 -4px; }

@@ -1,18 +1,32 @@
 // The chosen phrase, written out in a row that scrolls sideways.
+import browser
 import ../session
 import ../rules/phrases { PlayedNote }
 import ../rules/writing { color_label, names_label, note_label, place_label }
 
 pub view Staff() {
-  <ol class="staff" aria-label="Notes">
-    for index, note in session.notes key index { <li><WrittenNote note={note}/></li> }
+  // Only the row is scrolled, since scrolling the note into view might move the qin.
+  task follow_current {
+    restart on session.current
+
+    await next_draw()
+    staff = document.get_element_by_id("staff") else return
+    note = staff.query_selector("[aria-current=true]")?.as<HTMLElement>() else return
+    Window.scroll("staff", note.offset_left + (note.offset_width - staff.client_width) / 2, 0)
+  }
+
+  <ol id="staff" class="staff" aria-label="Notes">
+    for index, note in session.notes key index {
+      <li><WrittenNote note={note} is_current={session.current == index}/></li>
+    }
   </ol>
 }
 
-view WrittenNote(note: PlayedNote) {
+view WrittenNote(note: PlayedNote, is_current: Bool) {
   <button
     class="plain written {note.color().name}"
     aria-label={note_label(note)}
+    aria-current={is_current}
     on.click={session.play_note(note)}
   >
     <b>{names_label(note)}</b>
