@@ -1,4 +1,4 @@
-import test_tabs { BoundingBox, BrowserTab, css, open_blank_tab }
+import test_tabs { BoundingBox, BrowserTab, css, open_blank_tab, open_tab, wait }
 import ./speaker { Speaker }
 import ./rules/vibration { Gesture }
 
@@ -76,3 +76,46 @@ pub fn is_on_screen(box: BoundingBox, width: Int, height: Int) -> Bool {
 
 // What the line under the qin says.
 pub fn prompt(tab: BrowserTab) -> Text { tab.texts(css("#prompter p")).join(" | ") }
+
+pub fn open_page() -> BrowserTab {
+  tab = open_tab("/")
+  tab.set_frame_rate(2)
+  tab
+}
+
+pub fn touch_at(tab: BrowserTab, string: Int, fraction: F64) {
+  tab.press("t")
+  click_string(tab, string, fraction)
+}
+
+pub fn press_at(tab: BrowserTab, string: Int, fraction: F64) {
+  tab.press("p")
+  click_string(tab, string, fraction)
+}
+
+pub fn pluck_open(tab: BrowserTab, string: Int) { click_string(tab, string, 0.04) }
+
+// Records an open C3, a harmonic G3 half a second later, and a pressed E3 a second after that.
+pub fn record_three_notes(tab: BrowserTab) {
+  tab.click("Record")
+  wait(2s)
+  pluck_open(tab, 6)
+  wait(500ms)
+  touch_at(tab, 4, 0.5)
+  wait(1s)
+  press_at(tab, 5, 2.0 / 3.0)
+  tab.click("Stop")
+}
+
+pub const three_notes: List<Text> =
+  ["C3 open string 6", "G3 harmonic string 4, dot 7", "E3 pressed string 5, dot 9"]
+
+pub fn record_open(tab: BrowserTab, string: Int) {
+  tab.click("Record")
+  tab.press("{string}")
+  tab.click("Stop")
+}
+
+pub fn listed(tab: BrowserTab) -> List<Text> { tab.texts(css(".shelf .choice")) }
+
+pub fn chosen_name(tab: BrowserTab) -> Text { tab.texts(css(".shelf [aria-pressed=true]")).join("") }

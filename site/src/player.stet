@@ -1,5 +1,6 @@
 // The player's hands, and how far she has come in the lesson.
 import ./finder
+import ./session
 import ./strings
 import ./rules/hands { Aim, Direction, Hands, Mode }
 import ./rules/lessons { Lesson, Task }
@@ -12,9 +13,11 @@ pub var lesson = Lesson()
 // The lesson hears only what she plays herself, and not what the page plays for her. Nor does it
 // hear a touch or a press that failed to give its note.
 fn play(gesture: Gesture) {
-  if strings.play(gesture, :hers) and strings.is_sounding(gesture.fingering) {
-    @lesson.hear(gesture, finder.tolerance)
-  }
+  if not strings.play(gesture, :hers) { return }
+  if strings.is_sounding(gesture.fingering) { @lesson.hear(gesture, finder.tolerance) }
+
+  // A slide or a touch on a note that the page plucked is no part of any note of hers.
+  if strings.is_hers(gesture.fingering.string) { session.hear(gesture) }
 }
 
 pub fn pluck(string: StringNumber) { play(@hands.pluck(string)) }

@@ -1,16 +1,60 @@
-// The phrase that's written out, and what's being done with it.
+// The phrase that's written out, and what's being done: recording, playing or practicing.
+import ./library
 import ./performer
 import ./player
-import ./rules/phrases { PlayedNote, cues_of, study }
+import ./rules/phrases { Instant, Phrase, PlayedNote, cues_of, longest_ms, study }
+import ./rules/vibration { Gesture }
 
-pub live notes: List<PlayedNote> = study.notes
+// The id of a kept phrase, or none for the study.
+pub var chosen: Text? = none
 
-pub fn play_note(note: PlayedNote) { performer.start(:note, cues_of([note])) }
+live phrase: Phrase = if @chosen is some(id) and library.find(id) is some(kept) {
+  kept.phrase
+} else {
+  study
+}
+
+pub live notes: List<PlayedNote> = @phrase.notes
+
+var recording: Phrase? = none
+var first_pluck_at = Clock.monotonic()
+
+pub live recorded_count: Int? = @recording?.notes.size
+
+// Why a recording ended.
+pub type Ending = stopped | out_of_time | out_of_notes
+
+// What came of the last thing that was under way.
+pub type Outcome = nothing_played | kept(name: Text, ending: Ending)
+
+pub var outcome: Outcome? = none
+pub var was_refused = false
 
 // The index of the note that Play has come to.
 pub live current: Int? = if performer.playing == :phrase { performer.notes_begun - 1 } else { none }
 
-pub live is_under_way = performer.playing == :phrase
+pub live is_under_way = @recording is not none or performer.playing == :phrase
+
+pub fn choose(id: Text?) {
+  if id == @chosen { return }
+  stop_reading()
+  @chosen = id
+}
+
+pub fn leave_if_deleted() {
+  if @chosen is some(id) and library.find(id) is none { choose(none) }
+}
+
+pub fn play_note(note: PlayedNote) { performer.start(:note, cues_of([note])) }
+
+pub fn record() {
+  // One that's under way may be the twelfth.
+  end_recording(:stopped)
+  @was_refused = library.is_full
+  if @was_refused { return }
+  begin()
+  @recording = Phrase()
+}
 
 pub fn play() {
   begin()
@@ -19,6 +63,7 @@ pub fn play() {
 
 fn begin() {
   stop()
+  @outcome = none
 
   // The prompter is below the qin, which comes first if the window is too short for both.
   if player.hands.fingers.is_empty() {
@@ -27,10 +72,48 @@ fn begin() {
   }
 }
 
-pub fn stop() { stop_reading() }
+pub fn stop() {
+  end_recording(:stopped)
+  stop_reading()
+}
 
 // This is called whenever the written notes may change.
 pub fn stop_reading() {
   performer.stop(:phrase)
   performer.stop(:note)
+}
+
+// Takes one of her plucks, or a slide or a touch on a note that she plucked.
+pub fn hear(gesture: Gesture) {
+  count = @recorded_count else return
+  now = Clock.monotonic()
+  if count == 0 { @first_pluck_at = now }
+
+  // A timer can be late, so this doesn't rely on `time_out`.
+  at = Instant.of((now - @first_pluck_at).ms()) else return end_recording(:out_of_time)
+  if edit @recording is some(so_far) and not so_far.add(gesture, at) {
+    return end_recording(:out_of_notes)
+  }
+
+  if count == 0 and gesture.is_plucked { time_out() }
+}
+
+action time_out() {
+  restart if running
+
+  await sleep(Duration.from_ms(longest_ms))
+  end_recording(:out_of_time)
+}
+
+fn end_recording(ending: Ending) {
+  recorded = @recording.take() else return
+  time_out.stop()
+  if recorded.notes.is_empty() {
+    @outcome = :nothing_played
+    return
+  }
+
+  entry = library.keep(recorded)
+  choose(entry.id)
+  @outcome = :kept(entry.name, ending)
 }

@@ -1,14 +1,11 @@
-import test_tabs { BrowserTab, css, open_tab, wait }
-import ./helpers { SilentSpeaker, heard, prompt }
+import test_tabs { BrowserTab, css, wait }
+import ./helpers {
+  SilentSpeaker, chosen_name, click_note, heard, listed, open_page, pluck_open, point, press_at,
+  prompt, record_open, record_three_notes, three_notes, touch_at, written,
+}
 import ./speaker { Speaker }
 
 with test_tabs, Speaker = SilentSpeaker {}
-
-fn open_page() -> BrowserTab {
-  tab = open_tab("/")
-  tab.set_frame_rate(2)
-  tab
-}
 
 fn marked(tab: BrowserTab) -> List<Text> { tab.texts(css(".written[aria-current=true] b")) }
 
@@ -50,4 +47,114 @@ test "Play, Listen and an echo stop one another" {
   count = heard().size
   wait(1200ms)
   expect heard()[count..] == ["pluck 3 open"]
+}
+
+test "a recording is written out, and played in its own time, before and after a reload" {
+  tab = open_page()
+  record_three_notes(tab)
+  expect prompt(tab) == "Recording stopped. It's kept as “Phrase 1”."
+  if each(false, true) {
+    tab.reload()
+    tab.click("Phrase 1")
+  }
+
+  expect chosen_name(tab) == "Phrase 1" and written(tab) == three_notes
+  tab.click("Play")
+  for (pause, count) in [(490ms, 1), (20ms, 2), (980ms, 2), (20ms, 3)] {
+    wait(pause)
+    expect heard().size == 3 + count
+  }
+
+  expect heard()[3..] == ["pluck 6 open", "pluck 4 at 1/2", "pluck 5 pressed 0.67"]
+}
+
+test "what the page plays isn't recorded, and with no pluck nothing is kept" {
+  tab = open_page()
+  tab.click("Record")
+  for control in ["C3", "Echo them all", "Listen"] { tab.click(control) }
+  click_note(tab, 1)
+  wait(70s)
+  expect prompt(tab) == "Recording will begin at your first pluck."
+  tab.click("Stop")
+  expect prompt(tab) == "Nothing was plucked, so nothing was kept." and listed(tab) == ["The study"]
+}
+
+test "a touch is recorded on her own note, and not on the page's or on one from before" {
+  tab = open_page()
+  tab.click("A click also plucks")
+  pluck_open(tab, 3)
+  tab.click("Record")
+  touch_at(tab, 3, 0.5)
+  wait(1s)
+  for string in [1, 6] { pluck_open(tab, string) }
+  tab.click("C3")
+  for string in [1, 6, 3] { touch_at(tab, string, 0.5) }
+  tab.click("Stop")
+  expect heard().count(it => it.starts_with("move")) == 4
+  expect written(tab) == ["C2 → C3 open string 1", "C3 open string 6"]
+}
+
+test "recording ends by itself 60 seconds after the first pluck" {
+  tab = open_page()
+  tab.click("Record")
+  wait(10s)
+  tab.press("1")
+  wait(59_900ms)
+  tab.press("2")
+  expect prompt(tab) == "Recording: 2 of up to 64 notes."
+  wait(150ms)
+  expect prompt(tab) == "Recording ended by itself, after 60 seconds. It's kept as “Phrase 1”."
+  tab.press("3")
+  expect written(tab) == ["C2 open string 1", "D2 open string 2"] and not tab.is_visible("Stop")
+}
+
+test "an earlier recording's clock doesn't end the next one" {
+  tab = open_page()
+  record_open(tab, 1)
+  tab.click("Record")
+  wait(70s)
+  expect tab.is_visible("Stop")
+}
+
+test "recording ends by itself at a 65th pluck, which sounds but isn't kept" {
+  set_time_limit(120s)
+  tab = open_page()
+  tab.click("Record")
+  for _ in 0..64 {
+    tab.press("1")
+    wait(500ms)
+  }
+
+  expect tab.is_visible("Stop")
+  tab.press("2")
+  expect prompt(tab) == "Recording ended by itself, with 64 notes. It's kept as “Phrase 1”."
+  expect written(tab) == List.filled(64, "C2 open string 1") and heard().size == 65
+}
+
+test "Record or Play keeps the recording that's under way, and Record ends Play" {
+  tab = open_page()
+  tab.click("Play")
+  tab.click("Record")
+  wait(2s)
+  tab.press("2")
+  tab.click("Record")
+  tab.press("3")
+  tab.click("Play")
+  expect listed(tab) == ["The study", "Phrase 1", "Phrase 2"]
+  expect heard() == ["pluck 1 open", "pluck 2 open", "pluck 3 open", "pluck 3 open"]
+}
+
+test "choosing another phrase ends Play, but not a recording" {
+  tab = open_page()
+  record_three_notes(tab)
+  tab.click("Play")
+  tab.click("Phrase 1")
+  expect tab.is_visible("Stop")
+  tab.click("The study")
+  wait(2s)
+  expect heard().size == 4 and not tab.is_visible("Stop")
+  tab.click("Record")
+  tab.click("Phrase 1")
+  tab.type("Tolerance in cents", "3")
+  expect tab.is_visible("Stop")
 }

@@ -1,4 +1,5 @@
 // A phrase: what was plucked and when, and what the left hand then did to each note.
+import json { Json }
 import ./fingering { Color, Contact, Fingering }
 import ./pitch { StringNumber }
 import ./scores { Cue }
@@ -36,6 +37,9 @@ pub fn PlayedNote.end(self) -> Instant { @moves.last()?.at else @at }
 pub type Phrase { pub readonly notes: List<PlayedNote> = [] }
   claim @notes.size <= most_notes
   claim is_playable(@notes)
+
+pub PlayedNote is Json
+pub Phrase is Json
 
 // The notes are in order, and no slide or touch of one can land on another.
 pub fn is_playable(notes: [PlayedNote]) -> Bool {

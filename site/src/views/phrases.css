@@ -1,3 +1,8 @@
 .phrases { display: grid; grid-template-columns: minmax(0, 1fr); gap: 8px; padding-block: 10px; }
 header { display: flex; flex-wrap: wrap; align-items: center; gap: 8px 20px; }
 .group { display: flex; flex-wrap: wrap; align-items: center; gap: 4px; }
+.shelf { flex: 1 1 16rem; min-width: 0; }
+.choice { max-width: 12rem; }
+.choice span { overflow: hidden; text-overflow: ellipsis; white-space: nowrap; }
+.choice[aria-pressed="true"] { background: var(--secondary); color: var(--foreground); box-shadow: inset 0 0 0 1px var(--muted-foreground); }
+.alert { margin: 0; padding: 4px 10px; font-size: 0.8125rem; }

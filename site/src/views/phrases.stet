@@ -1,5 +1,6 @@
 // The panel in which to record a phrase, or choose one to read, recolor, play and practice.
 import icons { Icon }
+import ../library
 import ../session
 import ./staff { Staff }
 
@@ -7,9 +8,45 @@ pub view Phrases() {
   <section class="panel phrases" aria-label="Phrases">
     <header>
       <div class="group">
+        <button class="small" disabled={library.is_loading} on.click={session.record()}>
+          <Icon name={icons.circle_dot}/>"Record"
+        </button>
         <button class="small" on.click={session.play()}><Icon name={icons.play}/>"Play"</button>
       </div>
+      <div class="group shelf" role="group" aria-label="Phrase">
+        <Choice is_chosen={session.chosen is none} on.click={session.choose(none)}>"The study"</Choice>
+        for entry in library.entries {
+          <Choice is_chosen={session.chosen == entry.id} on.click={session.choose(entry.id)}>
+            {entry.name}
+          </Choice>
+        }
+      </div>
     </header>
-    <Staff/>
+    <Troubles/>
+    <Staff key={session.chosen}/>
   </section>
+}
+
+// These are buttons, since a select or radio buttons would take the digits or the arrows.
+view Choice(is_chosen: Bool, children: view(), ...button) {
+  <button class="ghost small choice" aria-pressed={is_chosen} ...><span>children()</span></button>
+}
+
+view Troubles() {
+  if session.was_refused and library.is_full {
+    <p class="alert warning" role="alert">
+      "There's only room for twelve phrases. Delete one to record another."
+    </p>
+  }
+  if library.has_failed {
+    <p class="alert danger" role="alert">
+      "A phrase couldn't be saved in this browser, whose storage may be full or turned off. "
+      "The latest changes will be lost when the page is closed."
+    </p>
+  }
+  if library.unreadable_count > 0 {
+    <p class="alert warning" role="alert">
+      "{library.unreadable_count.with_noun("saved phrase", "saved phrases")} couldn't be read."
+    </p>
+  }
 }

@@ -26,7 +26,7 @@ test "starting shows the qin, the switch, the note and Stop, and then nothing mo
   set_time_limit(120s)
   (width, height) = each((390, 664), (1280, 720))
   tab = open_sized(width, height)
-  for start in ["Play"] {
+  for start in ["Record", "Play"] {
     for scroll in [-3000.0, 3000.0] {
       tab.focus(start)
       tab.scroll_by(css("h1"), 0.0, scroll)

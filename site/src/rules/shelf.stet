@@ -1,0 +1,21 @@
+// The phrases that she has kept, and their names.
+import json { Json }
+import ./phrases { Phrase }
+
+pub const most_kept = 12
+
+// They're listed by `turn`, which is the order that they were recorded in.
+pub data Kept { name: Text, turn: Int, phrase: Phrase }
+
+Kept is Json
+
+pub fn new_kept(phrase: Phrase, others: [Kept]) -> Kept {
+  last_turn = others.map(other => other.turn).max() else 0
+  Kept { name: "Phrase {lowest_free_number(others)}", turn: last_turn + 1, phrase }
+}
+
+fn lowest_free_number(others: [Kept]) -> Int {
+  var number = 1
+  while others.any(other => other.name == "Phrase {number}") { number += 1 }
+  number
+}
