@@ -1,7 +1,9 @@
 // A guqin to play in the browser. The rules are in rules/, the views are in views/, and the files
 // beside this one hold the page's state.
 import browser
+import widgets/dialog
 import ./keys
+import ./library
 import ./speaker { Speaker }
 import ./strings
 import ./views/controls { Controls }
@@ -14,6 +16,9 @@ import ./views/ways { Ways }
 
 // Nothing is sounded without being drawn.
 claim never uses Speaker.play except [strings.play]
+
+// A phrase is deleted only once she has confirmed it.
+claim before library.delete() { dialog.confirm returned true }
 
 with Speaker = speaker.WebAudio {}
 
@@ -44,5 +49,6 @@ view Page() {
     <Controls/>
     <Phrases/>
     <div class="panels"><Readout/><Ways/></div>
+    <dialog.ConfirmDialog/>
   </main>
 }

@@ -25,8 +25,16 @@ pub live unreadable_count = @records.unreadable.size
 
 pub fn find(id: Str) -> Kept? { @records.all.get(id) }
 
-pub fn keep(phrase: Phrase) -> Entry {
-  (id, kept) = (page.uuid(), new_kept(phrase, @records.all.values()))
-  @records.set(id, kept)
-  Entry { id, name: kept.name }
+// Returns the new phrase's id.
+pub fn keep(phrase: Phrase) -> Text {
+  id = page.uuid()
+  @records.set(id, new_kept(phrase, @records.all.values()))
+  id
+}
+
+pub fn rename(id: Str, name: Str) { @records.change(id, kept => kept.name = name) }
+
+pub fn delete(id: Str) {
+  @records.remove(id)
+  session.leave_if_deleted()
 }

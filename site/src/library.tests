@@ -1,5 +1,8 @@
-import test_tabs { css, role, wait }
-import ./helpers { SilentSpeaker, chosen_name, listed, open_page, prompt, record_open, written }
+import test_tabs { BrowserTab, css, role, wait }
+import ./helpers {
+  SilentSpeaker, chosen_name, heard, listed, open_page, prompt, record_open, record_three_notes,
+  three_notes, written,
+}
 import ./speaker { Speaker }
 
 with test_tabs, Speaker = SilentSpeaker {}
@@ -23,6 +26,83 @@ test "with twelve kept, Record is refused, even if it ends the twelfth" {
     expect listed(tab)[1..] == twelve and not tab.is_visible("Stop")
     tab.reload()
   }
+
+  tab.click("Phrase 3")
+  delete_chosen(tab)
+  record_open(tab, 2)
+  expect chosen_name(tab) == "Phrase 3"
+    and listed(tab)[1..] == twelve[..2] + twelve[3..] + ["Phrase 3"]
+}
+
+fn delete_chosen(tab: BrowserTab) {
+  tab.click("Delete")
+  tab.click(css("dialog button", text: "Delete"))
+}
+
+test "a phrase is deleted only once that's confirmed, which ends Play" {
+  tab = open_page()
+  record_open(tab, 1)
+  record_three_notes(tab)
+  tab.click("Delete")
+  expect tab.is_visible("Delete “Phrase 2”?")
+  tab.click("Cancel")
+  expect listed(tab) == ["The study", "Phrase 1", "Phrase 2"]
+  tab.click("Play")
+  delete_chosen(tab)
+  wait(2s)
+  expect heard().size == 5 and chosen_name(tab) == "The study"
+  expect tab.is_disabled("Delete") and tab.is_disabled("Rename")
+  tab.press("2")
+  expect heard().last() == "pluck 2 open"
+  tab.reload()
+  expect listed(tab) == ["The study", "Phrase 1"]
+}
+
+test "a phrase that another tab deletes is left for the study" {
+  (first, second) = (open_page(), open_page())
+  record_open(first, 1)
+  wait(1s)
+  second.click("Phrase 1")
+  delete_chosen(second)
+  wait(1s)
+  expect chosen_name(first) == "The study" and written(first).size == 34
+}
+
+test "typing a name plays nothing and leaves the hand alone, and the name outlasts a reload" {
+  tab = open_page()
+  record_three_notes(tab)
+  for key in ["t", "escape", "left"] { tab.press(key) }
+  tab.click("Rename")
+  tab.press("escape")
+  tab.click("Rename")
+  tab.type("Name", " ")
+  expect tab.is_disabled("Save")
+  for key in ["S", "t", "e", "p", "space", "1", "left", "right", "enter"] { tab.press(key) }
+  expect listed(tab) == ["The study", "Step 1"] and heard().size == 3
+  expect tab.texts(css(".hovering.harmonic .place")) == ["dot 7 · 1/2"]
+  tab.reload()
+  tab.click("Step 1")
+  expect written(tab) == three_notes
+}
+
+test "a recording that ends behind a dialog doesn't change which phrase it's about" {
+  tab = open_page()
+  record_open(tab, 1)
+  tab.click("Record")
+  tab.press("2")
+  is_renaming = each(false, true)
+  tab.click(if is_renaming { "Rename" } else { "Delete" })
+  wait(61s)
+  if is_renaming {
+    tab.type("Name", "First")
+    tab.click("Save")
+    expect listed(tab) == ["The study", "First", "Phrase 2"]
+  } else {
+    tab.click(css("dialog button", text: "Delete"))
+    expect listed(tab) == ["The study", "Phrase 2"]
+  }
+
+  expect written(tab) == ["D2 open string 2"]
 }
 
 test "the page says if a phrase couldn't be saved, and saves it with the next" {

@@ -3,18 +3,16 @@ import ./library
 import ./performer
 import ./player
 import ./rules/phrases { Instant, Phrase, PlayedNote, cues_of, longest_ms, study }
+import ./rules/shelf { Kept, study_name }
 import ./rules/vibration { Gesture }
 
 // The id of a kept phrase, or none for the study.
 pub var chosen: Text? = none
 
-live phrase: Phrase = if @chosen is some(id) and library.find(id) is some(kept) {
-  kept.phrase
-} else {
-  study
-}
+live kept: Kept? = if @chosen is some(id) { library.find(id) } else { none }
 
-pub live notes: List<PlayedNote> = @phrase.notes
+pub live name: Text = @kept?.name else study_name
+pub live notes: List<PlayedNote> = @kept?.phrase.notes else study.notes
 
 var recording: Phrase? = none
 var first_pluck_at = Clock.monotonic()
@@ -24,8 +22,8 @@ pub live recorded_count: Int? = @recording?.notes.size
 // Why a recording ended.
 pub type Ending = stopped | out_of_time | out_of_notes
 
-// What came of the last thing that was under way.
-pub type Outcome = nothing_played | kept(name: Text, ending: Ending)
+// What came of the last thing that was under way. It's about the chosen phrase.
+pub type Outcome = nothing_played | kept(Ending)
 
 pub var outcome: Outcome? = none
 pub var was_refused = false
@@ -39,6 +37,7 @@ pub fn choose(id: Text?) {
   if id == @chosen { return }
   stop_reading()
   @chosen = id
+  @outcome = none
 }
 
 pub fn leave_if_deleted() {
@@ -113,7 +112,6 @@ fn end_recording(ending: Ending) {
     return
   }
 
-  entry = library.keep(recorded)
-  choose(entry.id)
-  @outcome = :kept(entry.name, ending)
+  choose(library.keep(recorded))
+  @outcome = :kept(ending)
 }

@@ -2,6 +2,8 @@
 import icons { Icon }
 import ../library
 import ../session
+import ../rules/shelf { study_name }
+import ./editing { Editing }
 import ./staff { Staff }
 
 pub view Phrases() {
@@ -14,12 +16,13 @@ pub view Phrases() {
         <button class="small" on.click={session.play()}><Icon name={icons.play}/>"Play"</button>
       </div>
       <div class="group shelf" role="group" aria-label="Phrase">
-        <Choice is_chosen={session.chosen is none} on.click={session.choose(none)}>"The study"</Choice>
+        <Choice is_chosen={session.chosen is none} on.click={session.choose(none)}>{study_name}</Choice>
         for entry in library.entries {
           <Choice is_chosen={session.chosen == entry.id} on.click={session.choose(entry.id)}>
             {entry.name}
           </Choice>
         }
+        <Editing/>
       </div>
     </header>
     <Troubles/>

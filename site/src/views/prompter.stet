@@ -35,9 +35,9 @@ live message: Text = match (session.recorded_count, session.current, session.out
   (some(count), _, _) => "Recording: {count} of up to {most_notes} notes."
   (_, some(index), _) => "Note {index + 1} of {session.notes.size}"
   (_, _, some(:nothing_played)) => "Nothing was plucked, so nothing was kept."
-  (_, _, some(:kept(name, ending))) if library.has_failed =>
-    "{why(ending)} “{name}” couldn't be saved."
-  (_, _, some(:kept(name, ending))) => "{why(ending)} It's kept as “{name}”."
+  (_, _, some(:kept(ending))) if library.has_failed =>
+    "{why(ending)} “{session.name}” couldn't be saved."
+  (_, _, some(:kept(ending))) => "{why(ending)} It's kept as “{session.name}”."
   _ if library.has_failed => "A phrase couldn't be saved."
   _ => "Record a phrase of your own, or play or practice the one below."
 }
