@@ -1,18 +1,21 @@
 // The phrase that's written out, and what's being done: recording, playing or practicing.
+import ./finder
 import ./library
 import ./performer
 import ./player
 import ./rules/phrases { Instant, Phrase, PlayedNote, cues_of, longest_ms, study }
+import ./rules/recoloring { Coloring, recolor }
 import ./rules/shelf { Kept, study_name }
 import ./rules/vibration { Gesture }
 
 // The id of a kept phrase, or none for the study.
 pub var chosen: Text? = none
+pub var coloring = Coloring.as_played
 
 live kept: Kept? = if @chosen is some(id) { library.find(id) } else { none }
 
 pub live name: Text = @kept?.name else study_name
-pub live notes: List<PlayedNote> = @kept?.phrase.notes else study.notes
+pub live notes: List<PlayedNote> = recolor(@kept?.phrase else study, @coloring, finder.tolerance)
 
 var recording: Phrase? = none
 var first_pluck_at = Clock.monotonic()
@@ -38,6 +41,12 @@ pub fn choose(id: Text?) {
   stop_reading()
   @chosen = id
   @outcome = none
+}
+
+pub fn choose_coloring(next: Coloring) {
+  if next == @coloring { return }
+  stop_reading()
+  @coloring = next
 }
 
 pub fn leave_if_deleted() {

@@ -6,3 +6,12 @@ header { display: flex; flex-wrap: wrap; align-items: center; gap: 8px 20px; }
 .choice span { overflow: hidden; text-overflow: ellipsis; white-space: nowrap; }
 .choice[aria-pressed="true"] { background: var(--secondary); color: var(--foreground); box-shadow: inset 0 0 0 1px var(--muted-foreground); }
 .alert { margin: 0; padding: 4px 10px; font-size: 0.8125rem; }
+
+/* It keeps its room, so that the tolerance doesn't move while it's dragged. */
+.tally { display: flex; align-items: center; justify-content: end; width: 9.5rem; height: 24px; margin: 0; color: var(--muted-foreground); font-size: 0.75rem; white-space: nowrap; }
+.tally span { padding: 1px 6px; border: 1.5px dashed transparent; border-radius: 6px; }
+.tally .some { border-color: var(--foreground); color: var(--foreground); }
+
+@media (max-width: 639px) {
+  .tally { justify-content: start; }
+}

@@ -2,6 +2,7 @@
 import icons { Icon }
 import ../library
 import ../session
+import ../rules/recoloring { Coloring }
 import ../rules/shelf { study_name }
 import ./editing { Editing }
 import ./staff { Staff }
@@ -16,7 +17,9 @@ pub view Phrases() {
         <button class="small" on.click={session.play()}><Icon name={icons.play}/>"Play"</button>
       </div>
       <div class="group shelf" role="group" aria-label="Phrase">
-        <Choice is_chosen={session.chosen is none} on.click={session.choose(none)}>{study_name}</Choice>
+        <Choice is_chosen={session.chosen is none} on.click={session.choose(none)}>
+          {study_name}
+        </Choice>
         for entry in library.entries {
           <Choice is_chosen={session.chosen == entry.id} on.click={session.choose(entry.id)}>
             {entry.name}
@@ -24,10 +27,30 @@ pub view Phrases() {
         }
         <Editing/>
       </div>
+      <Colorings/>
     </header>
     <Troubles/>
     <Staff key={session.chosen}/>
   </section>
+}
+
+view Colorings() {
+  live count = session.notes.count(note => session.coloring.is_lacked_by(note))
+
+  <div class="group colorings" role="group" aria-label="Color">
+    for coloring in Coloring.all {
+      <Choice is_chosen={session.coloring == coloring} on.click={session.choose_coloring(coloring)}>
+        {coloring.label}
+      </Choice>
+    }
+    <p class="tally" role="status">
+      if session.coloring != :as_played {
+        <span class.some={@count > 0}>
+          "{@count} of {session.notes.size} {if @count == 1 { "lacks" } else { "lack" }} the color"
+        </span>
+      }
+    </p>
+  </div>
 }
 
 // These are buttons, since a select or radio buttons would take the digits or the arrows.

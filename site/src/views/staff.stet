@@ -23,9 +23,12 @@ pub view Staff() {
 }
 
 view WrittenNote(note: PlayedNote, is_current: Bool) {
+  live is_lacking = session.coloring.is_lacked_by(note)
+
   <button
     class="plain written {note.color().name}"
-    aria-label={note_label(note)}
+    class.lacking={@is_lacking}
+    aria-label="{note_label(note)}{if @is_lacking { ", lacks the color" } else { "" }}"
     aria-current={is_current}
     on.click={session.play_note(note)}
   >
