@@ -3,10 +3,13 @@ import ./finder
 import ./library
 import ./performer
 import ./player
+import ./strings
 import ./rules/phrases { Instant, Phrase, PlayedNote, cues_of, longest_ms, study }
+import ./rules/practice { Practice }
 import ./rules/recoloring { Coloring, recolor }
 import ./rules/shelf { Kept, study_name }
 import ./rules/vibration { Gesture }
+import ./rules/writing { name_of }
 
 // The id of a kept phrase, or none for the study.
 pub var chosen: Text? = none
@@ -22,19 +25,28 @@ var first_pluck_at = Clock.monotonic()
 
 pub live recorded_count: Int? = @recording?.notes.size
 
+pub var practice: Practice? = none
+
 // Why a recording ended.
 pub type Ending = stopped | out_of_time | out_of_notes
 
 // What came of the last thing that was under way. It's about the chosen phrase.
-pub type Outcome = nothing_played | kept(Ending)
+pub type Outcome = nothing_played | kept(Ending) | practiced(misses: Int, is_over: Bool)
 
 pub var outcome: Outcome? = none
 pub var was_refused = false
 
-// The index of the note that Play has come to.
-pub live current: Int? = if performer.playing == :phrase { performer.notes_begun - 1 } else { none }
+// The index of the note that Play has come to, or that Practice waits for.
+pub live current: Int? = if @practice is some(practice) {
+  practice.index
+} else if performer.playing == :phrase {
+  performer.notes_begun - 1
+} else {
+  none
+}
 
-pub live is_under_way = @recording is not none or performer.playing == :phrase
+pub live current_note: PlayedNote? = if @current is some(index) { @notes.get(index) } else { none }
+pub live is_under_way = @recording is not none or @current is not none
 
 pub fn choose(id: Text?) {
   if id == @chosen { return }
@@ -69,6 +81,12 @@ pub fn play() {
   performer.start(:phrase, cues_of(@notes))
 }
 
+pub fn start_practice() {
+  begin()
+  @practice = Practice(@notes)
+  end_practice_if_over()
+}
+
 fn begin() {
   stop()
   @outcome = none
@@ -89,10 +107,33 @@ pub fn stop() {
 pub fn stop_reading() {
   performer.stop(:phrase)
   performer.stop(:note)
+  if @practice.take() is some(ended) { @outcome = :practiced(ended.misses, ended.is_over()) }
+}
+
+fn end_practice_if_over() {
+  if @practice?.is_over() == true { stop_reading() }
 }
 
 // Takes one of her plucks, or a slide or a touch on a note that she plucked.
 pub fn hear(gesture: Gesture) {
+  hear_in_recording(gesture)
+  hear_in_practice(gesture)
+}
+
+fn hear_in_practice(gesture: Gesture) {
+  if edit @practice is some(so_far) {
+    played = gesture.fingering
+    if gesture.is_plucked {
+      so_far.hear_pluck(played)
+    } else {
+      so_far.hear_move(played, name_of(strings.motions[played.string - 1].vibration.pitch()))
+    }
+  }
+
+  end_practice_if_over()
+}
+
+fn hear_in_recording(gesture: Gesture) {
   count = @recorded_count else return
   now = Clock.monotonic()
   if count == 0 { @first_pluck_at = now }

@@ -12,11 +12,11 @@ fn marked(tab: BrowserTab) -> List<Text> { tab.texts(css(".written[aria-current=
 test "Play marks each note in its turn, keeps it in sight, and ends by itself" {
   tab = open_page()
   tab.click("Play")
-  expect marked(tab) == ["C2"] and prompt(tab) == "C2 open, string 1 | Note 1 of 34"
+  expect marked(tab) == ["C2"] and prompt(tab) == "C2 open, string 1 | Note 1 of 34."
   wait(1100ms)
   expect marked(tab) == ["F2"] and heard() == ["pluck 1 open", "pluck 3 open"]
   wait(16s)
-  expect prompt(tab) == "A3 → C4 → A3 pressed, string 7, dot 9 | Note 25 of 34"
+  expect prompt(tab) == "A3 → C4 → A3 pressed, string 7, dot 9 | Note 25 of 34."
   (note, staff) =
     (tab.bounding_box(css(".written[aria-current=true]")), tab.bounding_box(css(".staff")))
   expect staff.x <= note.x <= staff.x + staff.width - note.width

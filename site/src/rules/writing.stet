@@ -81,3 +81,9 @@ pub fn place_label(fingering: Fingering) -> Text {
 pub fn note_label(note: PlayedNote) -> Text {
   "{names_label(note)}, {color_label(note.fingering)}, {place_label(note.fingering)}"
 }
+
+// What a pluck sounds as, as in "G3, pressed".
+pub fn sound_label(fingering: Fingering) -> Text {
+  name = name_of(fingering.pitch())
+  if name == :muted { "a muted note" } else { "{name.label()}, {color_label(fingering)}" }
+}

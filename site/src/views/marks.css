@@ -1,9 +1,10 @@
 .mark { fill: var(--glow); }
 .ring { fill: none; stroke: var(--glow); stroke-width: 1.5; }
+.frame { fill: none; stroke: #fff8e6; stroke-width: 2; }
 .beacon { fill: none; stroke: var(--glow); stroke-width: 2.5; }
 
 @media (prefers-reduced-motion: no-preference) {
-  .beacon { animation: pulse 900ms infinite alternate; }
+  .beacon, .frame { animation: pulse 900ms infinite alternate; }
 }
 
 @keyframes pulse {

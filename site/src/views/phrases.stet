@@ -15,6 +15,9 @@ pub view Phrases() {
           <Icon name={icons.circle_dot}/>"Record"
         </button>
         <button class="small" on.click={session.play()}><Icon name={icons.play}/>"Play"</button>
+        <button class="small" on.click={session.start_practice()}>
+          <Icon name={icons.target}/>"Practice"
+        </button>
       </div>
       <div class="group shelf" role="group" aria-label="Phrase">
         <Choice is_chosen={session.chosen is none} on.click={session.choose(none)}>

@@ -1,14 +1,16 @@
 // The line under the qin that shows the current note, and has the button that stops a phrase.
 import icons { Icon }
 import ../library
-import ../session { Ending }
+import ../performer
+import ../session { Ending, Outcome }
 import ../rules/phrases { most_notes }
-import ../rules/writing { color_label, names_label, place_label }
+import ../rules/practice { Practice }
+import ../rules/writing { color_label, names_label, place_label, sound_label }
 
 pub view Prompter() {
   <div id="prompter" class="prompter">
     <div class="words">
-      if session.current is some(index) and session.notes.get(index) is some(note) {
+      if session.current_note is some(note) {
         <p class="current {note.color().name}">
           <b>{names_label(note)}</b>
           <span>" {color_label(note.fingering)}, {place_label(note.fingering)}"</span>
@@ -28,18 +30,34 @@ pub view Prompter() {
   </div>
 }
 
-live is_counting = session.current is not none or (session.recorded_count else 0) > 0
+live is_counting = performer.playing == :phrase or (session.recorded_count else 0) > 0
 
 live message: Text = match (session.recorded_count, session.current, session.outcome) {
   (some(0), _, _) => "Recording will begin at your first pluck."
   (some(count), _, _) => "Recording: {count} of up to {most_notes} notes."
-  (_, some(index), _) => "Note {index + 1} of {session.notes.size}"
-  (_, _, some(:nothing_played)) => "Nothing was plucked, so nothing was kept."
-  (_, _, some(:kept(ending))) if library.has_failed =>
-    "{why(ending)} “{session.name}” couldn't be saved."
-  (_, _, some(:kept(ending))) => "{why(ending)} It's kept as “{session.name}”."
+  (_, some(index), _) => progress("Note {index + 1} of {session.notes.size}.", session.practice)
+  (_, _, some(outcome)) => report(outcome, session.name, library.has_failed)
   _ if library.has_failed => "A phrase couldn't be saved."
   _ => "Record a phrase of your own, or play or practice the one below."
+}
+
+fn progress(place: Str, practice: Practice?) -> Text {
+  so_far = practice else return place
+  match (so_far.last_miss, so_far.next_name()) {
+    (some(miss), _) => "Miss {so_far.misses}: you played {sound_label(miss)}."
+    (_, some(:muted)) => "{place} Now mute it."
+    (_, some(name)) => "{place} Now take it to {name.label()}."
+    _ => "{place} Play it at the mark."
+  }
+}
+
+fn report(outcome: Outcome, name: Str, has_failed: Bool) -> Text {
+  match outcome {
+    :nothing_played => "Nothing was plucked, so nothing was kept."
+    :kept(ending) if has_failed => "{why(ending)} “{name}” couldn't be saved."
+    :kept(ending) => "{why(ending)} It's kept as “{name}”."
+    :practiced(misses, is_over) => "Practice {if is_over { "finished" } else { "stopped" }}, with {misses.with_noun("miss", "misses")}."
+  }
 }
 
 table why(ending: Ending) -> Str {

@@ -1,5 +1,5 @@
 import test_tabs { BrowserTab, css, open_tab, wait }
-import ../helpers { SilentSpeaker, is_on_screen, open_phone, parts_of_qin, point }
+import ../helpers { SilentSpeaker, is_on_screen, open_phone, parts_of_qin, point, prompt }
 import ../speaker { Speaker }
 
 with test_tabs, Speaker = SilentSpeaker {}
@@ -26,7 +26,7 @@ test "starting shows the qin, the switch, the note and Stop, and then nothing mo
   set_time_limit(120s)
   (width, height) = each((390, 664), (1280, 720))
   tab = open_sized(width, height)
-  for start in ["Record", "Play"] {
+  for start in ["Record", "Play", "Practice"] {
     for scroll in [-3000.0, 3000.0] {
       tab.focus(start)
       tab.scroll_by(css("h1"), 0.0, scroll)
@@ -52,4 +52,24 @@ test "starting doesn't scroll the qin from under a finger" {
   tab.pointer_up()
   tab.press("enter")
   expect tab.bounding_box(css("#qin")).y >= -1.0
+}
+
+test "a pass, a miss and Stop leave the qin where Practice put it" {
+  (width, height) = each((390, 664), (1280, 720))
+  tab = open_sized(width, height)
+  for control in ["The study", "Practice"] { tab.click(control) }
+  qin = tab.bounding_box(css("#qin"))
+  expect is_on_screen(tab.bounding_box(css(".awaited.open")), width, height)
+  for (key, said) in [
+    ("t", "C2 open, string 1 | Note 1 of 34. Play it at the mark."),
+    ("1", "F2 open, string 3 | Note 2 of 34. Play it at the mark."),
+    ("7", "F2 open, string 3 | Miss 1: you played D3, open."),
+  ] {
+    tab.press(key)
+    expect prompt(tab) == said and tab.bounding_box(css("#qin")) == qin
+    expect_in_view(tab, width, height)
+  }
+
+  tab.click("Stop")
+  expect prompt(tab) == "Practice stopped, with 1 miss." and tab.bounding_box(css("#qin")) == qin
 }
