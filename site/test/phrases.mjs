@@ -1,0 +1,90 @@
+#!/usr/bin/env node
+// Records and plays phrases in the built page, with its real storage, clock and sound.
+import assert from "node:assert/strict";
+import { after, test } from "node:test";
+import { setTimeout as sleep } from "node:timers/promises";
+import { startBrowser } from "./support/chromium.mjs";
+import { ear, listen, onset } from "./support/ear.mjs";
+
+const browser = await startBrowser(process.env.SITE, ear);
+after(() => browser.close());
+
+const play = (title, steps) => test(title, { timeout: 120_000 }, () => browser.withTab(steps));
+
+async function click(tab, label) {
+  const button = `[...document.querySelectorAll("button")].find((it) => it.textContent.trim() === "${label}")`;
+  await tab.waitFor(`${button}?.disabled === false`, `There's no ${label} to click.`);
+  await tab.evaluate(`${button}.click()`, { userGesture: true });
+}
+
+// Opens the chosen phrase in a second tab, which has it only once it has been saved.
+async function inNextTab(first, steps) {
+  const name = await first.evaluate(`document.querySelector(".shelf [aria-pressed=true]").textContent`);
+  await browser.withTab(async (tab) => {
+    await click(tab, name);
+    await steps(tab);
+  });
+}
+
+play("Play keeps its time, though the first note has to wait for the synthesizer", async (first) => {
+  await click(first, "Record");
+  await first.press("5");
+  await sleep(2000);
+  await first.press("7");
+  await click(first, "Stop");
+  await inNextTab(first, async (tab) => {
+    await tab.evaluate(`{
+      const load = AudioWorklet.prototype.addModule;
+      AudioWorklet.prototype.addModule = function (address) {
+        return new Promise((done) => setTimeout(done, 1500)).then(() => load.call(this, address));
+      };
+    }`);
+    await click(tab, "Play");
+    const start = await onset(tab);
+    const alone = await listen(tab, start, 0.1, 0.6);
+    assert.ok(alone.at(146.67) < alone.at(110) / 10, "The second note came with the first.");
+    assert.ok((await listen(tab, start, 2, 6)).at(146.67) > 0.001, "The second note didn't come.");
+  });
+});
+
+// The page's clock is moved by hand, so that 64 notes and 240 moves a second fill all 60 seconds.
+// Each note slides from dot 9 up to dot 7 and back.
+const longestPhrase = `(async () => {
+  const qin = document.querySelector("#qin");
+  const box = qin.getBoundingClientRect();
+  const scale = box.width / 1280;
+  let now = performance.now();
+  performance.now = () => now;
+  const send = (type, fraction) => qin.dispatchEvent(new PointerEvent(type, {
+    bubbles: true, pointerId: 1, pointerType: "mouse", buttons: type === "pointerup" ? 0 : 1,
+    clientX: box.x + (1166 - 1120 * fraction) * scale, clientY: box.y + 193 * scale,
+  }));
+  for (let note = 0; note < 64; note++) {
+    send("pointerdown", 2 / 3);
+    for (let move = 1; move <= 224; move++) {
+      now += 4.18;
+      send("pointermove", 0.5 + Math.abs(move - 112) / 112 / 6);
+    }
+    send("pointerup", 2 / 3);
+    await new Promise((done) => setTimeout(done));
+  }
+  delete performance.now;
+})()`;
+
+const written = `[...document.querySelectorAll(".written")].map((it) => it.ariaLabel)`;
+
+play("the longest phrase is kept whole, and can be recolored and played", async (first) => {
+  await click(first, "Record");
+  await first.press("p");
+  await first.evaluate(longestPhrase);
+  await click(first, "Stop");
+  await inNextTab(first, async (tab) => {
+    const note = "E3 → A3 → E3, pressed, string 5, dot 9";
+    assert.deepEqual(await tab.evaluate(written), Array(64).fill(note));
+    await click(tab, "Harmonic");
+    assert.deepEqual(await tab.evaluate(written), Array(64).fill(`${note}, lacks the color`));
+    await click(tab, "Play");
+    const isPastSecond = `!!document.querySelector(".staff li:nth-child(n+3) [aria-current=true]")`;
+    await tab.waitFor(isPastSecond, "Play has stalled.");
+  });
+});
