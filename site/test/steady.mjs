@@ -112,6 +112,7 @@ const controls = [
   `[aria-label="Clear"]`, ".harmonic .way", ".pressed .way", ".open .way", ".readout button",
   ".buttons button", ".buttons button", ".segmented .pressed", "[role=switch]",
   `[aria-label="Echo a note"]`, `[aria-label="About"]`, ".about footer button",
+  ".colorings button:nth-child(3)", ".colorings button:nth-child(1)", ".staff li:last-child button",
 ];
 
 for (const size of [[320, 568], [390, 800], [768, 1024], [1100, 800], [1280, 720], [1280, 820]]) {
@@ -122,5 +123,32 @@ for (const size of [[320, 568], [390, 800], [768, 1024], [1100, 800], [1280, 720
       await tab.evaluate(`document.querySelector('${control}').click()`);
       assert.deepEqual(await tab.boxes("#qin"), qin, `${control} moved it.`);
     }
+  });
+}
+
+const labeled = (label) =>
+  `[...document.querySelectorAll("button")].findLast((it) => (it.ariaLabel ?? it.textContent.trim()) === "${label}")`;
+
+for (const size of [[390, 664], [1280, 720]]) {
+  play("the warning is seen once Practice has scrolled to the qin", size, async (tab) => {
+    await tab.evaluate(`scrollTo(0, 3000); ${labeled("Practice")}.click()`);
+    assert.ok(isInWindow(await flashWarning(tab, ".wave, .hui, .key, .controls"), size));
+  });
+}
+
+for (const size of [[320, 568], [390, 664], [768, 1024], [1280, 720]]) {
+  play("once a recording has begun, nothing that's done with it moves the qin", size, async (tab) => {
+    await tab.waitFor(`!${labeled("Record")}.disabled`, "The phrases didn't load.");
+    await tab.evaluate(`${labeled("Record")}.click()`);
+    await tab.press("5");
+    await scrollDown(tab);
+    const qin = await tab.boxes("#qin");
+    for (const label of ["Stop", "The study", "Phrase 1", "Rename", "Save", "Delete", "Delete"]) {
+      await tab.evaluate(`${labeled(label)}.click()`);
+      assert.deepEqual(await tab.boxes("#qin"), qin, `${label} moved it.`);
+    }
+
+    await tab.waitFor(`!${labeled("Phrase 1")}`, "The phrase wasn't deleted.");
+    assert.deepEqual(await tab.boxes("#qin"), qin);
   });
 }

@@ -10,7 +10,7 @@ p { grid-area: 1 / 1; margin: 0; color: var(--muted-foreground); font-size: 0.87
 @media (max-width: 639px) {
   /* The qin, the switch and the prompter have to fit in 664 pixels. */
   .controls { flex-direction: column; margin-top: -8px; }
-  .segmented { height: 36px; }
+  .segmented { height: 34px; }
   .segmented button { height: auto; min-height: 0; }
   .hints { margin: 0; text-align: center; }
 }

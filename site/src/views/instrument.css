@@ -9,7 +9,7 @@
 .upright { width: min(90vw, 288px); margin-inline: auto; }
 
 /* Its top edge is blank, and can be scrolled away to leave room for the prompter. */
-.upright #qin { scroll-margin-top: -15px; }
+.upright #qin { scroll-margin-top: -9px; }
 
 /* Its words are turned back level. */
 .upright :global(text:not(.place)) { transform-box: fill-box; transform-origin: center; rotate: 90deg; }

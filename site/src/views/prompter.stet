@@ -18,7 +18,7 @@ pub view Prompter() {
       }
 
       // What's counted off at each note isn't read aloud over the music.
-      <p aria-live={if @is_counting { "off" } else { "polite" }}>
+      <p class="message" aria-live={if @is_counting { "off" } else { "polite" }}>
         {@message}
       </p>
     </div>

@@ -12,7 +12,8 @@ pub view Staff() {
     await next_draw()
     staff = document.get_element_by_id("staff") else return
     note = staff.query_selector("[aria-current=true]")?.as<HTMLElement>() else return
-    Window.scroll("staff", note.offset_left + (note.offset_width - staff.client_width) / 2, 0)
+    margin = max(staff.client_width - note.offset_width, 0) / 2
+    Window.scroll("staff", note.offset_left - margin, 0)
   }
 
   <ol id="staff" class="staff" aria-label="Notes">

@@ -4,3 +4,8 @@
 p { grid-area: 1 / 1; margin: 0; padding: 2px 8px; font-size: 0.75rem; line-height: 1.3; }
 .warning { position: sticky; top: 0; z-index: 1; grid-row: 1 / 3; align-self: start; }
 .spacer { visibility: hidden; }
+
+/* Starting a phrase scrolls the qin's top edge away on a phone, which leaves it 30 pixels. */
+@media (max-width: 639px) {
+  p { padding-block: 1px; line-height: 1.15; }
+}
