@@ -4,9 +4,12 @@ import browser
 import widgets/dialog
 import ./keys
 import ./library
+import ./player
+import ./session
 import ./speaker { Speaker }
 import ./strings
 import ./views/controls { Controls }
+import ./views/editing
 import ./views/instrument { Instrument }
 import ./views/masthead { Masthead }
 import ./views/phrases { Phrases }
@@ -17,8 +20,11 @@ import ./views/ways { Ways }
 // Nothing is sounded without being drawn.
 claim never uses Speaker.play except [strings.play]
 
-// A phrase is deleted only once she has confirmed it.
-claim before library.delete() { dialog.confirm returned true }
+// A phrase is deleted only where she's asked first.
+claim never uses library.delete except [editing.ask_to_delete]
+
+// Recording and Practice hear only what comes from her hands.
+claim never uses session.hear except [player.play]
 
 with Speaker = speaker.WebAudio {}
 

@@ -52,7 +52,9 @@ pub fn written(tab: BrowserTab) -> List<Text> {
   List.filled_by(names.size, index => "{names[index]} {colors[index]} {places[index]}")
 }
 
-pub fn click_note(tab: BrowserTab, number: Int) { tab.click(css(".staff li:nth-child({number}) button")) }
+pub fn click_note(tab: BrowserTab, number: Int) {
+  tab.click(css(".staff li:nth-child({number}) button"))
+}
 
 pub fn open_phone(width: Int, height: Int) -> BrowserTab {
   tab = open_blank_tab()
@@ -107,8 +109,11 @@ pub fn record_three_notes(tab: BrowserTab) {
   tab.click("Stop")
 }
 
-pub const three_notes: List<Text> =
-  ["C3 open string 6", "G3 harmonic string 4, dot 7", "E3 pressed string 5, dot 9"]
+pub const three_notes: List<Text> = [
+  "C3 open string 6",
+  "G3 harmonic string 4, dot 7",
+  "E3 pressed string 5, dot 9",
+]
 
 pub fn record_open(tab: BrowserTab, string: Int) {
   tab.click("Record")
@@ -118,4 +123,6 @@ pub fn record_open(tab: BrowserTab, string: Int) {
 
 pub fn listed(tab: BrowserTab) -> List<Text> { tab.texts(css(".shelf .choice")) }
 
-pub fn chosen_name(tab: BrowserTab) -> Text { tab.texts(css(".shelf [aria-pressed=true]")).join("") }
+pub fn chosen_name(tab: BrowserTab) -> Text {
+  tab.texts(css(".shelf [aria-pressed=true]")).join("")
+}

@@ -32,7 +32,12 @@ pub fn PlayedNote.string(self) -> StringNumber { @fingering.string }
 pub fn PlayedNote.color(self) -> Color { @fingering.contact.color() }
 
 // When the left hand has finished with it.
-pub fn PlayedNote.end(self) -> Instant { @moves.last()?.at else @at }
+pub fn PlayedNote.end(self) -> Instant {
+  claim result == @at or any move in @moves { move.at == result }
+  claim @at <= result and every move in @moves { move.at <= result }
+
+  @moves.last()?.at else @at
+}
 
 pub type Phrase { pub readonly notes: List<PlayedNote> = [] }
   claim @notes.size <= most_notes
@@ -59,6 +64,25 @@ pub fn Phrase.new() -> Phrase { Phrase {} }
 pub fn Phrase.add(edit self, gesture: Gesture, at: Instant) -> Bool {
   require every note in @notes { note.end() <= at }
 
+  claim result == (not gesture.is_plucked or old @notes.size < 64)
+  claim if gesture.is_plucked {
+    @notes == if result { old @notes + [PlayedNote(at, gesture.fingering)] } else { old @notes }
+  }
+
+  // A slide or a touch changes nothing but the last note on its string.
+  claim if not gesture.is_plucked {
+    @notes.size == old @notes.size and every index, note in old @notes {
+      @notes[index].at == note.at
+        and @notes[index].fingering == note.fingering
+        and @notes[index].moves
+          == if is_last_on(gesture.fingering.string, old @notes, index) {
+            note.moves + [Move { at, contact: gesture.fingering.contact }]
+          } else {
+            note.moves
+          }
+    }
+  }
+
   if gesture.is_plucked {
     if @notes.size == most_notes { return false }
     @notes.push(PlayedNote(at, gesture.fingering))
@@ -68,6 +92,13 @@ pub fn Phrase.add(edit self, gesture: Gesture, at: Instant) -> Bool {
   }
 
   true
+}
+
+spec fn is_last_on(string: StringNumber, notes: [PlayedNote], index: Int) -> Bool {
+  require 0 <= index < notes.size
+
+  notes[index].fingering.string == string
+    and every later in index + 1..notes.size { notes[later].fingering.string != string }
 }
 
 pub const study: Phrase = phrase_of(scores.study())

@@ -44,11 +44,13 @@ pub fn steps_from(whims: [Whim]) -> List<Step> {
       else => :between(hui_position(hui) + 1500)
     }
 
-    steps.push(if whim.is_plucked or contact is :open or steps.is_empty() {
-      pluck(at, string, contact)
-    } else {
-      move(at, string, contact)
-    })
+    steps.push(
+      if whim.is_plucked or contact is :open or steps.is_empty() {
+        pluck(at, string, contact)
+      } else {
+        move(at, string, contact)
+      }
+    )
   }
 
   steps

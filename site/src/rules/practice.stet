@@ -15,18 +15,35 @@ pub type Practice {
   pub readonly last_miss: Fingering? = none,
   begun: Begun? = none,
 }
+  // It never waits for a muted note.
+  claim @index == @notes.size or (@index < @notes.size and @notes[@index].color() != :dull)
+  claim if @begun is some(begun) { @index < @notes.size and not begun.names_left.is_empty() }
 
 pub fn Practice.new(notes: [PlayedNote]) -> Practice {
+  claim result.misses == 0 and are_muted(notes, 0, result.index)
+
   Practice { notes, index: next_sounded(notes, 0) }
 }
 
 // Muted notes are skipped.
 fn next_sounded(notes: [PlayedNote], from: Size) -> Size {
+  require from <= notes.size
+
   for index in from..notes.size {
     if notes[index].color() != :dull { return index }
   }
 
   notes.size
+}
+
+spec fn are_muted(notes: [PlayedNote], from: Int, to: Int) -> Bool {
+  0 <= from <= to <= notes.size
+    and every index in from..to { notes[index].fingering.contact is :between(_) }
+}
+
+// It has gone past one note, and any muted ones after that.
+spec fn has_passed(now: Practice, before: Practice) -> Bool {
+  are_muted(before.notes, before.index + 1, now.index)
 }
 
 pub fn Practice.is_over(self) -> Bool { @index == @notes.size }
@@ -36,6 +53,21 @@ pub fn Practice.next_name(self) -> Name? { @begun?.names_left.first() }
 
 pub fn Practice.hear_pluck(edit self, played: Fingering) {
   require not @is_over()
+
+  spec note = old @notes[old @index]
+  spec is_right =
+    name_of(played.pitch()) == first_name(note) and played.contact.color() == note.color()
+  claim @notes == old @notes
+  claim @misses == old @misses + if is_right { 0 } else { 1 }
+  claim if is_right and later_names(note).is_empty() {
+    has_passed(self, old self)
+  } else {
+    @index == old @index
+  }
+
+  claim if is_right and @begun is some(begun) {
+    begun.fingering == played and begun.names_left == later_names(note)
+  }
 
   wanted = @notes[@index]
   name = name_of(played.pitch())
@@ -50,6 +82,17 @@ pub fn Practice.hear_pluck(edit self, played: Fingering) {
 
 // Takes a slide or a touch, and the name that it left its string with.
 pub fn Practice.hear_move(edit self, played: Fingering, name: Name) {
+  // It's never a miss, and passes only a note that she began on that string, at its last name.
+  claim @notes == old @notes and @misses == old @misses
+  claim if old @begun is some(begun)
+      and begun.fingering.string == played.string
+      and begun.names_left.size == 1
+      and reaches(begun, played, name) {
+    has_passed(self, old self)
+  } else {
+    @index == old @index
+  }
+
   before = copy (@begun else return)
   if played.string != before.fingering.string { return }
   if reaches(before, played, name) {
@@ -71,6 +114,8 @@ fn reaches(before: Begun, played: Fingering, name: Name) -> Bool {
 }
 
 fn Practice.go_on(edit self, take begun: Begun) {
+  proved require not @is_over()
+
   @last_miss = none
   if begun.names_left.is_empty() {
     @begun = none

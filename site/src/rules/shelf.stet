@@ -5,10 +5,11 @@ import ./phrases { Phrase }
 pub const most_kept = 12
 pub const study_name = "The study"
 
-// They're listed by `turn`, which is the order that they were recorded in.
-pub data Kept { name: Text, turn: Int, phrase: Phrase }
+// They're listed by `turn`, which is the order that they were recorded in. Only a name can be
+// changed.
+pub type Kept { pub name: Text, pub readonly turn: Int, pub readonly phrase: Phrase }
 
-Kept is Json
+pub Kept is Json
 
 pub fn new_kept(phrase: Phrase, others: [Kept]) -> Kept {
   last_turn = others.map(other => other.turn).max() else 0
@@ -16,7 +17,14 @@ pub fn new_kept(phrase: Phrase, others: [Kept]) -> Kept {
 }
 
 fn lowest_free_number(others: [Kept]) -> Int {
+  claim result >= 1 and not is_taken(result, others)
+  claim every lower in 1..result { is_taken(lower, others) }
+
   var number = 1
   while others.any(other => other.name == "Phrase {number}") { number += 1 }
   number
+}
+
+spec fn is_taken(number: Int, others: [Kept]) -> Bool {
+  any other in others { other.name == "Phrase {number}" }
 }

@@ -28,7 +28,9 @@ pub view Editing() {
   >
     <Icon name={icons.trash}/>
   </button>
-  if @renaming is some(entry) { <Rename key={entry.id} entry={entry} on.close={@renaming = none}/> }
+  if @renaming is some(entry) {
+    <Rename key={entry.id} entry={entry} on.close={@renaming = none}/>
+  }
 }
 
 action ask_to_delete(entry: Entry) {
