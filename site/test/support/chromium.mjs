@@ -1,7 +1,8 @@
 // Serves the built site on the loopback address, and drives it in a headless Chromium.
 import { spawn } from "node:child_process";
 import { once } from "node:events";
-import { existsSync, mkdtempSync, readFileSync, rmSync } from "node:fs";
+import { existsSync, mkdtempSync, readFileSync } from "node:fs";
+import { rm } from "node:fs/promises";
 import { createServer } from "node:http";
 import { tmpdir } from "node:os";
 import { delimiter, extname, join } from "node:path";
@@ -137,7 +138,8 @@ export async function startBrowser(folder, { extras, firstScript }) {
       await ended;
       server.close();
       server.closeAllConnections();
-      rmSync(profile, { recursive: true, force: true, maxRetries: 10 });
+      // Its helpers may still be writing. Unlike rmSync, this looks for new files on each try.
+      await rm(profile, { recursive: true, force: true, maxRetries: 10 });
     },
   };
 }
