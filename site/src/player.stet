@@ -10,14 +10,14 @@ import ./rules/vibration { Gesture }
 pub var hands = Hands()
 pub var lesson = Lesson()
 
-// The lesson hears only what she plays herself, and not what the page plays for her. Nor does it
-// hear a touch or a press that failed to give its note.
+// Her own playing is her plucks, and what she then does to those notes. A slide or a touch on a note
+// that the page plucked isn't part of it.
 fn play(gesture: Gesture) {
-  if not strings.play(gesture, :hers) { return }
-  if strings.is_sounding(gesture.fingering) { @lesson.hear(gesture, finder.tolerance) }
+  if not strings.play(gesture, :hers) or not strings.is_hers(gesture.fingering.string) { return }
+  session.hear(gesture)
 
-  // A slide or a touch on a note that the page plucked is no part of any note of hers.
-  if strings.is_hers(gesture.fingering.string) { session.hear(gesture) }
+  // The lesson doesn't hear a touch or a press that failed to give its note.
+  if strings.is_sounding(gesture.fingering) { @lesson.hear(gesture, finder.tolerance) }
 }
 
 pub fn pluck(string: StringNumber) { play(@hands.pluck(string)) }

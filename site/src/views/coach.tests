@@ -1,5 +1,5 @@
 import test_tabs { BrowserTab, css, open_tab, wait }
-import ../helpers { SilentSpeaker, click_string, pluck_in_some_way, point }
+import ../helpers { SilentSpeaker, click_note, click_string, pluck_in_some_way, point }
 import ../speaker { Speaker }
 
 with test_tabs, Speaker = SilentSpeaker {}
@@ -112,4 +112,12 @@ test "the ring in the echo task gives a harmonic, though the task before it was 
   tab.click("C3")
   click_string(tab, 1, 0.5)
   expect tab.texts(css(".note h2")) == ["Harmonic 2 of string 1"]
+}
+
+test "a touch on a note that the page plucked doesn't count" {
+  tab = open_tab("/")
+  for control in ["A click also plucks", "Divide it in two"] { tab.click(control) }
+  click_note(tab, 1)
+  click_string(tab, 1, 0.5)
+  expect tab.is_visible("Harmonic 2 of string 1") and task_of(tab) == "Divide it in two."
 }
