@@ -27,6 +27,12 @@ A lesson of eight tasks runs along the top. A touch counts toward one only if it
 - **Practice** marks the next note on the qin, and waits for a pluck of that name and color, on any string, which then has to be taken through the note's other names. Any other pluck is a miss. Muted notes are skipped.
 - Starting one of the three ends whichever was under way, keeps a recording, and scrolls the qin into view unless a finger is on it. Changing the phrase, color or tolerance ends Play and Practice. Play, Listen and an echo stop one another.
 
+## Questions for the owner
+
+- **Is a note that she damps written "C3 → ×"?** It is for now. So it keeps its color, and Practice has her mute it. Only a note that's plucked muted is a plain "×", and is skipped.
+- **Should Practice forgive a pluck that the phrase itself has during a slide?** For now it takes one note at a time, so that's a miss, though the slide can still be finished.
+- **Is her touch on a note that the page plucked her own playing?** For now it isn't, for Record, Practice or the lesson, where it used to count.
+
 ## The rules
 
 1. A touch at a fraction in lowest terms favors exactly the harmonics that are multiples of its denominator. This is about a string that swings over its whole length.
@@ -44,11 +50,21 @@ Where the brief is silent, this is what was decided.
 - The tolerance is shown beside the piano. It starts at ±25 cents, and goes from 1 to 49.
 - A note rings on after the finger lifts, even a pressed one, so that a click is enough to play it. Pressing has no frets, and doesn't snap.
 - A finger counts as the left hand's unless it came down in the first tenth of a string or beyond the nut, where it plucks. Escape takes every finger away, even one that's still on the glass.
-- What the page plays for her, from **Listen**, the piano or the list of ways, has its own fingering, wherever her fingers are.
+- What the page plays for her, from **Listen**, **Play**, a written note, the piano or the list of ways, has its own fingering, wherever her fingers are.
 - A pressed place is named by the dot before it and the nearest tenth of the way to the next, or to the nut, up to "dot 13.9". Before dot 1 it's the nearest hundredth of the way from the bridge, as in "dot 0.90". No two notes that are offered pressed on one string have the same name.
-- In a window from 320 to 639 pixels wide, the qin stands upright, with the mode switch below it. Both fit in a height of 664 pixels, and the strings are at least 500 long and 22 apart.
+- In a window from 320 to 639 pixels wide, the qin stands upright, with the mode switch below it, and then the current note and Stop. All fit in a height of 664 pixels, and the strings are at least 500 long and 22 apart.
 - Nothing that the page shows or hides moves the qin. The sound warning has room kept for it above the qin, and never covers a string. If the list of ways gets shorter while the page is scrolled down, it leaves a blank until she scrolls back up.
 - A string has 40 harmonics. The picture shows 16 of them, in slow motion.
+
+And for phrases:
+
+- A note has the color that it was plucked in. A muted one lacks every color. Its later names are what the string then sounds, so a touch that comes too late to find its harmonic is "×".
+- A vibrato keeps a string busy too, and so does a pluck exactly a tenth of a second away. The last fingered note may be a muted one.
+- In Practice, plucking a note with arrows again starts it over, and isn't a miss. A quick slide that passes over a name has reached it.
+- Clicking a written note stops Play, Listen or an echo, but not Record or Practice. Listen and an echo go on through those two. If she plucks a string while a written note is sliding on it, the rest of that slide is left out.
+- The page opens on the study, as played. The color stays chosen from one phrase to the next. A recording that's still under way at a reload is lost.
+- A name can't be blank, but may be the same as another. A phrase that couldn't be saved lasts until the page is closed, and is tried again with the next change. One that can't be read is reported, and left alone.
+- Tabs share their phrases. If two record at once with eleven kept, both recordings are kept.
 
 The owner has decided these.
 
@@ -68,9 +84,12 @@ The owner has decided these.
 - **That the others die away.** A pluck gives every harmonic a level, and a finger alone adds none. About a third of a second after a pluck, at 44.1 or 48 kHz and with no other gesture on that string, each damped harmonic is exactly zero. An open string's first harmonic, or a touch's lowest, then still has a level of 0.08 or more, where an open string starts at 1. For a touch on a ringing string, and for higher harmonics, there's only a bound on each short step: a damped one fades fast, and a favored one up to 1,500 Hz slowly. The frequencies themselves are only tested.
 - **The fingerings.** For each note and tolerance, an open string or a marked harmonic is offered if its pitch is within the tolerance, and only then. Those pitches come from two tables, which are only tested. Each string has one pressed fingering for every note from 1 to 39 semitones above its own, and for no other, within a fifth of a cent. No fingering is muted, is a touch with no dot, or is listed twice.
 - **No false pitch.** The synthesizer gives no level to a harmonic at or above half the sample rate. One that was sounding when a new note or a slide took it there fades out within a block of 128 samples, which is only tested.
+- **What a recording holds.** A pluck adds one note, unless there are 64. A slide or a touch changes only the last note on its string. The notes are in order, within 60 seconds, and none has a move after the next pluck of its string. A new phrase's number is the lowest that no name has. Only the function that plays her hands' gestures can pass one to Record or Practice, and only the action that asks her can call Delete. That it heeds her answer, and that her notes are told from the page's, are only tested.
+- **Recoloring does no harm.** Every note keeps its moment. It's either just as played, or a way of the color that's offered for its name, with no moves. One that's muted, has an arrow or has the color is as played. No slide or touch lands on another note, and no note that has moved is within a tenth of a second of another on its string. When a way is chosen for a note, it's the best by distance, string and place, if any string is free. Working out a note's names, which strings are free and where the last finger was are only tested. So is that every note gets its turn, and that an offered way is written with its note's name.
+- **Practice.** It skips only muted notes, and never waits for one. A pluck is a miss just when its name or color is wrong. A right one passes a note with no arrows, and no other pluck passes any. A slide or a touch is never a miss, and passes only a note that she began on that string, with one name left. Which moves reach a name, and that the names are taken in order, are only tested.
 - **The way to the speaker.** `strings.play` passes on each pluck, once and unchanged, and nothing else can call the speaker. This relies on Stet's experimental model of a page. All that comes before and after that call is only tested.
 
-The proofs about fading need each step of time to be between zero and about 30 years, which is checked on every call.
+The proofs about fading need each step of time to be between zero and about 30 years, and a recording needs its gestures in the order of their times. Both are checked on every call.
 
 ## What's only tested
 
@@ -79,9 +98,11 @@ The proofs about fading need each step of time to be between zero and about 30 y
 - **Other keyboards.** site/test/keyboards.mjs presses the top row as five layouts would.
 - **That the qin stays still.** site/test/steady.mjs brings the warning on and off, and works each kind of control, at several sizes and scrolls.
 - **The tables.** The open strings and harmonics offered for every note, at every tolerance, are compared with a separate calculation in hertz.
+- **That a phrase sounds as it's written.** Generated phrases are played on the strings' model in each color, and what's heard is compared with the writing. Recoloring is compared with a plain model. A touch that comes within a few milliseconds of its harmonic's dying out could be written one way and heard the other.
+- **That phrases are kept.** Page tests cover a reload, full storage, a damaged phrase and two tabs. site/test/phrases.mjs records the longest phrase in Chromium, and hears Play keep its time while the synthesizer loads.
 - **The names of places.** Every place on a string is checked, and so is every pressed way, for a name that another note has.
 - **Several fingers.** Generated moves of three fingers on three strings are compared with a plain model of who came last.
-- **The page.** That covers where the pointer lands on each size of board, the loops that are drawn, the readout, the lists for every note, the lesson, the hint and the arrows, two fingers at once, interrupted gestures, a hidden tab and a phone's layout.
+- **The page.** That covers where the pointer lands on each size of board, the loops that are drawn, the readout, the lists for every note, the lesson, Record, Play and Practice and how they end one another, the hint and the arrows, two fingers at once, interrupted gestures, a hidden tab and a phone's layout.
 
 Nobody has judged the tone by ear.
 
@@ -89,8 +110,8 @@ Nobody has judged the tone by ear.
 
 | In site/src | |
 |-|-|
-| rules/ | Plain types and functions. Start with `places`, `vibration` and `ways`, which hold the three rules. `decay` fades a harmonic, and `ringing` proves what's left after a pluck. `synth` makes a vibration into sound, and `motion` makes it into a picture. |
-| `strings`, `player`, `finder`, `performer`, `speaker`, `keys` | The page's state. Every note goes through `strings.play`. |
+| rules/ | Plain types and functions. Start with `places`, `vibration` and `ways`, which hold the three rules. `decay` fades a harmonic, and `ringing` proves what's left after a pluck. `synth` makes a vibration into sound, and `motion` makes it into a picture. `phrases`, `writing`, `recoloring`, `practice` and `shelf` have the rules for phrases. |
+| `strings`, `player`, `finder`, `performer`, `speaker`, `keys`, `session`, `library` | The page's state. Every note goes through `strings.play`. `session` has the chosen phrase and what's under way, and `library` has what's saved. After changing a saved type, run `stet accept`, and commit saved/. |
 | views/ | What's drawn, each with its own style sheet. |
 
-The page uses Stet's look, icons, dialog and shortcuts. It leaves out extra/data_table, since the fingerings are buttons to play and not rows to sort, and widgets/tabs, since the three colors are meant to be seen together. It leaves out extra/zoomable, whose drag would compete with a slide, and widgets/tooltips, since a place's name has to follow the finger with no delay. The sound warning isn't one of widgets/toasts, which would lie over a phone's strings.
+The page uses Stet's look, icons, dialog and shortcuts. It leaves out extra/data_table, since the fingerings and a phrase's notes are buttons to play and not rows to sort, and widgets/tabs, since the three colors of ways are meant to be seen together. A phrase and its color are chosen with plain buttons, since tabs, or the select in widgets/menus, would take the arrows from the hand. It leaves out extra/zoomable, whose drag would compete with a slide, and widgets/tooltips, since a place's name has to follow the finger with no delay. The sound warning and the news of a phrase aren't widgets/toasts, which would lie over a phone's strings.
