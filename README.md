@@ -98,7 +98,7 @@ The proofs about fading need each step of time to be between zero and about 30 y
 - **Other keyboards.** site/test/keyboards.mjs presses the top row as five layouts would.
 - **That the qin stays still.** site/test/steady.mjs brings the warning on and off, and works each kind of control, at several sizes and scrolls.
 - **The tables.** The open strings and harmonics offered for every note, at every tolerance, are compared with a separate calculation in hertz.
-- **That a phrase sounds as it's written.** Generated phrases are played on the strings' model in each color, and what's heard is compared with the writing. Recoloring is compared with a plain model. A touch that comes within a few milliseconds of its harmonic's dying out could be written one way and heard the other.
+- **That a phrase sounds as it's written.** Generated phrases are played on the strings' model in each color, and what's heard is compared with the writing. Recoloring is compared with a plain model. A touch that comes just as its harmonic dies out could be written one way and heard the other.
 - **That phrases are kept.** Page tests cover a reload, full storage, a damaged phrase and two tabs. site/test/phrases.mjs records the longest phrase in Chromium, and hears Play keep its time while the synthesizer loads.
 - **The names of places.** Every place on a string is checked, and so is every pressed way, for a name that another note has.
 - **Several fingers.** Generated moves of three fingers on three strings are compared with a plain model of who came last.
