@@ -73,6 +73,8 @@ test "typing a name plays nothing and leaves the hand alone, and the name outlas
   record_three_notes(tab)
   for key in ["t", "escape", "left"] { tab.press(key) }
   tab.click("Rename")
+  tab.press("1")
+  expect tab.value("Name") == "1"
   tab.press("escape")
   tab.click("Rename")
   tab.type("Name", " ")

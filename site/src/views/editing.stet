@@ -1,5 +1,6 @@
 // The buttons that rename and delete the chosen phrase. A recording may end while their dialogs are
 // open, and be chosen, so each remembers which phrase it's about.
+import browser
 import icons { Icon }
 import unicode
 import widgets/dialog { Dialog }
@@ -53,7 +54,9 @@ view Rename(entry: Entry, on.close) {
 
   <Dialog aria-label="Rename the phrase" on.close={on.close()}>
     <form on.submit={save()}>
-      <label>"Name" <input autofocus autocomplete="off" value={edit @typed}/></label>
+      <label>
+        "Name" <input autofocus autocomplete="off" value={edit @typed} on.mount={element.select()}/>
+      </label>
       <footer>
         <button type="button" on.click={on.close()}>"Cancel"</button>
         <button class="primary" disabled={@name.is_empty()}>"Save"</button>

@@ -1,5 +1,5 @@
 .phrases { display: grid; grid-template-columns: minmax(0, 1fr); gap: 8px; padding-block: 10px; }
-header { display: flex; flex-wrap: wrap; align-items: center; gap: 8px 20px; }
+header { display: flex; flex-wrap: wrap; align-items: start; gap: 8px 20px; }
 .group { display: flex; flex-wrap: wrap; align-items: center; gap: 4px; }
 .shelf { flex: 1 1 16rem; min-width: 0; }
 .choice { max-width: 12rem; }

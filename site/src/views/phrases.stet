@@ -9,6 +9,8 @@ import ./staff { Staff }
 
 pub view Phrases() {
   <section class="panel phrases" aria-label="Phrases">
+    // A refusal comes where Record was, so it's seen however long the list of phrases is.
+    <Troubles/>
     <header>
       <div class="group">
         <button class="small" disabled={library.is_loading} on.click={session.record()}>
@@ -32,7 +34,6 @@ pub view Phrases() {
       </div>
       <Colorings/>
     </header>
-    <Troubles/>
     <Staff key={session.chosen}/>
   </section>
 }
