@@ -24,14 +24,9 @@ A lesson of eight tasks runs along the top. A touch counts toward one only if it
 - A new phrase is chosen, and called "Phrase N", with the lowest free number. It can be renamed, or deleted after confirming. Phrases are saved in the browser, and the page says if one couldn't be. With twelve kept, Record is refused. The study is listed too, and can't be renamed or deleted.
 - The chosen phrase is written out, with each note's name, color, string and place. A muted note is "×". A note whose name changes has each name where it turns back, and the last: "A3 → C4 → A3". Clicking a note plays it, and **Play** plays them all, in time.
 - **Open**, **Harmonic** and **Pressed** recolor it, a note at a time. One that's muted, has an arrow or has the color stays as played. Any other takes the offered way that's nearest to where the last fingered note now begins, or to dot 7, and loses its vibrato. Ties go to the lower-numbered string, then toward the bridge. A string is skipped if an earlier note has yet to finish on it, or another note plucks it within a tenth of a second. Notes that still lack the color are marked and counted.
-- **Practice** marks the next note on the qin, and waits for a pluck of that name and color, on any string, which then has to be taken through the note's other names. Any other pluck is a miss. Muted notes are skipped.
+- **Full**, **Half** and **Quarter** set the speed of Play, and of a written note that she clicks. At Half the plucks are twice as far apart, and a slide or a vibrato takes twice as long. At Quarter it's four times. Listen, echoes, the list of ways and Record's 60 seconds keep their own pace. Changing the speed ends Play or a clicked note, but not Record or Practice.
+- **Practice** marks the next note on the qin, and waits for a pluck of that name and color, on any string, which then has to be taken through the note's other names. Any other pluck is a miss. Muted notes are skipped. While a pressed note that she has begun waits for its next name, the mark is where her string gives that name in tune. If it has no such place, or the name is "×", the mark is at the written place.
 - Starting one of the three ends whichever was under way, keeps a recording, and scrolls the qin into view unless a finger is on it. Changing the phrase, color or tolerance ends Play and Practice. Play, Listen and an echo stop one another.
-
-## Questions for the owner
-
-- **Is a note that she damps written "C3 → ×"?** It is for now. So it keeps its color, and Practice has her mute it. Only a note that's plucked muted is a plain "×", and is skipped.
-- **Should Practice forgive a pluck that the phrase itself has during a slide?** For now it takes one note at a time, so that's a miss, though the slide can still be finished.
-- **Is her touch on a note that the page plucked her own playing?** For now it isn't, for Record, Practice or the lesson, where it used to count.
 
 ## The rules
 
@@ -41,6 +36,8 @@ A lesson of eight tasks runs along the top. A touch counts toward one only if it
 4. Play sounds each note as it's written, and recoloring never changes a note's name or moment.
 5. Nothing changes a kept phrase's notes, and only Delete loses it.
 6. Only her own playing is recorded, passes a note or counts toward the lesson.
+7. At every speed, a phrase's notes keep their order, their rhythm and their pitches.
+8. The speed never changes a kept phrase, its writing, or the sound of a note that she plucks herself.
 
 Where the brief is silent, this is what was decided.
 
@@ -62,7 +59,7 @@ And for phrases:
 - A vibrato keeps a string busy too, and so does a pluck exactly a tenth of a second away. The last fingered note may be a muted one.
 - In Practice, plucking a note with arrows again starts it over, and isn't a miss. A quick slide that passes over a name has reached it.
 - Clicking a written note stops Play, Listen or an echo, but not Record or Practice. Listen and an echo go on through those two. If she plucks a string while a written note is sliding on it, the rest of that slide is left out.
-- The page opens on the study, as played. The color stays chosen from one phrase to the next. A recording that's still under way at a reload is lost.
+- The page opens on the study, as played and at Full. The color stays chosen from one phrase to the next, and the speed from one phrase or color to the next. A recording that's still under way at a reload is lost.
 - A name can't be blank, but may be the same as another. A phrase that couldn't be saved lasts until the page is closed, and is tried again with the next change. One that can't be read is reported, and left alone.
 - Tabs share their phrases. If two record at once with eleven kept, both recordings are kept.
 
@@ -72,6 +69,9 @@ The owner has decided these.
 - **Of the left hand's fingers on a string, the one that came last decides.** When it lifts, is interrupted or moves to another string, the one before takes over, from wherever it now is. Taking over makes no sound, and leaves the ringing note alone. So does moving a waiting finger along its string. All of them are shown.
 - **A light touch mutes a ringing pressed note,** even at a dot, since the dots aren't the fractions of the shortened string.
 - **Ninths and finer fractions count as between,** and the middle fifth of each gap is muted.
+- **A note that she damps is written "C3 → ×".** So it keeps its color, and Practice has her mute it. Only a note that's plucked muted is a plain "×", and is skipped.
+- **Practice takes one note at a time.** A pluck during a slide is a miss, even if the phrase has it there, though the slide can still be finished.
+- **Her touch on a note that the page plucked isn't her own playing,** for Record, Practice or the lesson.
 
 ## What's proved
 
