@@ -126,3 +126,7 @@ pub fn listed(tab: BrowserTab) -> List<Text> { tab.texts(css(".shelf .choice")) 
 pub fn chosen_name(tab: BrowserTab) -> Text {
   tab.texts(css(".shelf [aria-pressed=true]")).join("")
 }
+
+pub fn chosen_speed(tab: BrowserTab) -> Text {
+  tab.texts(css(".speeds [aria-pressed=true]")).join("")
+}

@@ -8,12 +8,14 @@ import ./rules/phrases { Instant, Phrase, PlayedNote, cues_of, longest_ms, study
 import ./rules/practice { Practice }
 import ./rules/recoloring { Coloring, recolor }
 import ./rules/shelf { Kept, study_name }
+import ./rules/speed { Speed }
 import ./rules/vibration { Gesture }
 import ./rules/writing { name_of }
 
 // The id of a kept phrase, or none for the study.
 pub var chosen: Text? = none
 pub var coloring = Coloring.as_played
+pub var speed = Speed.full
 
 live kept: Kept? = if @chosen is some(id) { library.find(id) } else { none }
 
@@ -61,11 +63,17 @@ pub fn choose_coloring(next: Coloring) {
   @coloring = next
 }
 
+pub fn choose_speed(next: Speed) {
+  if next == @speed { return }
+  stop_playing()
+  @speed = next
+}
+
 pub fn leave_if_deleted() {
   if @chosen is some(id) and library.find(id) is none { choose(none) }
 }
 
-pub fn play_note(note: PlayedNote) { performer.start(:note, cues_of([note])) }
+pub fn play_note(note: PlayedNote) { performer.start(:note, cues_of([note], speed: @speed)) }
 
 pub fn record() {
   // One that's under way may be the twelfth.
@@ -78,7 +86,7 @@ pub fn record() {
 
 pub fn play() {
   begin()
-  performer.start(:phrase, cues_of(@notes))
+  performer.start(:phrase, cues_of(@notes, speed: @speed))
 }
 
 pub fn start_practice() {
@@ -103,10 +111,14 @@ pub fn stop() {
   stop_reading()
 }
 
-// This is called whenever the written notes may change.
-pub fn stop_reading() {
+fn stop_playing() {
   performer.stop(:phrase)
   performer.stop(:note)
+}
+
+// This is called whenever the written notes may change.
+pub fn stop_reading() {
+  stop_playing()
   if @practice.take() is some(ended) { @outcome = :practiced(ended.misses, ended.is_over()) }
 }
 

@@ -112,7 +112,8 @@ const controls = [
   `[aria-label="Clear"]`, ".harmonic .way", ".pressed .way", ".open .way", ".readout button",
   ".buttons button", ".buttons button", ".segmented .pressed", "[role=switch]",
   `[aria-label="Echo a note"]`, `[aria-label="About"]`, ".about footer button",
-  ".colorings button:nth-child(3)", ".colorings button:nth-child(1)", ".staff li:last-child button",
+  ".colorings button:nth-of-type(3)", ".colorings button:nth-of-type(1)",
+  ".staff li:last-child button", ".speeds button:last-child",
 ];
 
 for (const size of [[320, 568], [390, 800], [768, 1024], [1100, 800], [1280, 720], [1280, 820]]) {

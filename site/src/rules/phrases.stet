@@ -3,6 +3,7 @@ import json { Json }
 import ./fingering { Color, Contact, Fingering }
 import ./pitch { StringNumber }
 import ./scores { Cue }
+import ./speed { Speed }
 import ./vibration { Gesture }
 
 pub const most_notes = 64
@@ -113,11 +114,11 @@ fn phrase_of(cues: [Cue]) -> Phrase {
   phrase
 }
 
-// The last note stays marked for this long.
+// The last note stays marked for this long, at full speed.
 const last_pause = 1s
 
 // The gestures that play some notes, from the first one's pluck.
-pub fn cues_of(notes: [PlayedNote]) -> List<Cue> {
+pub fn cues_of(notes: [PlayedNote], speed: Speed = :full) -> List<Cue> {
   var timed = List<(Instant, Gesture)>()
   for note in notes {
     timed.push((note.at, Gesture { fingering: note.fingering, is_plucked: true }))
@@ -132,7 +133,7 @@ pub fn cues_of(notes: [PlayedNote]) -> List<Cue> {
   var cues = List<Cue>()
   for index, (at, gesture) in timed {
     pause = timed.get(index + 1).map(next => Duration.from_ms(next.0 - at)) else last_pause
-    cues.push(Cue { gesture, pause })
+    cues.push(Cue { gesture, pause: pause * speed.stretch })
   }
 
   cues

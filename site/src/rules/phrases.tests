@@ -17,17 +17,21 @@ test "a 65th pluck isn't kept, though the 64th note can still slide" {
   expect phrase.notes.size == 64 and phrase.notes[63].end() == 100
 }
 
-test "each string is played back as it was played, at the same instants" (whims: List<Whim>) {
+test "each string is played back as it was played, at the same instants or slower" (
+  whims: List<Whim>,
+) {
+  (speed, times) = each((Speed.full, 1), (Speed.half, 2), (Speed.quarter, 4))
   steps = steps_from(whims)
   var played = List<(Int, Gesture)>(), at = 0
-  for cue in cues_of(phrase_from(steps).notes) {
+  for cue in cues_of(phrase_from(steps).notes, speed) {
     played.push((at, cue.gesture))
     at += cue.pause.ms()
   }
 
   for string in 1..=7 {
-    wanted =
-      steps.filter(it => it.gesture.fingering.string == string).map(it => (it.at, it.gesture))
+    wanted = steps
+      .filter(it => it.gesture.fingering.string == string)
+      .map(it => (it.at * times, it.gesture))
     first = wanted.find_where(it => it.1.is_plucked) else wanted.size
     expect played.filter(it => it.1.fingering.string == string) == wanted[first..]
   }
@@ -37,4 +41,9 @@ test "the study's phrase is what Listen plays" {
   (cues, listened) = (cues_of(study.notes), scores.study())
   expect cues.map(cue => cue.gesture) == listened.map(cue => cue.gesture)
   expect cues[..cues.size - 1] == listened[..cues.size - 1]
+}
+
+test "a phrase that fills its 60 seconds takes four minutes at Quarter" {
+  notes = phrase_from([pluck(0, 1, :open), pluck(59_999, 2, :open)]).notes
+  expect cues_of(notes, speed: :quarter)[0].pause == 239_996ms
 }

@@ -4,6 +4,7 @@ import ../library
 import ../session
 import ../rules/recoloring { Coloring }
 import ../rules/shelf { study_name }
+import ../rules/speed { Speed }
 import ./editing { Editing }
 import ./staff { Staff }
 
@@ -32,16 +33,28 @@ pub view Phrases() {
         }
         <Editing/>
       </div>
-      <Colorings/>
     </header>
+    <div class="manner"><Speeds/><Colorings/></div>
     <Staff key={session.chosen}/>
   </section>
+}
+
+view Speeds() {
+  <div class="group speeds" role="group" aria-label="Speed">
+    <span class="caption" aria-hidden="true">"Speed"</span>
+    for speed in Speed.all {
+      <Choice is_chosen={session.speed == speed} on.click={session.choose_speed(speed)}>
+        {speed.label}
+      </Choice>
+    }
+  </div>
 }
 
 view Colorings() {
   live count = session.notes.count(note => session.coloring.is_lacked_by(note))
 
   <div class="group colorings" role="group" aria-label="Color">
+    <span class="caption" aria-hidden="true">"Color"</span>
     for coloring in Coloring.all {
       <Choice is_chosen={session.coloring == coloring} on.click={session.choose_coloring(coloring)}>
         {coloring.label}

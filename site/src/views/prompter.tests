@@ -1,5 +1,7 @@
 import test_tabs { BrowserTab, css, open_tab, wait }
-import ../helpers { SilentSpeaker, is_on_screen, open_phone, parts_of_qin, point, prompt }
+import ../helpers {
+  SilentSpeaker, chosen_speed, is_on_screen, open_phone, parts_of_qin, point, prompt,
+}
 import ../speaker { Speaker }
 
 with test_tabs, Speaker = SilentSpeaker {}
@@ -72,4 +74,20 @@ test "a pass, a miss and Stop leave the qin where Practice put it" {
 
   tab.click("Stop")
   expect prompt(tab) == "Practice stopped, with 1 miss." and tab.bounding_box(css("#qin")) == qin
+}
+
+test "a change of speed leaves Practice and the qin where they were" {
+  (width, height) = each((390, 664), (1280, 720))
+  tab = open_sized(width, height)
+  tab.click("Practice")
+  for key in ["1", "7"] { tab.press(key) }
+
+  // On a phone she has to scroll to the speeds.
+  tab.focus("Quarter")
+  qin = tab.bounding_box(css("#qin"))
+  tab.click("Quarter")
+  expect chosen_speed(tab) == "Quarter" and tab.bounding_box(css("#qin")) == qin
+  expect prompt(tab) == "F2 open, string 3 | Miss 1: you played D3, open."
+  tab.press("3")
+  expect prompt(tab) == "G2 open, string 4 | Note 3 of 34. Play it at the mark."
 }

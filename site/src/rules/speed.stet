@@ -1,0 +1,6 @@
+// How fast a phrase is played. Everything in it takes `stretch` times as long as it did.
+pub table Speed | label: Str | stretch: Int {
+  full          | "Full"     | 1
+  half          | "Half"     | 2
+  quarter       | "Quarter"  | 4
+}
