@@ -2,7 +2,7 @@
 import test_tabs { BrowserTab, css, wait }
 import ./helpers {
   SilentSpeaker, chosen_speed, click_note, heard, open_page, pluck_open, point, prompt, record_open,
-  record_three_notes, three_notes, written,
+  record_three_notes, three_notes, touch_at, written,
 }
 import ./speaker { Speaker }
 
@@ -61,6 +61,30 @@ test "a slide is slowed, in Play and in a clicked note" {
     expect_played([(0s, "pluck 5 pressed 0.67"), (arrival, "move 5 pressed 0.50")])
     expect sounding(tab) == "A3" and written(tab) == ["E3 → A3 pressed string 5, dot 9"]
   }
+}
+
+test "a slowed touch still finds its harmonic" {
+  tab = open_page()
+  for control in ["A click also plucks", "Record"] { tab.click(control) }
+  pluck_open(tab, 7)
+  wait(1500ms)
+  touch_at(tab, 7, 0.125)
+  for control in ["Stop", "Quarter", "Play"] { tab.click(control) }
+  expect written(tab) == ["D3 → D6 open string 7"]
+  wait(5900ms)
+  expect sounding(tab) == "D3"
+  wait(200ms)
+  expect sounding(tab) == "D6"
+}
+
+test "her own note fades as ever, even on a string where a slowed slide was under way" {
+  tab = open_page()
+  tab.click("Quarter")
+  click_note(tab, 25)
+  tab.press("7")
+  wait(20s)
+  expect tab.count(css(".moving")) == 0
+  expect Speaker.play.calls.map(call => call.args.gesture.speed) == [:quarter, :full]
 }
 
 test "the speed frees no string for recoloring" {

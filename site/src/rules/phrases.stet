@@ -123,6 +123,8 @@ pub fn cues_of(notes: [PlayedNote], speed: Speed = :full) -> List<Cue> {
   for note in notes {
     timed.push((note.at, Gesture { fingering: note.fingering, is_plucked: true }))
     for move in note.moves {
+      // The note has to fade as slowly as the finger comes, or that would find its harmonic gone.
+      timed[timed.size - 1].1.speed = speed
       fingering = Fingering { string: note.string(), contact: move.contact }
       timed.push((move.at, Gesture { fingering, is_plucked: false }))
     }

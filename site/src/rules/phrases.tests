@@ -24,7 +24,7 @@ test "each string is played back as it was played, at the same instants or slowe
   steps = steps_from(whims)
   var played = List<(Int, Gesture)>(), at = 0
   for cue in cues_of(phrase_from(steps).notes, speed) {
-    played.push((at, cue.gesture))
+    played.push((at, Gesture { ..cue.gesture, speed: :full }))
     at += cue.pause.ms()
   }
 
@@ -46,4 +46,11 @@ test "the study's phrase is what Listen plays" {
 test "a phrase that fills its 60 seconds takes four minutes at Quarter" {
   notes = phrase_from([pluck(0, 1, :open), pluck(59_999, 2, :open)]).notes
   expect cues_of(notes, speed: :quarter)[0].pause == 239_996ms
+}
+
+test "a note rings slowly only until its last move" {
+  notes = phrase_from([
+    pluck(0, 1, press(9)), pluck(10, 2, :open), move(20, 1, press(8)), move(30, 1, press(7)),
+  ]).notes
+  expect cues_of(notes, speed: :half).map(cue => cue.gesture.speed) == [:half, :full, :half, :full]
 }

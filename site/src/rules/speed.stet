@@ -4,3 +4,6 @@ pub table Speed | label: Str | stretch: Int {
   half          | "Half"     | 2
   quarter       | "Quarter"  | 4
 }
+
+// How far a phrase gets in so many seconds of the clock.
+pub fn Speed.slow(self, seconds: F64) -> F64 { seconds / F64(@stretch) }

@@ -42,12 +42,14 @@ fn Voice.play(edit self, gesture: Gesture) {
   if gesture.is_plucked { @fundamental = @vibration.fundamental() }
 }
 
-// The pointer moves in jumps, so a slide's pitch follows it with this much lag, in seconds.
+// The pointer moves in jumps, so a slide's pitch follows it with this much lag, in seconds. A
+// slowed slide has longer between its jumps, and lags more to match.
 const glide_time = 0.025
 
 fn Voice.add_to(edit self, edit mix: [F64], sample_rate: F64) {
   seconds = F64(mix.size) / sample_rate
-  @fundamental += (@vibration.fundamental() - @fundamental) * (1.0 - (-seconds / glide_time).exp())
+  glide = 1.0 - (-@vibration.speed.slow(seconds) / glide_time).exp()
+  @fundamental += (@vibration.fundamental() - @fundamental) * glide
   for index, edit wave in @waves {
     frequency = @fundamental * F64(index + 1)
     is_audible = frequency < sample_rate / 2.0

@@ -2,6 +2,7 @@
 import ./fingering { Contact, Fingering }
 import ./places { all_nodes, hui_node }
 import ./ways { ways_to_play }
+import ./speed { Speed }
 
 const test_rate = 16_000.0
 
@@ -112,16 +113,23 @@ const block_size = 128
 fn plain_samples(string: Int, gestures: [Gesture], rate: F64, blocks: Int) -> List<F64> {
   var vibration = Vibration(string), waves = Voice(string).waves
   var samples = List.filled(blocks * block_size, 0.0), fundamental = vibration.fundamental()
+  var lag = 0.025
   seconds = F64(block_size) / rate
   for block in 0..blocks {
     if gestures.get(block) is some(gesture) and gesture.fingering.string == string {
       vibration.play(gesture)
+      lag = match gesture.speed {
+        :full => 0.025
+        :half => 0.05
+        :quarter => 0.1
+      }
+
       if gesture.is_plucked { fundamental = vibration.fundamental() }
     }
 
-    // A slide's pitch follows 25 ms behind the finger.
+    // A slide's pitch follows 25 ms behind the finger, at full speed.
     target = vibration.fundamental()
-    fundamental = target + (fundamental - target) * (-seconds / 0.025).exp()
+    fundamental = target + (fundamental - target) * (-seconds / lag).exp()
     for index, edit wave in waves {
       frequency = fundamental * F64(index + 1)
       level = if 2.0 * frequency < rate { vibration.level(index + 1) } else { 0.0 }
@@ -179,4 +187,21 @@ test "a touch divides or mutes a string that's ringing, and its neighbor rings o
   expect strength(samples, 110.0) < 0.0001 and strength(samples, 220.0) < 0.0001
   expect (strength(samples, 330.0) > 0.001) == is_divided
   expect strength(samples, 110.0 * 8.0 / 9.0) > 0.01
+}
+
+test "a slowed touch damps as fast as any, and leaves the same pitch" {
+  harmonic = sustain(Gesture { ..pluck(5, :node(hui_node(7))), speed: :quarter })
+  expect strength(harmonic, 110.0) < 0.000001 and is_loudest_near(harmonic, 220.0, cents: 2.0)
+  expect peak(sustain(Gesture { ..pluck(5, :between(45_000)), speed: :quarter })) == 0.0
+}
+
+fn pluck_after_one_at(speed: Speed) -> List<F64> {
+  var synth = Synth(test_rate)
+  synth.play(Gesture { ..pluck(5, :pressed(56_000)), speed })
+  synth.play(pluck(5, :open))
+  record(edit synth, 0.5)
+}
+
+test "her note sounds the same after a slowed one on its string" {
+  expect pluck_after_one_at(:quarter) == pluck_after_one_at(:full)
 }

@@ -5,19 +5,22 @@ import ./decay { faded, has_faded, lost_attack }
 import ./fingering { Contact, Fingering, stopped_pitch }
 import ./pitch { StringNumber, hertz, interval_of, open_pitch, string_count }
 import ./places { Node, Position, finest_division, string_length }
+import ./speed { Speed }
 
 pub const harmonic_count = 40
 
 pub type Harmonic = Int where 1 <= it <= harmonic_count
 
 // The left hand takes up a fingering, and the right hand may pluck that string at the same time.
-pub data Gesture { fingering: Fingering, is_plucked: Bool }
+// The string then rings at `speed` until its next gesture.
+pub data Gesture { fingering: Fingering, is_plucked: Bool, speed: Speed = :full }
 
 // A harmonic that a finger has caught goes on dying away after the finger lifts. So the briefest
 // tap gives as clean a note as a long touch. `attack` is what's left of the pluck's first loudness.
 pub type Vibration {
   pub readonly string: StringNumber,
   pub readonly length: Position = string_length,
+  pub readonly speed: Speed = :full,
   levels: [F64; harmonic_count] = [0.0; harmonic_count],
   is_damped: [Bool; harmonic_count] = [false; harmonic_count],
   attack: F64 = 0.0,
@@ -107,6 +110,7 @@ pub fn Vibration.play(edit self, gesture: Gesture) {
     none => every harmonic: Harmonic { not rings(self, harmonic) }
   }
 
+  @speed = gesture.speed
   if gesture.is_plucked {
     @pluck(gesture.fingering.contact)
   } else {
@@ -195,12 +199,15 @@ pub fn Vibration.advance(edit self, seconds: F64) {
     )
   }
 
+  // A finger damps as fast at any speed, or a slowed harmonic would begin on its open string's
+  // note.
+  slowed = @speed.slow(seconds)
   fundamental = @fundamental()
-  attack_loss = lost_attack(@attack, seconds)
+  attack_loss = lost_attack(@attack, slowed)
 
   // A finger is a softer end than the nut.
   end_decay = if @length < string_length { 0.55 } else { 0.35 }
-  shared_loss = attack_loss + end_decay * seconds
+  shared_loss = attack_loss + end_decay * slowed
   spec before = @levels
   for index in 0..harmonic_count {
     invariant every done in 0..index {
@@ -214,7 +221,8 @@ pub fn Vibration.advance(edit self, seconds: F64) {
     }
 
     frequency = fundamental * F64(index + 1)
-    @levels[index] = faded(@levels[index], not @is_damped[index], frequency, seconds, shared_loss)
+    step = if @is_damped[index] { seconds } else { slowed }
+    @levels[index] = faded(@levels[index], not @is_damped[index], frequency, step, shared_loss)
   }
 
   @attack -= attack_loss

@@ -64,7 +64,7 @@ test "a finger doesn't start a still string" (contact: Contact) {
 test "whatever is played, the string comes to rest" (gestures: List<Gesture>) {
   var vibration = Vibration(1)
   for gesture in gestures { vibration.play(gesture) }
-  for _ in 0..25 { vibration.advance(1.0) }
+  for _ in 0..25 * (gestures.last()?.speed.stretch else 1) { vibration.advance(1.0) }
   expect not vibration.is_moving()
 }
 
