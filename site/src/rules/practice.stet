@@ -1,6 +1,7 @@
 // Takes her through a phrase, and waits at each note until she has played it.
 import ./fingering { Fingering }
 import ./phrases { PlayedNote }
+import ./ways { place_to_slide }
 import ./writing { Name, first_name, later_names, name_of }
 
 // A note with arrows that she has plucked. It now has this `fingering` and `name`, and has yet to
@@ -50,6 +51,20 @@ pub fn Practice.is_over(self) -> Bool { @index == @notes.size }
 
 // The name that a note she has begun has to reach next.
 pub fn Practice.next_name(self) -> Name? { @begun?.names_left.first() }
+
+// What's marked on the qin: where to slide a pressed note that she has begun, or else the note as
+// it's written.
+pub fn Practice.mark(self) -> Fingering? {
+  note = try @notes.get(@index)
+  if note.color() == :pressed
+      and @begun is some(begun)
+      and begun.names_left[0] is :note(name)
+      and place_to_slide(begun.fingering.string, name) is some(position) {
+    return Fingering { string: begun.fingering.string, contact: :pressed(position) }
+  }
+
+  note.fingering
+}
 
 pub fn Practice.hear_pluck(edit self, played: Fingering) {
   require not @is_over()

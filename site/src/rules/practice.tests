@@ -2,9 +2,9 @@ import ./phrases { cues_of, study }
 import ./playing { Step, move, phrase_from, pluck, press, touch }
 import ./recoloring { Coloring, recolor }
 import ./vibration { Vibration }
+import ./writing { color_label, place_label }
 
-// Returns the note that's waited for after `played`, and the number of misses.
-fn practiced(notes: [PlayedNote], played: [Step]) -> (Int, Int) {
+fn practice_after(notes: [PlayedNote], played: [Step]) -> Practice {
   var practice = Practice(notes), vibrations = List.filled_by(7, index => Vibration(index + 1))
   for step in played {
     fingering = step.gesture.fingering
@@ -17,6 +17,12 @@ fn practiced(notes: [PlayedNote], played: [Step]) -> (Int, Int) {
     }
   }
 
+  practice
+}
+
+// Returns the note that's waited for after `played`, and the number of misses.
+fn practiced(notes: [PlayedNote], played: [Step]) -> (Int, Int) {
+  practice = practice_after(notes, played)
   (practice.index, practice.misses)
 }
 
@@ -73,4 +79,46 @@ test "playing the study as it's written passes it, in any color" {
     expect practiced(notes, cues_of(notes).map(cue => Step { at: 0, gesture: cue.gesture }))
       == (34, 0)
   }
+}
+
+fn marked(recorded: [Step], played: [Step]) -> Text? {
+  way = try practice_after(phrase_from(recorded).notes, played).mark()
+  "{color_label(way)}, {place_label(way)}"
+}
+
+test "the mark leads a pressed note through its names, on the string where she began it" {
+  (a3, c4, back) = (pluck(0, 7, press(9)), move(0, 7, :pressed(47_100)), move(0, 7, press(9)))
+  (note, elsewhere) = ([a3, c4, back], pluck(0, 5, press(7)))
+  expect marked(note, []) == "pressed, string 7, dot 9"
+  expect marked(note, [a3]) == "pressed, string 7, dot 7.6"
+  expect marked(note, [a3, move(0, 7, press(8))]) == "pressed, string 7, dot 7.6"
+  expect marked(note, [a3, c4]) == "pressed, string 7, dot 9"
+  expect marked(note, note) is none
+  expect marked(note, [elsewhere]) == "pressed, string 5, dot 6.2"
+  expect marked(note, [elsewhere, move(0, 5, press(6))]) == "pressed, string 5, dot 7"
+
+  // It goes back to the written place only once she has lost the note.
+  expect marked(note, [elsewhere, pluck(0, 1, :open)]) == "pressed, string 5, dot 6.2"
+  for loss in [pluck(0, 5, :open), move(0, 5, touch(7))] {
+    expect marked(note, [elsewhere, loss]) == "pressed, string 7, dot 9"
+  }
+}
+
+test "the mark stays at the written place for ×, a name that's out of reach, or another color" {
+  (g3, on_7) = (pluck(0, 4, press(7)), pluck(0, 7, press(10)))
+  for last in [move(0, 4, :between(45_000)), move(0, 4, press(10))] {
+    expect marked([g3, last], [on_7]) == "pressed, string 4, dot 7"
+  }
+
+  expect marked([on_7, move(0, 7, press(1))], [g3]) == "pressed, string 7, dot 10"
+  open = [pluck(0, 1, :open), move(0, 1, press(7))]
+  expect marked(open, [open[0], move(0, 1, press(9))]) == "open, string 1"
+  expect marked([pluck(0, 1, touch(7)), move(0, 1, touch(9))], [pluck(0, 1, touch(7))])
+    == "harmonic, string 1, dot 7"
+}
+
+test "the mark goes above the piano's notes, and down to the string's own" {
+  a3 = pluck(0, 7, press(9))
+  expect marked([a3, move(0, 7, :pressed(9_340))], [a3]) == "pressed, string 7, dot 0.89"
+  expect marked([a3, move(0, 7, :pressed(83_000))], [a3]) == "pressed, string 7, dot 13.9"
 }

@@ -1,8 +1,8 @@
 // The different ways to play one note.
 import ./fingering { Fingering, marked_harmonic, open_string }
 import ./pitch {
-  Note, StringNumber, cent, harmonic_interval, highest_note, lowest_note, open_pitch, ratio_of,
-  semitone, string_count,
+  Note, StringNumber, cent, harmonic_interval, nearest_note, open_pitch, ratio_of, semitone,
+  string_count,
 }
 import ./places { Hui, Node, Position, hui_count, hui_node, string_length }
 
@@ -197,21 +197,29 @@ pub fn place_to_press(string: StringNumber, note: Note) -> Position? {
   claim (result is not none) == can_press(string, note)
   claim if result is some(position) { is_place_for(note, string, position) }
 
-  places_to_press[string - 1][note - lowest_note]
+  if note == own_note(string) { none } else { place_to_slide(string, note) }
+}
+
+fn own_note(string: StringNumber) -> Int { nearest_note(open_pitch(string)) }
+
+// The left hand can raise a string by this many semitones, and keep it in tune.
+const widest_press = 39
+
+// Where a pressing finger gives a note in tune, by its MIDI number. A slide can go above the
+// piano's notes, and down to the string's own, which is at the nut or just short of it.
+pub fn place_to_slide(string: StringNumber, note: Int) -> Position? {
+  if note < own_note(string) { return none }
+  places_to_press[string - 1].get(note - own_note(string))
 }
 
 // The build works these out, since a proof can read a constant but can't follow a power of 2.
-const places_to_press: List<List<Position?>> = List.filled_by(
+const places_to_press: List<List<Position>> = List.filled_by(
   string_count,
-  index => List.filled_by(
-    highest_note - lowest_note + 1,
-    step => measure_place(index + 1, lowest_note + step),
-  ),
+  index => List.filled_by(widest_press + 1, step => measure_place(index + 1, step)),
 )
 
-fn measure_place(string: StringNumber, note: Note) -> Position? {
-  interval = note * semitone - open_pitch(string)
-  if interval < semitone / 2 { return none }
+fn measure_place(string: StringNumber, semitones: Int) -> Position {
+  interval = (own_note(string) + semitones) * semitone - open_pitch(string)
   length = (F64(string_length) / ratio_of(interval)).round()
-  Position.of(try length.to_int(low: left_hand_limit))
+  length.to_int(low: left_hand_limit) else panic("the left hand can reach it")
 }

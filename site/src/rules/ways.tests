@@ -1,3 +1,4 @@
+import ./fingering { stopped_pitch }
 import ./pitch { highest_note, lowest_note }
 
 fn names(ways: [Fingering]) -> List<Text> {
@@ -61,6 +62,18 @@ test "each string is pressed for every note from a semitone up, until a tenth of
       left = 110.0 * ratio / 81.0 / (440.0 * 2.0.pow(F64(note - 69) / 12.0))
       listed = names(ways_to_play(note, 1)).count(name => name == "{index + 1} pressed")
       expect listed == if 0.1 <= left <= 0.97 { 1 } else { 0 }
+    }
+  }
+}
+
+test "a slide has a place for just the notes between the nut and the left hand's limit" {
+  for string in 1..=7 {
+    for note in 0..128 {
+      (wanted, place) = (note * semitone, place_to_slide(string, note))
+      expect (place is not none) == (open_pitch(string) <= wanted <= stopped_pitch(string, 8_400))
+      if place is some(position) {
+        expect (stopped_pitch(string, position) - wanted).abs() < 200
+      }
     }
   }
 }

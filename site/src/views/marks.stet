@@ -11,8 +11,8 @@ pub view Marks(board: Board) {
   for way in finder.offered key (way.string, way.contact.color(), way.contact.position() else 0) {
     <Mark board={board} way={way}/>
   }
-  if session.practice is not none and session.current_note is some(note) {
-    <Mark board={board} way={note.fingering} is_awaited/>
+  if session.practice?.mark() is some(way) {
+    <Mark board={board} way={way} is_awaited/>
   }
   if player.lesson.current is some(task) and task.shows_dots {
     for hui in 1..=hui_count if task.loops == hui_node(hui).denominator {

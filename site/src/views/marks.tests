@@ -92,3 +92,26 @@ test "the study's 25th note isn't passed until her own A3 has gone up to C4 and 
   tab.click("Stop")
   expect prompt(tab) == "Practice stopped, with 0 misses."
 }
+
+test "the mark moves to where her string gives the next name" {
+  tab = open_page()
+  tab.click("Record")
+  tab.press("p")
+  slide(tab, 7, [0.667, 0.561, 0.667])
+  tab.pointer_up()
+  tab.click("Practice")
+  expect prompt(tab).starts_with("A3 → C4 → A3 pressed, string 7, dot 9")
+  expect mark(tab) == "translate(419 242)"
+
+  // On string 7, C4 is in tune at 0.5606, which is dot 7.6, and A3 right on dot 9.
+  slide(tab, 7, [0.667])
+  expect mark(tab) == "translate(538 244)" and tab.count(css(".awaited.pressed")) == 1
+  point(tab, 7, 0.561)
+  expect mark(tab) == "translate(419 243)"
+  tab.pointer_up()
+  tab.click("Practice")
+  press_at(tab, 5, 0.5)
+
+  // C4 is at 110 / 261.63 of string 5, which is dot 6.2.
+  expect mark(tab) == "translate(695 194)"
+}
