@@ -59,7 +59,7 @@ And for phrases:
 - A vibrato keeps a string busy too, and so does a pluck exactly a tenth of a second away. The last fingered note may be a muted one.
 - In Practice, plucking a note with arrows again starts it over, and isn't a miss. A quick slide that passes over a name has reached it. A slide to her string's own note is marked at the nut or just short of it, and one above the piano's notes is marked too.
 - Clicking a written note stops Play, Listen or an echo, but not Record or Practice. Listen and an echo go on through those two. If she plucks a string while a written note is sliding on it, the rest of that slide is left out.
-- A slowed note fades at the slower speed until its last slide or touch, so that the finger finds it as it was recorded. After that, or if it has none, it fades as usual. One that's stopped partway rings out slowly. A finger damps as fast at any speed.
+- A slowed note fades at the slower speed until its last slide or touch, so that the finger finds it as it was recorded. It fades as usual after that, or if it has none, or once it's stopped. A finger damps as fast at any speed.
 - The page opens on the study, as played and at Full. The color stays chosen from one phrase to the next, and the speed from one phrase or color to the next. A recording that's still under way at a reload is lost.
 - A name can't be blank, but may be the same as another. A phrase that couldn't be saved lasts until the page is closed, and is tried again with the next change. One that can't be read is reported, and left alone.
 - Tabs share their phrases. If two record at once with eleven kept, both recordings are kept.

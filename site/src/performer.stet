@@ -44,15 +44,18 @@ fn leaves_to_her(cue: Cue) -> Bool {
 }
 
 pub fn start(piece: Piece, cues: List<Cue>) {
+  strings.end_slowing()
   @latest_piece = piece
   perform(cues)
 }
 
 pub fn stop(piece: Piece) {
-  if @playing == piece { perform.stop() }
+  if @playing != piece { return }
+  perform.stop()
+  strings.end_slowing()
 }
 
 // Starts a piece, or stops it if it's the one that's playing.
 pub fn toggle(piece: Piece, cues: List<Cue>) {
-  if @playing == piece { perform.stop() } else { start(piece, cues) }
+  if @playing == piece { stop(piece) } else { start(piece, cues) }
 }

@@ -87,6 +87,23 @@ test "her own note fades as ever, even on a string where a slowed slide was unde
   expect Speaker.play.calls.map(call => call.args.gesture.speed) == [:quarter, :full]
 }
 
+test "a slowed note that's cut short stays where it is, and fades as usual" {
+  tab = open_page()
+  tab.click("Quarter")
+  click_note(tab, 25)
+  tab.press("1")
+  if each(false, true) {
+    tab.click("Full")
+    expect sounding(tab) == "C2"
+  } else {
+    click_note(tab, 1)
+  }
+
+  wait(15s)
+  expect heard()[..3] == ["pluck 7 pressed 0.67", "pluck 1 open", "move 7 pressed 0.67"]
+  expect tab.texts(css(".moving .key-name")) == ["1"]
+}
+
 test "the speed frees no string for recoloring" {
   tab = open_page()
   tab.click("Record")

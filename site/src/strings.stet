@@ -45,6 +45,19 @@ pub fn play(gesture: Gesture, hand: Hand) -> Bool {
   true
 }
 
+// A slowed note whose piece has ended goes back to fading as usual. Its finger stays where it is, and
+// it doesn't become the latest note.
+pub fn end_slowing() {
+  before = copy @latest_string
+  for motion in copy @motions {
+    if motion.vibration.speed == :full { continue }
+    fingering = Fingering { string: motion.vibration.string, contact: motion.contact }
+    _ = play(Gesture { fingering, is_plucked: false }, :pages)
+  }
+
+  @latest_string = before
+}
+
 // The sound goes on fading while a hidden tab gets no frames, and a piece goes on playing there. So
 // the strings are brought up to the present before each gesture, as well as for each frame.
 fn catch_up() {
