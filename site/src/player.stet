@@ -13,6 +13,8 @@ pub var lesson = Lesson()
 // Her own playing is her plucks, and what she then does to those notes. A slide or a touch on a
 // note that the page plucked isn't part of it.
 fn play(gesture: Gesture) {
+  proved require gesture.speed == :full
+
   if not strings.play(gesture, :hers) or not strings.is_hers(gesture.fingering.string) { return }
   session.hear(gesture)
 

@@ -7,6 +7,7 @@ import ./strings
 import ./rules/phrases { Instant, Phrase, PlayedNote, cues_of, longest_ms, study }
 import ./rules/practice { Practice }
 import ./rules/recoloring { Coloring, recolor }
+import ./rules/scores { at_speed }
 import ./rules/shelf { Kept, study_name }
 import ./rules/speed { Speed }
 import ./rules/vibration { Gesture }
@@ -73,7 +74,7 @@ pub fn leave_if_deleted() {
   if @chosen is some(id) and library.find(id) is none { choose(none) }
 }
 
-pub fn play_note(note: PlayedNote) { performer.start(:note, cues_of([note], speed: @speed)) }
+pub fn play_note(note: PlayedNote) { performer.start(:note, at_speed(cues_of([note]), @speed)) }
 
 pub fn record() {
   // One that's under way may be the twelfth.
@@ -86,7 +87,7 @@ pub fn record() {
 
 pub fn play() {
   begin()
-  performer.start(:phrase, cues_of(@notes, speed: @speed))
+  performer.start(:phrase, at_speed(cues_of(@notes), @speed))
 }
 
 pub fn start_practice() {

@@ -27,6 +27,9 @@ pub type Hand = hers | pages
 
 // Returns whether there was anything to hear.
 pub fn play(gesture: Gesture, hand: Hand) -> Bool {
+  // The speed never touches what she plays herself.
+  proved require hand == :pages or gesture.speed == :full
+
   // Every pluck goes to the speaker, once and unchanged.
   claim result or not gesture.is_plucked
   claim Speaker.play.calls.size == if result { 1 } else { 0 }
@@ -45,8 +48,8 @@ pub fn play(gesture: Gesture, hand: Hand) -> Bool {
   true
 }
 
-// A slowed note whose piece has ended goes back to fading as usual. Its finger stays where it is, and
-// it doesn't become the latest note.
+// A slowed note whose piece has ended goes back to fading as usual. Its finger stays where it is,
+// and it doesn't become the latest note.
 pub fn end_slowing() {
   before = copy @latest_string
   for motion in copy @motions {

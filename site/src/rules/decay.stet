@@ -29,16 +29,25 @@ pub spec fn has_faded(
     }
 }
 
-// `shared_loss` is the nepers that all of the string's favored harmonics lose in this step.
-pub fn faded(level: F64, is_favored: Bool, frequency: F64, seconds: F64, shared_loss: F64) -> F64 {
-  proved require 0.0 <= level <= 1.25, 60.0 <= frequency <= 1e10, 0.0 <= seconds <= 1e9
+// `shared_loss` is the nepers that all of the string's favored harmonics lose in this step. Those
+// age by only `slowed` seconds. A finger damps as fast at any speed, or a slowed harmonic would
+// begin on its open string's note.
+pub fn faded(
+  level: F64,
+  is_favored: Bool,
+  frequency: F64,
+  seconds: F64,
+  slowed: F64,
+  shared_loss: F64,
+) -> F64 {
+  proved require 0.0 <= level <= 1.25, 60.0 <= frequency <= 1e10, 0.0 <= slowed <= seconds <= 1e9
   proved require 0.0 <= shared_loss <= 2.6 * seconds + 1e-9
 
   claim has_faded(result, level, is_favored, frequency, seconds)
 
   if level == 0.0 { return 0.0 }
   left = if is_favored {
-    rung(level, frequency, seconds, shared_loss)
+    rung(level, frequency, seconds, slowed, shared_loss)
   } else {
     damped(level, frequency, seconds)
   }
@@ -46,14 +55,14 @@ pub fn faded(level: F64, is_favored: Bool, frequency: F64, seconds: F64, shared_
   if left < quietest_level { 0.0 } else { left }
 }
 
-fn rung(level: F64, frequency: F64, seconds: F64, shared_loss: F64) -> F64 {
-  proved require 0.0 <= level <= 1.25, 60.0 <= frequency <= 1e10, 0.0 <= seconds <= 1e9
+fn rung(level: F64, frequency: F64, seconds: F64, slowed: F64, shared_loss: F64) -> F64 {
+  proved require 0.0 <= level <= 1.25, 60.0 <= frequency <= 1e10, 0.0 <= slowed <= seconds <= 1e9
   proved require 0.0 <= shared_loss <= 2.6 * seconds + 1e-9
 
   claim 0.0 <= result <= level
   claim if seconds <= 0.1 and frequency <= 1500.0 { result >= level * (1.0 - 5.0 * seconds) - 1e-6 }
 
-  nepers = shared_loss + air_decay(frequency) * seconds
+  nepers = shared_loss + air_decay(frequency) * slowed
   prove if seconds <= 0.1 and frequency <= 1500.0 { nepers <= 4.9 * seconds + 1e-8 }
   level * fade(nepers)
 }
@@ -78,6 +87,15 @@ pub fn lost_attack(attack: F64, seconds: F64) -> F64 {
   claim result <= 2.01 * seconds + 1e-10
 
   attack * (1.0 - fade(4.0 * seconds))
+}
+
+// A finger is a softer end than the nut.
+pub fn lost_at_end(is_pressed: Bool, seconds: F64) -> F64 {
+  proved require 0.0 <= seconds <= 1e9
+
+  claim 0.0 <= result <= 0.56 * seconds + 1e-10
+
+  seconds * if is_pressed { 0.55 } else { 0.35 }
 }
 
 // High harmonics fade sooner, so a note mellows as it rings.

@@ -165,6 +165,7 @@ pub fn Hands.put_down(edit self, id: Int, aim: Aim) -> Gesture {
 pub fn Hands.drag(edit self, id: Int, aim: Aim) -> List<Gesture> {
   claim keeps_others(self, old self, id)
   claim every gesture in result { respects_fingers(gesture, self) }
+  claim every gesture in result { gesture.speed == :full }
   claim match (old @fingers).get(id) {
     none => result.is_empty() and identical(self, old self)
     some(before) => @fingers.get(id) is some(finger)

@@ -3,7 +3,6 @@ import json { Json }
 import ./fingering { Color, Contact, Fingering }
 import ./pitch { StringNumber }
 import ./scores { Cue }
-import ./speed { Speed }
 import ./vibration { Gesture }
 
 pub const most_notes = 64
@@ -114,17 +113,15 @@ fn phrase_of(cues: [Cue]) -> Phrase {
   phrase
 }
 
-// The last note stays marked for this long, at full speed.
+// The last note stays marked for this long.
 const last_pause = 1s
 
 // The gestures that play some notes, from the first one's pluck.
-pub fn cues_of(notes: [PlayedNote], speed: Speed = :full) -> List<Cue> {
+pub fn cues_of(notes: [PlayedNote]) -> List<Cue> {
   var timed = List<(Instant, Gesture)>()
   for note in notes {
     timed.push((note.at, Gesture { fingering: note.fingering, is_plucked: true }))
     for move in note.moves {
-      // The note has to fade as slowly as the finger comes, or that would find its harmonic gone.
-      timed[timed.size - 1].1.speed = speed
       fingering = Fingering { string: note.string(), contact: move.contact }
       timed.push((move.at, Gesture { fingering, is_plucked: false }))
     }
@@ -135,7 +132,7 @@ pub fn cues_of(notes: [PlayedNote], speed: Speed = :full) -> List<Cue> {
   var cues = List<Cue>()
   for index, (at, gesture) in timed {
     pause = timed.get(index + 1).map(next => Duration.from_ms(next.0 - at)) else last_pause
-    cues.push(Cue { gesture, pause: pause * speed.stretch })
+    cues.push(Cue { gesture, pause })
   }
 
   cues

@@ -1,4 +1,6 @@
 import ./playing { Whim, move, phrase_from, pluck, press, steps_from, touch }
+import ./scores { at_speed }
+import ./speed { Speed }
 
 test "a move belongs to the last note on its string, and is dropped if there's none" {
   notes = phrase_from([
@@ -23,7 +25,7 @@ test "each string is played back as it was played, at the same instants or slowe
   (speed, times) = each((Speed.full, 1), (Speed.half, 2), (Speed.quarter, 4))
   steps = steps_from(whims)
   var played = List<(Int, Gesture)>(), at = 0
-  for cue in cues_of(phrase_from(steps).notes, speed) {
+  for cue in at_speed(cues_of(phrase_from(steps).notes), speed) {
     played.push((at, Gesture { ..cue.gesture, speed: :full }))
     at += cue.pause.ms()
   }
@@ -45,12 +47,13 @@ test "the study's phrase is what Listen plays" {
 
 test "a phrase that fills its 60 seconds takes four minutes at Quarter" {
   notes = phrase_from([pluck(0, 1, :open), pluck(59_999, 2, :open)]).notes
-  expect cues_of(notes, speed: :quarter)[0].pause == 239_996ms
+  expect at_speed(cues_of(notes), :quarter)[0].pause == 239_996ms
 }
 
 test "a note rings slowly only until its last move" {
   notes = phrase_from([
     pluck(0, 1, press(9)), pluck(10, 2, :open), move(20, 1, press(8)), move(30, 1, press(7)),
   ]).notes
-  expect cues_of(notes, speed: :half).map(cue => cue.gesture.speed) == [:half, :full, :half, :full]
+  expect at_speed(cues_of(notes), :half).map(cue => cue.gesture.speed)
+    == [:half, :full, :half, :full]
 }

@@ -1,7 +1,7 @@
 // Takes her through a phrase, and waits at each note until she has played it.
 import ./fingering { Fingering }
 import ./phrases { PlayedNote }
-import ./ways { place_to_slide }
+import ./ways { can_slide, gives, place_to_slide }
 import ./writing { Name, first_name, later_names, name_of }
 
 // A note with arrows that she has plucked. It now has this `fingering` and `name`, and has yet to
@@ -55,6 +55,20 @@ pub fn Practice.next_name(self) -> Name? { @begun?.names_left.first() }
 // What's marked on the qin: where to slide a pressed note that she has begun, or else the note as
 // it's written.
 pub fn Practice.mark(self) -> Fingering? {
+  claim (result is none) == @is_over()
+  claim if result is some(mark) {
+    if @notes[@index].fingering.contact is :pressed(_)
+        and @begun is some(begun)
+        and @next_name() is some(:note(name))
+        and can_slide(begun.fingering.string, name) {
+      mark.string == begun.fingering.string
+        and mark.contact is :pressed(position)
+        and gives(name, mark.string, position)
+    } else {
+      mark == @notes[@index].fingering
+    }
+  }
+
   note = try @notes.get(@index)
   if note.color() == :pressed
       and @begun is some(begun)

@@ -1,6 +1,7 @@
 // The touch rules as a listener would put them. This is for the prover, and not for the page.
 import ./decay { has_faded }
 import ./fingering { Fingering }
+import ./speed { Speed }
 import ./vibration { Gesture, Harmonic, Vibration }
 
 // The synthesizer works in blocks of 128 samples. At 44.1 or 48 kHz, these take about 1/3 second.
@@ -11,6 +12,7 @@ const blocks = 120
 pub fn level_after_pluck(
   before: Vibration,
   fingering: Fingering,
+  speed: Speed,
   harmonic: Harmonic,
   block: F64,
 ) -> F64 {
@@ -25,7 +27,7 @@ pub fn level_after_pluck(
   claim if fingering.contact is :open and harmonic == 1 { result >= 0.08 }
 
   var vibration = copy before
-  vibration.play(Gesture { fingering, is_plucked: true })
+  vibration.play(Gesture { fingering, is_plucked: true, speed })
   spec start = vibration
   spec frequency = start.fundamental() * F64(harmonic)
   spec is_favored = start.favors(harmonic)

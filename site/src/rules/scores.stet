@@ -3,11 +3,38 @@ import math { tau }
 import ./fingering { Fingering, marked_harmonic, open_string }
 import ./pitch { StringNumber }
 import ./places { Hui, Position, string_length }
+import ./speed { Speed }
 import ./vibration { Gesture }
 import ./ways { place_to_press }
 
 // A gesture, and how long to wait after it.
 pub data Cue { gesture: Gesture, pause: Duration }
+
+pub fn at_speed(cues: [Cue], speed: Speed) -> List<Cue> {
+  // The same things are played, in the same order and rhythm.
+  claim result.size == cues.size and every index, cue in cues {
+    result[index].gesture.fingering == cue.gesture.fingering
+      and result[index].gesture.is_plucked == cue.gesture.is_plucked
+      and result[index].pause == match speed {
+        :full => cue.pause
+        :half => cue.pause * 2
+        :quarter => cue.pause * 4
+      }
+  }
+
+  List.filled_by(cues.size, index => {
+    Cue { gesture, pause } = cues[index]
+    string = gesture.fingering.string
+    next = cues[index + 1..].first_where(cue => cue.gesture.fingering.string == string)
+
+    // A note has to fade as slowly as its finger comes, or that would find its harmonic gone.
+    awaits_finger = next?.gesture.is_plucked == false
+    Cue {
+      gesture: Gesture { ..gesture, speed: if awaits_finger { speed } else { :full } },
+      pause: pause * speed.stretch,
+    }
+  })
+}
 
 // Each way is stopped before the next begins, or their colors would run together.
 pub fn echo(ways: [Fingering]) -> List<Cue> {

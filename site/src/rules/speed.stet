@@ -6,4 +6,8 @@ pub table Speed | label: Str | stretch: Int {
 }
 
 // How far a phrase gets in so many seconds of the clock.
-pub fn Speed.slow(self, seconds: F64) -> F64 { seconds / F64(@stretch) }
+pub fn Speed.slow(self, seconds: F64) -> F64 {
+  claim if 0.0 <= seconds <= 1e9 { 0.0 <= result <= seconds }
+
+  seconds / F64(@stretch)
+}

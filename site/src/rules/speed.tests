@@ -2,6 +2,7 @@
 import ./motion { Motion }
 import ./phrases { PlayedNote, cues_of }
 import ./playing { Whim, move, phrase_from, pluck, press, steps_from, touch }
+import ./scores { at_speed }
 import ./vibration { Vibration }
 import ./writing { name_of, names_label }
 
@@ -14,7 +15,7 @@ fn is_ringing(vibration: Vibration) -> Bool {
 
 fn listen_to(notes: [PlayedNote], speed: Speed) -> List<Heard> {
   var motions = List.filled_by(7, index => Motion(index + 1)), heard = List<Heard>(), at = 0
-  for cue in cues_of(notes, speed) {
+  for cue in at_speed(cues_of(notes), speed) {
     string = cue.gesture.fingering.string
     is_heard = cue.gesture.is_plucked or is_ringing(motions[string - 1].vibration)
     if motions[string - 1].play(cue.gesture) and is_heard {

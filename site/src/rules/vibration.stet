@@ -1,7 +1,7 @@
 // One string's motion, as the level of each of its harmonics. Both the sound and the picture are
 // made from this.
 import math { pi }
-import ./decay { faded, has_faded, lost_attack }
+import ./decay { faded, has_faded, lost_at_end, lost_attack }
 import ./fingering { Contact, Fingering, stopped_pitch }
 import ./pitch { StringNumber, hertz, interval_of, open_pitch, string_count }
 import ./places { Node, Position, finest_division, string_length }
@@ -110,6 +110,9 @@ pub fn Vibration.play(edit self, gesture: Gesture) {
     none => every harmonic: Harmonic { not rings(self, harmonic) }
   }
 
+  // Nothing is left of an earlier gesture's speed.
+  claim @speed == gesture.speed
+
   @speed = gesture.speed
   if gesture.is_plucked {
     @pluck(gesture.fingering.contact)
@@ -199,15 +202,10 @@ pub fn Vibration.advance(edit self, seconds: F64) {
     )
   }
 
-  // A finger damps as fast at any speed, or a slowed harmonic would begin on its open string's
-  // note.
   slowed = @speed.slow(seconds)
   fundamental = @fundamental()
   attack_loss = lost_attack(@attack, slowed)
-
-  // A finger is a softer end than the nut.
-  end_decay = if @length < string_length { 0.55 } else { 0.35 }
-  shared_loss = attack_loss + end_decay * slowed
+  shared_loss = attack_loss + lost_at_end(@length < string_length, slowed)
   spec before = @levels
   for index in 0..harmonic_count {
     invariant every done in 0..index {
@@ -221,8 +219,8 @@ pub fn Vibration.advance(edit self, seconds: F64) {
     }
 
     frequency = fundamental * F64(index + 1)
-    step = if @is_damped[index] { seconds } else { slowed }
-    @levels[index] = faded(@levels[index], not @is_damped[index], frequency, step, shared_loss)
+    @levels[index] =
+      faded(@levels[index], not @is_damped[index], frequency, seconds, slowed, shared_loss)
   }
 
   @attack -= attack_loss

@@ -75,13 +75,25 @@ spec fn can_press(string: StringNumber, note: Note) -> Bool {
   1 <= note - [36, 38, 41, 43, 45, 48, 50][string - 1] <= 39
 }
 
-// Whether the left hand can press there, and the frequency is then within one part in 10,000 of the
-// note's, which is under a fifth of a cent. This shares no table with the code.
+// A slide can also come down to the string's own note.
+pub spec fn can_slide(string: StringNumber, note: Int) -> Bool {
+  0 <= note - [36, 38, 41, 43, 45, 48, 50][string - 1] <= 39
+}
+
+// Whether the left hand can press there, short of the nut, and it's then in tune.
 spec fn is_place_for(note: Note, string: StringNumber, position: Position) -> Bool {
+  position < string_length and gives(note, string, position)
+}
+
+// Whether the left hand can reach there, and the frequency is then within one part in 10,000 of the
+// note's, which is under a fifth of a cent. This shares no table with the code.
+pub spec fn gives(note: Int, string: StringNumber, position: Position) -> Bool {
+  require 36 <= note <= 89
+
   // Both frequencies are in units of 55 Hz / 81,000,000.
   open = [48, 54, 64, 72, 81, 96, 108][string - 1] * 2_000_000
   wanted = 81 * semitone_ratio((note - 33) % 12) * [1, 2, 4, 8, 16][(note - 33) / 12]
-  string_length <= position * 10 < string_length * 10
+  string_length <= position * 10
     and (open * string_length - wanted * position).abs() * 10_000 <= wanted * position
 }
 
@@ -208,6 +220,9 @@ const widest_press = 39
 // Where a pressing finger gives a note in tune, by its MIDI number. A slide can go above the
 // piano's notes, and down to the string's own, which is at the nut or just short of it.
 pub fn place_to_slide(string: StringNumber, note: Int) -> Position? {
+  claim (result is not none) == can_slide(string, note)
+  claim if result is some(position) { gives(note, string, position) }
+
   if note < own_note(string) { return none }
   places_to_press[string - 1].get(note - own_note(string))
 }
