@@ -47,6 +47,18 @@ play("Play keeps its time, though the first note has to wait for the synthesizer
   });
 });
 
+// At Quarter this note is on A3 for 1.4 seconds, and on C4 from 2.2 to 3.6. If it faded as usual, C4
+// would have about a seventh of A3's strength.
+play("a slowed slide keeps its pitches, and its strength", async (tab) => {
+  await click(tab, "Quarter");
+  await tab.evaluate(`document.querySelector(".staff li:nth-child(25) button").click()`, { userGesture: true });
+  const start = await onset(tab);
+  const [first, second] = [await listen(tab, start, 0.4, 0.9), await listen(tab, start, 2.8, 3.3)];
+  assert.ok(first.at(261.63) < first.at(220) / 10, "The slide came too soon.");
+  assert.ok(second.at(220) < second.at(261.63) / 10, "The slide didn't come.");
+  assert.ok(second.at(261.63) > first.at(220) / 4, "The note faded ahead of its slide.");
+});
+
 // The page's clock is moved by hand, so that 64 notes and 240 moves a second fill all 60 seconds.
 // Each note slides from dot 9 up to dot 7 and back.
 const longestPhrase = `(async () => {
@@ -84,7 +96,10 @@ play("the longest phrase is kept whole, and can be recolored and played", async 
     await click(tab, "Harmonic");
     assert.deepEqual(await tab.evaluate(written), Array(64).fill(`${note}, lacks the color`));
     await click(tab, "Play");
-    const isPastSecond = `!!document.querySelector(".staff li:nth-child(n+3) [aria-current=true]")`;
-    await tab.waitFor(isPastSecond, "Play has stalled.");
+    const isPast = (count) => `!!document.querySelector(".staff li:nth-child(n+${count + 1}) [aria-current=true]")`;
+    await tab.waitFor(isPast(2), "Play has stalled.");
+    await click(tab, "Quarter");
+    await click(tab, "Play");
+    await tab.waitFor(isPast(1), "Play has stalled at Quarter.");
   });
 });
