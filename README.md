@@ -82,12 +82,14 @@ The owner has decided these.
 - **The hands.** A key plucks under the last finger that came to its string, or else under the hovering hand, which is away while any pointer is down. No key, click or sweep of hers plucks the open string while a finger of the left hand is on it. A finger that comes, moves or lifts leaves every other one in its place and its turn. A waiting finger's move along its string plays nothing. That a lift is silent, and that each finger is drawn, are only tested. A slide never plucks, and with **A click also plucks** off, nor does any click or drag of the left hand.
 - **Pressing.** A press or a slide shortens the string to the finger, and damps nothing on a string that was ringing freely.
 - **What a touch favors.** A pluck under a touch at a simple fraction leaves undamped exactly the multiples of its denominator. A touch on an unpressed string that's already ringing keeps just those multiples among what was left. A touch between fractions damps every harmonic. The harmonic that's then named as the note is the lowest one that's undamped and still has a level, and if there's none, the note is muted.
-- **That the others die away.** A pluck gives every harmonic a level, and a finger alone adds none. About a third of a second after a pluck, at 44.1 or 48 kHz and with no other gesture on that string, each damped harmonic is exactly zero. An open string's first harmonic, or a touch's lowest, then still has a level of 0.08 or more, where an open string starts at 1. For a touch on a ringing string, and for higher harmonics, there's only a bound on each short step: a damped one fades fast, and a favored one up to 1,500 Hz slowly. The frequencies themselves are only tested.
+- **That the others die away.** A pluck gives every harmonic a level, and a finger alone adds none. About a third of a second after a pluck, at any speed, at 44.1 or 48 kHz and with no other gesture on that string, each damped harmonic is exactly zero. An open string's first harmonic, or a touch's lowest, then still has a level of 0.08 or more, where an open string starts at 1. For a touch on a ringing string, and for higher harmonics, there's only a bound on each short step: a damped one fades fast, and a favored one up to 1,500 Hz slowly. The frequencies themselves are only tested.
 - **The fingerings.** For each note and tolerance, an open string or a marked harmonic is offered if its pitch is within the tolerance, and only then. Those pitches come from two tables, which are only tested. Each string has one pressed fingering for every note from 1 to 39 semitones above its own, and for no other, within a fifth of a cent. No fingering is muted, is a touch with no dot, or is listed twice.
 - **No false pitch.** The synthesizer gives no level to a harmonic at or above half the sample rate. One that was sounding when a new note or a slide took it there fades out within a block of 128 samples, which is only tested.
 - **What a recording holds.** A pluck adds one note, unless there are 64. A slide or a touch changes only the last note on its string. The notes are in order, within 60 seconds, and none has a move after the next pluck of its string. A new phrase's number is the lowest that no name has. Only the function that plays her hands' gestures can pass one to Record or Practice, and only the action that asks her can call Delete. That it heeds her answer, and that her notes are told from the page's, are only tested.
 - **Recoloring does no harm.** Every note keeps its moment. It's either just as played, or a way of the color that's offered for its name, with no moves. One that's muted, has an arrow or has the color is as played. No slide or touch lands on another note, and no note that has moved is within a tenth of a second of another on its string. When a way is chosen for a note, it's the best by distance, string and place, if any string is free. Working out a note's names, which strings are free and where the last finger was are only tested. So is that every note gets its turn, and that an offered way is written with its note's name.
 - **Practice.** It skips only muted notes, and never waits for one. A pluck is a miss just when its name or color is wrong. A right one passes a note with no arrows, and no other pluck passes any. A slide or a touch is never a miss, and passes only a note that she began on that string, with one name left. Which moves reach a name, and that the names are taken in order, are only tested.
+- **Practice's mark.** While a pressed note that she has begun waits for a name from 0 to 39 semitones above her string's own, the mark is on that string, within a fifth of a cent of the name. Otherwise it's the note as written. Following which string she began on and which name is next, and drawing the mark, are only tested.
+- **Speed.** Slowing a list of gestures keeps each one's fingering and turn, and makes every pause exactly twice or four times as long. Every gesture from her hands is at full speed, and a string keeps nothing of an earlier gesture's speed. Making that list from a phrase, keeping to its times, and keeping a slowed slide off her note are only tested.
 - **The way to the speaker.** `strings.play` passes on each pluck, once and unchanged, and nothing else can call the speaker. This relies on Stet's experimental model of a page. All that comes before and after that call is only tested.
 
 The proofs about fading need each step of time to be between zero and about 30 years, and a recording needs its gestures in the order of their times. Both are checked on every call.
@@ -100,10 +102,11 @@ The proofs about fading need each step of time to be between zero and about 30 y
 - **That the qin stays still.** site/test/steady.mjs brings the warning on and off, and works each kind of control, at several sizes and scrolls.
 - **The tables.** The open strings and harmonics offered for every note, at every tolerance, are compared with a separate calculation in hertz.
 - **That a phrase sounds as it's written.** Generated phrases are played on the strings' model in each color, and what's heard is compared with the writing. Recoloring is compared with a plain model. A touch that comes just as its harmonic dies out could be written one way and heard the other.
+- **That no pitch changes with the speed.** Generated phrases are played on the strings' model at each speed, and their pitches are compared. site/test/phrases.mjs hears a slowed slide in Chromium. Muting a note that has only just died out is silent at any speed, and when it's slowed the readout may not show its "×".
 - **That phrases are kept.** Page tests cover a reload, full storage, a damaged phrase and two tabs. site/test/phrases.mjs records the longest phrase in Chromium, and hears Play keep its time while the synthesizer loads.
 - **The names of places.** Every place on a string is checked, and so is every pressed way, for a name that another note has.
 - **Several fingers.** Generated moves of three fingers on three strings are compared with a plain model of who came last.
-- **The page.** That covers where the pointer lands on each size of board, the loops that are drawn, the readout, the lists for every note, the lesson, Record, Play and Practice and how they end one another, the hint and the arrows, two fingers at once, interrupted gestures, a hidden tab and a phone's layout.
+- **The page.** That covers where the pointer lands on each size of board, the loops that are drawn, the readout, the lists for every note, the lesson, Record, Play and Practice and how they end one another, what a change of speed ends and leaves alone, the hint and the arrows, two fingers at once, interrupted gestures, a hidden tab and a phone's layout.
 
 Nobody has judged the tone by ear.
 
@@ -111,8 +114,8 @@ Nobody has judged the tone by ear.
 
 | In site/src | |
 |-|-|
-| rules/ | Plain types and functions. Start with `places`, `vibration` and `ways`, which hold the three rules. `decay` fades a harmonic, and `ringing` proves what's left after a pluck. `synth` makes a vibration into sound, and `motion` makes it into a picture. `phrases`, `writing`, `recoloring`, `practice` and `shelf` have the rules for phrases. |
+| rules/ | Plain types and functions. Start with `places`, `vibration` and `ways`, which hold the three rules. `decay` fades a harmonic, and `ringing` proves what's left after a pluck. `synth` makes a vibration into sound, and `motion` makes it into a picture. `phrases`, `writing`, `recoloring`, `practice` and `shelf` have the rules for phrases, and `scores` slows one to a `speed`. |
 | `strings`, `player`, `finder`, `performer`, `speaker`, `keys`, `session`, `library` | The page's state. Every note goes through `strings.play`. `session` has the chosen phrase and what's under way, and `library` has what's saved. After changing a saved type, run `stet accept`, and commit saved/. |
 | views/ | What's drawn, each with its own style sheet. |
 
-The page uses Stet's look, icons, dialog and shortcuts. It leaves out extra/data_table, since the fingerings and a phrase's notes are buttons to play and not rows to sort, and widgets/tabs, since the three colors of ways are meant to be seen together. A phrase and its color are chosen with plain buttons, since tabs, or the select in widgets/menus, would take the arrows from the hand. It leaves out extra/zoomable, whose drag would compete with a slide, and widgets/tooltips, since a place's name has to follow the finger with no delay. The sound warning and the news of a phrase aren't widgets/toasts, which would lie over a phone's strings.
+The page uses Stet's look, icons, dialog and shortcuts. It leaves out extra/data_table, since the fingerings and a phrase's notes are buttons to play and not rows to sort, and widgets/tabs, since the three colors of ways are meant to be seen together. A phrase, its speed and its color are chosen with plain buttons, since tabs, or the select in widgets/menus, would take the arrows from the hand. It leaves out extra/zoomable, whose drag would compete with a slide, and widgets/tooltips, since a place's name has to follow the finger with no delay. The sound warning and the news of a phrase aren't widgets/toasts, which would lie over a phone's strings.
