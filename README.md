@@ -76,21 +76,30 @@ The owner has decided these.
 
 ## What's proved
 
-`stet prove` shows these for every input, of each call that returns. They're about the page's model of the strings, and stop short of its samples and its picture.
+`stet prove` shows these for every input, of each call that returns. They're about the page's rules and its model of the strings. Two things are only tested, for all of them:
 
-- **Where a touch lands.** A light touch lands on a simple fraction that's within 0.8% of the string, or 1.5% for a finger, and at most two fifths of the way to the next. Otherwise it's between them. That holds for a hover, a click and a drag. So the middle fifth of every gap is muted, and every fraction is found from 0.7% away, by a mouse or a finger. Turning a point of the screen into a place on a string is only tested.
-- **The hands.** A key plucks under the last finger that came to its string, or else under the hovering hand, which is away while any pointer is down. No key, click or sweep of hers plucks the open string while a finger of the left hand is on it. A finger that comes, moves or lifts leaves every other one in its place and its turn. A waiting finger's move along its string plays nothing. That a lift is silent, and that each finger is drawn, are only tested. A slide never plucks, and with **A click also plucks** off, nor does any click or drag of the left hand.
+- **The page around the rules.** That's turning a point of the screen into a place on a string, giving a rule the phrase, color, speed and tolerance that she chose, keeping time, and what's then drawn and heard.
+- **Pitches and names.** That's the tables of the open strings' and harmonics' pitches, the frequencies that are synthesized, and the names that a note is written with. Recoloring and Practice take those names on trust.
+
+For playing:
+
+- **Where a touch lands.** A hover, a click or a drag finds a simple fraction just when it's within 0.8% of the string's length, or 1.5% for a finger, and at most two fifths of the way to the next fraction. So the middle fifth of every gap is muted, and every fraction is found from 0.7% away.
+- **The hands.** A key plucks under the last finger that came to its string. With none there, it plucks under the hovering hand, which is away while any pointer is down. She never plucks the open string while a finger of the left hand is on it. One finger never moves another, or changes the order of the others. A waiting finger's move along its string plays nothing. A slide never plucks, and with **A click also plucks** off, the left hand never does. That a lift is silent is only tested.
 - **Pressing.** A press or a slide shortens the string to the finger, and damps nothing on a string that was ringing freely.
-- **What a touch favors.** A pluck under a touch at a simple fraction leaves undamped exactly the multiples of its denominator. A touch on an unpressed string that's already ringing keeps just those multiples among what was left. A touch between fractions damps every harmonic. The harmonic that's then named as the note is the lowest one that's undamped and still has a level, and if there's none, the note is muted.
-- **That the others die away.** A pluck gives every harmonic a level, and a finger alone adds none. About a third of a second after a pluck, at any speed, at 44.1 or 48 kHz and with no other gesture on that string, each damped harmonic is exactly zero. An open string's first harmonic, or a touch's lowest, then still has a level of 0.08 or more, where an open string starts at 1. For a touch on a ringing string, and for higher harmonics, there's only a bound on each short step: a damped one fades fast, and a favored one up to 1,500 Hz slowly. The frequencies themselves are only tested.
-- **The fingerings.** For each note and tolerance, an open string or a marked harmonic is offered if its pitch is within the tolerance, and only then. Those pitches come from two tables, which are only tested. Each string has one pressed fingering for every note from 1 to 39 semitones above its own, and for no other, within a fifth of a cent. No fingering is muted, is a touch with no dot, or is listed twice.
-- **No false pitch.** The synthesizer gives no level to a harmonic at or above half the sample rate. One that was sounding when a new note or a slide took it there fades out within a block of 128 samples, which is only tested.
-- **What a recording holds.** A pluck adds one note, unless there are 64. A slide or a touch changes only the last note on its string. The notes are in order, within 60 seconds, and none has a move after the next pluck of its string. A new phrase's number is the lowest that no name has. Only the function that plays her hands' gestures can pass one to Record or Practice, and only the action that asks her can call Delete. That it heeds her answer, and that her notes are told from the page's, are only tested.
-- **Recoloring does no harm.** Every note keeps its moment. It's either just as played, or a way of the color that's offered for its name, with no moves. One that's muted, has an arrow or has the color is as played. No slide or touch lands on another note, and no note that has moved is within a tenth of a second of another on its string. When a way is chosen for a note, it's the best by distance, string and place, if any string is free. Working out a note's names, which strings are free and where the last finger was are only tested. So is that every note gets its turn, and that an offered way is written with its note's name.
-- **Practice.** It skips only muted notes, and never waits for one. A pluck is a miss just when its name or color is wrong. A right one passes a note with no arrows, and no other pluck passes any. A slide or a touch is never a miss, and passes only a note that she began on that string, with one name left. Which moves reach a name, and that the names are taken in order, are only tested.
-- **Practice's mark.** While a pressed note that she has begun waits for a name from 0 to 39 semitones above her string's own, the mark is on that string, within a fifth of a cent of the name. Otherwise it's the note as written. Following which string she began on and which name is next, and drawing the mark, are only tested.
-- **Speed.** Slowing a list of gestures keeps each one's fingering and turn, and makes every pause exactly twice or four times as long. Every gesture from her hands is at full speed, and a string keeps nothing of an earlier gesture's speed. Making that list from a phrase, keeping to its times, and keeping a slowed slide off her note are only tested.
-- **The way to the speaker.** `strings.play` passes on each pluck, once and unchanged, and nothing else can call the speaker. This relies on Stet's experimental model of a page. All that comes before and after that call is only tested.
+- **What a touch favors.** A pluck under a touch at a simple fraction damps all but the multiples of its denominator. On an unpressed string that's already ringing, the touch keeps those multiples that were left. A touch between fractions damps every harmonic. The note is then the lowest undamped harmonic that's still sounding, or is muted if there's none.
+- **That the others die away.** A pluck sounds every harmonic, and a finger alone adds no sound. If the string is then left alone, each damped harmonic is silent about a third of a second later, at any speed, at 44.1 or 48 kHz. An open or harmonic note still has at least 8% of the level that an open string starts with. For a touch on a ringing string, and for overtones, the proof is only that a damped harmonic fades fast, and a favored one up to 1,500 Hz slowly.
+- **The fingerings.** For each note on the piano, an open string or a marked harmonic is offered just when it's within the tolerance. A string has one pressed fingering, within a fifth of a cent, if the note is 1 to 39 semitones above its own, and otherwise has none. No fingering is muted, is a touch with no dot, or is listed twice.
+- **Nothing too high to play.** The synthesizer gives no level to a harmonic at or above half the sample rate, where it would sound as a false pitch. That one which was already sounding fades within 128 samples is only tested.
+- **The way to the speaker.** Each pluck that reaches the strings is sent to the speaker once, unchanged, and nothing else can send it sound. This relies on Stet's experimental model of a page.
+
+For phrases:
+
+- **What a recording holds.** A pluck adds one note, unless there are 64. A slide or a touch changes only the last note on its string. The notes are in order, within 60 seconds, and none has a slide or a touch after the next pluck of its string. A new phrase's number is the lowest that no name in this tab's list has.
+- **Little of rules 5 and 6.** The proof is just that Record and Practice are fed from one place in the code, and that Delete is called from one. It's only tested that they hear only her own playing, that Delete waits for her answer, and that a kept phrase isn't changed or lost.
+- **Recoloring does no harm.** Every note keeps its moment. It's either as played, or a way of the chosen color that's offered for its name, with no vibrato. One that's muted, has an arrow or has the color is as played. No slide or touch lands on another note, and no recolored note is within a tenth of a second of another on its string. The way that's chosen is the best on a free string, by distance, string and place. It's only tested that every note which can be recolored is, which strings are free, and where the last finger was.
+- **Practice.** It skips only muted notes, and never waits for one. A pluck is a miss just when its name or color is wrong. A right pluck passes a note with no arrows, and no other pluck passes a note. A slide or a touch is never a miss. The rule for a note with arrows is only tested: that she has to begin it with a right pluck, and then take that string through its names in order.
+- **Practice's mark.** Given the string on which she began a pressed note, and its next name, the mark is on that string, within a fifth of a cent of the name. That's for a name from 0 to 39 semitones above the string's own. Otherwise the mark is at the written place. Keeping track of that string and name is only tested, and nothing shows that her note is still ringing.
+- **Speed.** Slowing keeps every pluck, slide and touch, with its fingering and in its order, and makes each pause exactly twice or four times as long. What she plays herself sets its string back to full speed. The rest of rules 7 and 8 is only tested: that Play and a clicked note take a phrase's own rhythm at the chosen speed, that no pitch or writing changes, and that a slowed slide keeps off her note.
 
 The proofs about fading need each step of time to be between zero and about 30 years, and a recording needs its gestures in the order of their times. Both are checked on every call.
 
