@@ -42,3 +42,41 @@ All of this was seen in the built page, in Chromium.
 - The keys after Stop, Rename, Delete and Clear have taken the focus away.
 - Renaming or deleting in one tab while another renames or practices. Two tabs that stop at the same instant both keep their phrases, under the same name. Once in seven tries, one tab didn't yet list the other's a second later.
 - The gap that README.md names for a late touch: ten touches at dot 1, from 2.2 to 5.2 seconds after the pluck, were each written as they were read out, live and in Play.
+
+## 2027-01-09, second review, of 966b94e
+
+The code is as it was, so the three bugs above stand. All of this was seen in the built page, in Chromium, with real key and pointer events.
+
+### Bugs
+
+**4. A recording that begins with the page's first sound is kept in the wrong rhythm.** The ticket's cases 1 and 3 both fail.
+
+- Input: case 3. Start the browser, open the page, and click Record. Press 6, and 0.05 seconds later 1. Stop, choose Quarter and Harmonic, and Play.
+- Right: the plucks come 0.2 seconds apart, as the ticket says. README.md says that Record "keeps her playing".
+- Seen: keys that were 51 ms apart were saved 11 to 17 ms apart, in six tries of six, and Quarter played them 40 to 60 ms apart. Case 1 at Quarter came at 0, 1.8 and 5.9 seconds, for 0, 2 and 6. The error is in the saved phrase, so it stays.
+- After a reload it's smaller, and goes either way: 45 to 73 ms, or up to 98 with the processor slowed four times. If any note was played before Record, it's right to a millisecond. This machine has no sound card, so the size may differ on another.
+
+**5. With reduced motion turned on, a pressed string vanishes from the finger to the nut.**
+
+- Input: set the system to reduce motion. Choose Press and slide, and click string 1 at dot 7.
+- Right: the rest of the string is drawn lying still, as it is without that setting. She slides along that part, and presses her next note on it.
+- Seen: half of string 1 is missing for 12 seconds, and the qin has six strings from dot 7 to the nut. A mark there floats on bare wood.
+
+### For the owner to decide
+
+- **Should setting a finger for the next note change the one before?** With **A click also plucks** off, hold string 1 at dot 7, press 1, and lift. Do the same at dots 5 and 4, a second and a half apart. It's written "C3 → G4", "G3 → G5", "C4", and the first two can't be recolored. That's what sounded, for the instant before each pluck.
+- **Should Practice's mark be in tune for a pressed note that was recorded off pitch?** It's where she pressed, which may be the very edge of the name. Of 60 presses along string 5, one was a miss at the exact middle of its own mark, with a mouse and again on a phone: "E4, dot 4.9" gave "you played F4".
+- **Should the page say that the sound is still loading?** With the synthesizer held up for 4 seconds, three plucks a second apart were silent, with no message, and then came out as one chord.
+- **Should it work in a high-contrast theme?** With forced colors, the piano's black keys are white and have no outline, the chosen key isn't shown, and the readout's bars are gone.
+- **Should P and T work on any layout, as the top row does?** On a Russian one, the P key does nothing.
+
+### What else was tried, and held
+
+- About 8,000 random steps of keys, buttons, a mouse and three fingers. There was no error, stuck finger or changed phrase, and the qin moved only as Record, Play or Practice began.
+- The whole lesson, on each of the three boards. The qin stays still as each dialog opens and closes. Caps Lock, the number pad, and plucking while a control has the focus.
+- The whole study keeps its time in a hidden tab, over plain http with no sound, and within about 0.1 seconds with the processor slowed eight times. A hidden tab does lose the rhythm under `--mute-audio`, which the scripts use.
+- A touch at 2/5 gives harmonic 5, at 8, 16, 96 and 192 kHz.
+- Phrases outlast a crashed tab, and are saved over plain http, and after site data is cleared under the open page. A tab that was frozen, or left and gone back to, catches up with another's changes.
+- Two tabs that stop at once, and then delete at once, agreed in all 25 tries.
+
+The test "a phrase that another tab deletes is left for the study" (site/src/library.tests:61) failed once, in a first `stet release`, and I didn't keep its message. It then passed 37 times, 12 of them on a busy machine. So the gate may fail there now and then.
