@@ -81,7 +81,7 @@ test "the study's 25th note isn't passed until her own A3 has gone up to C4 and 
   press_at(tab, 7, 0.667)
   click_note(tab, 25)
   wait(3s)
-  expect prompt(tab) == "{waiting} Now take it to C4."
+  expect prompt(tab) == "{waiting} Play it at the mark."
   slide(tab, 7, [0.667, 0.6, 0.667])
   expect prompt(tab) == "{waiting} Now take it to C4."
   point(tab, 7, 0.561)
@@ -93,13 +93,18 @@ test "the study's 25th note isn't passed until her own A3 has gone up to C4 and 
   expect prompt(tab) == "Practice stopped, with 0 misses."
 }
 
-test "the mark moves to where her string gives the next name" {
-  tab = open_page()
+// Records "A3 → C4 → A3" on string 7, and practices it.
+fn practice_slide(tab: BrowserTab) {
   tab.click("Record")
   tab.press("p")
   slide(tab, 7, [0.667, 0.561, 0.667])
   tab.pointer_up()
   tab.click("Practice")
+}
+
+test "the mark moves to where her string gives the next name" {
+  tab = open_page()
+  practice_slide(tab)
   expect prompt(tab).starts_with("A3 → C4 → A3 pressed, string 7, dot 9")
   expect mark(tab) == "translate(419 242)"
 
@@ -114,4 +119,71 @@ test "the mark moves to where her string gives the next name" {
 
   // C4 is at 110 / 261.63 of string 5, which is dot 6.2.
   expect mark(tab) == "translate(695 194)"
+}
+
+fn asked(tab: BrowserTab) -> (Text, Text?) {
+  (tab.texts(css("#prompter .message")).join(""), mark(tab))
+}
+
+const at_dot_9: (Text, Text?) = ("Note 1 of 1. Play it at the mark.", "translate(419 242)")
+const on_to_c4: (Text, Text?) = ("Note 1 of 1. Now take it to C4.", "translate(538 244)")
+
+test "Practice goes back to the start of a slide that has died away" {
+  tab = open_page()
+  practice_slide(tab)
+  slide(tab, 7, [0.667])
+  wait(3s)
+  expect asked(tab) == on_to_c4
+  wait(9s)
+  expect asked(tab) == at_dot_9
+  tab.pointer_up()
+  slide(tab, 7, [0.667, 0.561, 0.667])
+  expect prompt(tab) == "Practice finished, with 0 misses."
+}
+
+test "Practice goes back to the start of a slide whose string the page plucks" {
+  tab = open_page()
+  practice_slide(tab)
+  press_at(tab, 7, 0.667)
+  tab.click("D2")
+  expect heard().last() == "pluck 2 open" and asked(tab) == on_to_c4
+  click_note(tab, 1)
+  expect asked(tab) == at_dot_9
+  press_at(tab, 7, 0.667)
+  expect asked(tab) == on_to_c4
+  tab.click("D3")
+  expect heard().last() == "pluck 7 open" and asked(tab) == at_dot_9
+  tab.click("Stop")
+  expect prompt(tab) == "Practice stopped, with 0 misses."
+}
+
+test "a note that dies before she mutes it starts over, and earlier notes and misses stand" {
+  tab = open_page()
+  for control in ["A click also plucks", "Record"] { tab.click(control) }
+  for string in [1, 6] { pluck_open(tab, string) }
+  touch_at(tab, 6, 0.45)
+  tab.click("Practice")
+  expect tab.texts(css(".written b")) == ["C2", "C3 → ×"]
+  for string in [2, 1, 6] { pluck_open(tab, string) }
+  expect asked(tab).0 == "Note 2 of 2. Now mute it."
+  wait(20s)
+  expect asked(tab).0 == "Note 2 of 2. Play it at the mark."
+  pluck_open(tab, 6)
+  touch_at(tab, 6, 0.45)
+  expect prompt(tab) == "Practice finished, with 1 miss."
+}
+
+test "going back to a note's start shows its first prompt, in place of a miss during it" {
+  tab = open_page()
+  practice_slide(tab)
+  press_at(tab, 7, 0.667)
+  pluck_open(tab, 1)
+  expect asked(tab).0 == "Miss 1: you played C2, open."
+  wait(12s)
+  expect asked(tab) == at_dot_9
+
+  // A miss that comes after that is shown, and stays.
+  pluck_open(tab, 7)
+  wait(20s)
+  expect asked(tab).0 == "Miss 2: you played D3, open."
 }
