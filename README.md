@@ -25,7 +25,7 @@ A lesson of eight tasks runs along the top. A touch counts toward one only if it
 - The chosen phrase is written out, with each note's name, color, string and place. A muted note is "×". A note whose name changes has each name where it turns back, and the last: "A3 → C4 → A3". Clicking a note plays it, and **Play** plays them all, in time.
 - **Open**, **Harmonic** and **Pressed** recolor it, a note at a time. One that's muted, has an arrow or has the color stays as played. Any other takes the offered way that's nearest to where the last fingered note now begins, or to dot 7, and loses its vibrato. Ties go to the lower-numbered string, then toward the bridge. A string is skipped if an earlier note has yet to finish on it, or another note plucks it within a tenth of a second. Notes that still lack the color are marked and counted.
 - **Full**, **Half** and **Quarter** set the speed of Play, and of a written note that she clicks. At Half the plucks are twice as far apart, and a slide or a vibrato takes twice as long. At Quarter it's four times. Listen, echoes, the list of ways and Record's 60 seconds keep their own pace. Changing the speed ends Play or a clicked note, but not Record or Practice.
-- **Practice** marks the next note on the qin, and waits for a pluck of that name and color, on any string, which then has to be taken through the note's other names. Any other pluck is a miss. Muted notes are skipped. While a pressed note that she has begun waits for its next name, the mark is where her string gives that name in tune. If it has no such place, or the name is "×", the mark is at the written place.
+- **Practice** marks the next note on the qin, and waits for a pluck of that name and color, on any string, which then has to be taken through the note's other names. Any other pluck is a miss. Muted notes are skipped. While a pressed note that she has begun waits for its next name, the mark is where her string gives that name in tune. If it has no such place, or the name is "×", the mark is at the written place. Once a note that she has begun dies away, or the page plucks its string, Practice goes back to that note's first prompt and mark. That isn't a miss, and earlier notes and misses stand.
 - Starting one of the three ends whichever was under way, keeps a recording, and scrolls the qin into view unless a finger is on it. Changing the phrase, color or tolerance ends Play and Practice. Play, Listen and an echo stop one another.
 
 ## The rules
@@ -38,6 +38,7 @@ A lesson of eight tasks runs along the top. A touch counts toward one only if it
 6. Only her own playing is recorded, passes a note or counts toward the lesson.
 7. At every speed, a phrase's notes keep their order, their rhythm and their pitches.
 8. The speed never changes a kept phrase, its writing, or the sound of a note that she plucks herself.
+9. Practice asks her to go on only with her own, ringing note.
 
 Where the brief is silent, this is what was decided.
 
@@ -98,7 +99,8 @@ For phrases:
 - **Little of rules 5 and 6.** The proof is just that Record and Practice are fed from one place in the code, and that Delete is called from one. It's only tested that they hear only her own playing, that Delete waits for her answer, and that a kept phrase isn't changed or lost.
 - **Recoloring does no harm.** Every note keeps its moment. It's either as played, or a way of the chosen color that's offered for its name, with no vibrato. One that's muted, has an arrow or has the color is as played. No slide or touch lands on another note, and no recolored note is within a tenth of a second of another on its string. The way that's chosen is the best on a free string, by distance, string and place. It's only tested that every note which can be recolored is, which strings are free, and where the last finger was.
 - **Practice.** It skips only muted notes, and never waits for one. A pluck is a miss just when its name or color is wrong. A right pluck passes a note with no arrows, and no other pluck passes a note. A slide or a touch is never a miss. The rule for a note with arrows is only tested: that she has to begin it with a right pluck, and then take that string through its names in order.
-- **Practice's mark.** Given the string on which she began a pressed note, and its next name, the mark is on that string, within a fifth of a cent of the name. That's for a name from 0 to 39 semitones above the string's own. Otherwise the mark is at the written place. Keeping track of that string and name is only tested, and nothing shows that her note is still ringing.
+- **Practice's mark.** Given the string on which she began a pressed note, and its next name, the mark is on that string, within a fifth of a cent of the name. That's for a name from 0 to 39 semitones above the string's own. Otherwise the mark is at the written place. Keeping track of that string and name is only tested.
+- **Going back to a note's start.** Practice then waits for the same note, with the mark at its written place and the same count of misses. The rest of rule 9 is only tested: that it goes back just when her note has died away or the page has plucked its string.
 - **Speed.** Slowing keeps every pluck, slide and touch, with its fingering and in its order, and makes each pause exactly twice or four times as long. What she plays herself sets its string back to full speed. The rest of rules 7 and 8 is only tested: that Play and a clicked note take a phrase's own rhythm at the chosen speed, that no pitch or writing changes, and that a slowed slide keeps off her note.
 
 The proofs about fading need each step of time to be between zero and about 30 years, and a recording needs its gestures in the order of their times. Both are checked on every call.

@@ -146,6 +146,13 @@ fn hear_in_practice(gesture: Gesture) {
   end_practice_if_over()
 }
 
+// She can't finish a note that has died away, or whose string the page has plucked.
+task start_lost_note_over {
+  run while @practice?.begun_string() is some(string) and not strings.rings_for_her(string)
+
+  if edit @practice is some(so_far) { so_far.start_note_over() }
+}
+
 fn hear_in_recording(gesture: Gesture) {
   count = @recorded_count else return
   now = Clock.monotonic()

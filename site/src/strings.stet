@@ -23,6 +23,11 @@ pub fn is_sounding(fingering: Fingering) -> Bool {
 
 pub fn is_hers(string: StringNumber) -> Bool { @hers.has(string) }
 
+// Whether a slide or a touch on a string would still be heard, as part of her own note.
+pub fn rings_for_her(string: StringNumber) -> Bool {
+  is_hers(string) and @motions[string - 1].vibration.is_moving()
+}
+
 pub type Hand = hers | pages
 
 // Returns whether there was anything to hear.

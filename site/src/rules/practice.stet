@@ -1,6 +1,7 @@
 // Takes her through a phrase, and waits at each note until she has played it.
 import ./fingering { Fingering }
 import ./phrases { PlayedNote }
+import ./pitch { StringNumber }
 import ./ways { can_slide, gives, place_to_slide }
 import ./writing { Name, first_name, later_names, name_of }
 
@@ -8,7 +9,8 @@ import ./writing { Name, first_name, later_names, name_of }
 // be taken through `names_left`.
 data Begun { fingering: Fingering, name: Name, names_left: List<Name> }
 
-// `index` is the note that it waits for. `last_miss` lasts until she next gets something right.
+// `index` is the note that it waits for. `last_miss` lasts until she next gets something right, or
+// the note starts over.
 pub type Practice {
   notes: List<PlayedNote>,
   pub readonly index: Size,
@@ -51,6 +53,24 @@ pub fn Practice.is_over(self) -> Bool { @index == @notes.size }
 
 // The name that a note she has begun has to reach next.
 pub fn Practice.next_name(self) -> Name? { @begun?.names_left.first() }
+
+// The string of a note that she has begun.
+pub fn Practice.begun_string(self) -> StringNumber? {
+  claim (result is none) == (@next_name() is none)
+
+  @begun?.fingering.string
+}
+
+// Goes back to the start of the note that it waits for.
+pub fn Practice.start_note_over(edit self) {
+  // It asks for the note as it did at first. That's no miss, and earlier notes and misses stand.
+  claim @next_name() is none and @last_miss is none
+  claim @is_over() or @mark() == @notes[@index].fingering
+  claim @notes == old @notes and @index == old @index and @misses == old @misses
+
+  @begun = none
+  @last_miss = none
+}
 
 // What's marked on the qin: where to slide a pressed note that she has begun, or else the note as
 // it's written.
@@ -127,7 +147,7 @@ pub fn Practice.hear_move(edit self, played: Fingering, name: Name) {
   if reaches(before, played, name) {
     @go_on(Begun { fingering: played, name, names_left: before.names_left[1..] })
   } else if name == :muted {
-    @begun = none
+    @start_note_over()
   } else {
     @begun = Begun { ..before, fingering: played, name }
   }

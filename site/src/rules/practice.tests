@@ -64,6 +64,12 @@ test "a note with arrows has to be taken through its names, in order, on its own
   expect practiced(note, [a3, c4, pluck(0, 1, :open), back]) == (1, 1)
 }
 
+test "a note that she mutes starts over as one that has died does, with no miss left showing" {
+  played = [pluck(0, 7, press(9)), pluck(0, 1, :open), move(0, 7, touch(7))]
+  practice = practice_after(study.notes[24..25], played)
+  expect practice.next_name() is none and practice.last_miss is none and practice.misses == 1
+}
+
 test "a touch has to give the very name, which may be a muted one" {
   octave = phrase_from([pluck(0, 1, :open), move(100, 1, touch(7))]).notes
   expect practiced(octave, [pluck(0, 1, :open), move(0, 1, touch(4))]) == (0, 0)
