@@ -1,5 +1,5 @@
-import test_tabs { css, open_tab, wait }
-import ./helpers { SilentSpeaker, heard }
+import test_tabs { BrowserTab, css, open_tab, wait }
+import ./helpers { SilentSpeaker, click_note, heard, open_page }
 import ./speaker { Speaker }
 
 with test_tabs, Speaker = SilentSpeaker {}
@@ -80,4 +80,64 @@ test "a note of the study that began while the tab was hidden is still ringing w
   expect heard().last() == "move 7 pressed 0.75"
   wait(300ms)
   expect tab.count(css(`[data-string="7"].moving`)) == 1
+}
+
+// What has been heard of one string, after the first `count` gestures.
+fn heard_on(string: Int, count: Int) -> List<Text> {
+  heard()[count..].filter(it => it.contains(" {string} "))
+}
+
+fn readout(tab: BrowserTab) -> Text { tab.texts(css(".note .name, .note h2")).join(", ") }
+
+test "a way or the piano's note isn't taken over by a written note's slide" {
+  (chosen, control, sound) = each(
+    ("D3", css(".open .way"), "D3, Open string 7"),
+    ("D3", "D3", "D3, Open string 7"),
+    ("D4", css(".harmonic .way", showing: "String 7, dot 7"), "D4, Harmonic 2 of string 7"),
+  )
+  tab = open_page()
+  for first in [chosen, "Quarter"] { tab.click(first) }
+  click_note(tab, 25)
+  wait(1500ms)
+  tab.click(control)
+  count = heard().size
+  for pause in [0s, 1s, 2s] {
+    wait(pause)
+    expect readout(tab) == sound and heard().size == count
+  }
+}
+
+test "the study leaves another's open string alone, and then plays its next note as written" {
+  tab = open_page()
+  for control in ["D3", each("Listen", "Play")] { tab.click(control) }
+  wait(15_100ms)
+  count = heard().size
+  match each("key", "piano", "list") {
+    "key" => tab.press("7")
+    "piano" => tab.click("D3")
+    else => tab.click(css(".open .way"))
+  }
+
+  wait(1460ms)
+  expect heard()[count..] == ["pluck 7 open"] and readout(tab) == "D3, Open string 7"
+  for (pause, name) in [(20ms, "A3"), (700ms, "C4"), (500ms, "A3")] {
+    wait(pause)
+    expect readout(tab).starts_with(name)
+  }
+}
+
+test "an echo stops its own note, and not one that she has plucked since" {
+  does_pluck = each(false, true)
+  tab = open_page()
+  for control in ["C3", "Echo them all"] { tab.click(control) }
+  count = heard().size
+  wait(600ms)
+  if does_pluck { tab.press("6") }
+  wait(490ms)
+  expect heard_on(1, count).is_empty()
+  wait(20ms)
+  expect heard_on(1, count) == ["pluck 1 at 1/2"]
+  wait(890ms)
+  expect heard_on(6, count) == [if does_pluck { "pluck 6 open" } else { "move 6 muted" }]
+  expect tab.count(css(`[data-string="6"].open.moving`)) == if does_pluck { 1 } else { 0 }
 }
