@@ -38,7 +38,7 @@ pub fn set_tolerance(cents: Tolerance) {
 
 pub fn demonstrate(way: Fingering) {
   performer.stop(:echo)
-  _ = strings.play(Gesture { fingering: way, is_plucked: true }, :pages)
+  _ = strings.play(Gesture { fingering: way, is_plucked: true }, :way)
 }
 
 pub fn toggle_echo() { performer.toggle(:echo, scores.echo(@offered)) }

@@ -15,7 +15,10 @@ pub var lesson = Lesson()
 fn play(gesture: Gesture) {
   proved require gesture.speed == :full
 
-  if not strings.play(gesture, :hers) or not strings.is_hers(gesture.fingering.string) { return }
+  if not strings.play(gesture, :hers) or not strings.qin.is_hers(gesture.fingering.string) {
+    return
+  }
+
   session.hear(gesture)
 
   // The lesson doesn't hear a touch or a press that failed to give its note.

@@ -2,38 +2,30 @@
 import ./speaker { Speaker }
 import ./rules/fingering { Fingering }
 import ./rules/motion { Motion }
-import ./rules/pitch { StringNumber, string_count }
+import ./rules/pitch { StringNumber }
+import ./rules/qin { Hand, Qin }
 import ./rules/vibration { Gesture }
 
-pub var motions: List<Motion> = List.filled_by(string_count, index => Motion(index + 1))
-
-// The strings that she has plucked herself, and that the page hasn't played since.
-var hers = Set<StringNumber>()
-
+pub var qin = Qin()
 var caught_up_at = Clock.monotonic()
 var latest_string: StringNumber? = none
 
 // The string that was played last.
-pub live latest: Motion? = if @latest_string is some(string) { @motions[string - 1] } else { none }
+pub live latest: Motion? = if @latest_string is some(string) {
+  @qin.motions[string - 1]
+} else {
+  none
+}
 
 pub fn is_sounding(fingering: Fingering) -> Bool {
-  motion = @motions[fingering.string - 1]
+  motion = @qin.motions[fingering.string - 1]
   @latest_string == fingering.string and motion.sounds_as(fingering) and motion.is_moving()
 }
-
-pub fn is_hers(string: StringNumber) -> Bool { @hers.has(string) }
-
-// Whether a slide or a touch on a string would still be heard, as part of her own note.
-pub fn rings_for_her(string: StringNumber) -> Bool {
-  is_hers(string) and @motions[string - 1].vibration.is_moving()
-}
-
-pub type Hand = hers | pages
 
 // Returns whether there was anything to hear.
 pub fn play(gesture: Gesture, hand: Hand) -> Bool {
   // The speed never touches what she plays herself.
-  proved require hand == :pages or gesture.speed == :full
+  proved require hand != :hers or gesture.speed == :full
 
   // Every pluck goes to the speaker, once and unchanged.
   claim result or not gesture.is_plucked
@@ -41,14 +33,8 @@ pub fn play(gesture: Gesture, hand: Hand) -> Bool {
   claim before Speaker.play(sent) { sent == gesture }
 
   catch_up()
-  if not @motions[gesture.fingering.string - 1].play(gesture) { return false }
+  if not @qin.play(gesture, hand) { return false }
   @latest_string = gesture.fingering.string
-  if hand == :pages {
-    _ = @hers.swap_remove(gesture.fingering.string)
-  } else if gesture.is_plucked {
-    @hers.add(gesture.fingering.string)
-  }
-
   Speaker.play(gesture)
   true
 }
@@ -57,10 +43,10 @@ pub fn play(gesture: Gesture, hand: Hand) -> Bool {
 // and it doesn't become the latest note.
 pub fn end_slowing() {
   before = copy @latest_string
-  for motion in copy @motions {
+  for motion in copy @qin.motions {
     if motion.vibration.speed == :full { continue }
     fingering = Fingering { string: motion.vibration.string, contact: motion.contact }
-    _ = play(Gesture { fingering, is_plucked: false }, :pages)
+    _ = play(Gesture { fingering, is_plucked: false }, :piece)
   }
 
   @latest_string = before
@@ -70,13 +56,12 @@ pub fn end_slowing() {
 // the strings are brought up to the present before each gesture, as well as for each frame.
 fn catch_up() {
   now = Clock.monotonic()
-  seconds = (now - @caught_up_at).float_seconds()
-  for edit motion in @motions { motion.advance(seconds) }
+  @qin.advance((now - @caught_up_at).float_seconds())
   @caught_up_at = now
 }
 
 task animate {
-  run while @motions.any(motion => motion.is_moving())
+  run while @qin.motions.any(motion => motion.is_moving())
 
   loop {
     _ = await Window.next_frame()
