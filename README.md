@@ -39,6 +39,7 @@ A lesson of eight tasks runs along the top. A touch counts toward one only if it
 7. At every speed, a phrase's notes keep their order, their rhythm and their pitches.
 8. The speed never changes a kept phrase, its writing, or the sound of a note that she plucks herself.
 9. Practice asks her to go on only with her own, ringing note.
+10. The page's finger never bends or mutes another note. Its slides, touches and mutes belong to the note that it plucked, and the rest of them are left out once she, the piano or the list of ways plucks that string. The piece goes on in time, and its later notes sound as written. That's so for Play, a clicked note, Listen and an echo.
 
 Where the brief is silent, this is what was decided.
 
@@ -59,7 +60,7 @@ And for phrases:
 - A note has the color that it was plucked in. A muted one lacks every color. Its later names are what the string then sounds, so a touch that comes too late to find its harmonic is "×".
 - A vibrato keeps a string busy too, and so does a pluck exactly a tenth of a second away. The last fingered note may be a muted one.
 - In Practice, plucking a note with arrows again starts it over, and isn't a miss. A quick slide that passes over a name has reached it. A slide to her string's own note is marked at the nut or just short of it, and one above the piano's notes is marked too.
-- Clicking a written note stops Play, Listen or an echo, but not Record or Practice. Listen and an echo go on through those two. If she plucks a string while a written note is sliding on it, the rest of that slide is left out.
+- Clicking a written note stops Play, Listen or an echo, but not Record or Practice. Listen and an echo go on through those two.
 - A slowed note fades at the slower speed until its last slide or touch, so that the finger finds it as it was recorded. It fades as usual after that, or if it has none, or once it's stopped. A finger damps as fast at any speed.
 - The page opens on the study, as played and at Full. The color stays chosen from one phrase to the next, and the speed from one phrase or color to the next. A recording that's still under way at a reload is lost.
 - A name can't be blank, but may be the same as another. A phrase that couldn't be saved lasts until the page is closed, and is tried again with the next change. One that can't be read is reported, and left alone.
@@ -91,6 +92,7 @@ For playing:
 - **That the others die away.** A pluck sounds every harmonic, and a finger alone adds no sound. If the string is then left alone, each damped harmonic is silent about a third of a second later, at any speed, at 44.1 or 48 kHz. An open or harmonic note still has at least 8% of the level that an open string starts with. For a touch on a ringing string, and for overtones, the proof is only that a damped harmonic fades fast, and a favored one up to 1,500 Hz slowly.
 - **The fingerings.** For each note on the piano, an open string or a marked harmonic is offered just when it's within the tolerance. A string has one pressed fingering, within a fifth of a cent, if the note is 1 to 39 semitones above its own, and otherwise has none. No fingering is muted, is a touch with no dot, or is listed twice.
 - **Nothing too high to play.** The synthesizer gives no level to a harmonic at or above half the sample rate, where it would sound as a false pitch. That one which was already sounding fades within 128 samples is only tested.
+- **Whose note it is.** A note belongs to whoever last plucked its string: her, the piece that's playing, or the piano and its list of ways. A slide, touch or mute by a piece is played just when the string rings with a piece's note, and otherwise changes no string. Every pluck is played. It's only tested that each gesture is put down to the right one of those three.
 - **The way to the speaker.** Each pluck that reaches the strings is sent to the speaker once, unchanged, and nothing else can send it sound. This relies on Stet's experimental model of a page.
 
 For phrases:
@@ -101,7 +103,7 @@ For phrases:
 - **Practice.** It skips only muted notes, and never waits for one. A pluck is a miss just when its name or color is wrong. A right pluck passes a note with no arrows, and no other pluck passes a note. A slide or a touch is never a miss. The rule for a note with arrows is only tested: that she has to begin it with a right pluck, and then take that string through its names in order.
 - **Practice's mark.** Given the string on which she began a pressed note, and its next name, the mark is on that string, within a fifth of a cent of the name. That's for a name from 0 to 39 semitones above the string's own. Otherwise the mark is at the written place. Keeping track of that string and name is only tested.
 - **Going back to a note's start.** Practice then waits for the same note, with the mark at its written place and the same count of misses. The rest of rule 9 is only tested: that it goes back just when her note has died away or the page has plucked its string.
-- **Speed.** Slowing keeps every pluck, slide and touch, with its fingering and in its order, and makes each pause exactly twice or four times as long. What she plays herself sets its string back to full speed. The rest of rules 7 and 8 is only tested: that Play and a clicked note take a phrase's own rhythm at the chosen speed, that no pitch or writing changes, and that a slowed slide keeps off her note.
+- **Speed.** Slowing keeps every pluck, slide and touch, with its fingering and in its order, and makes each pause exactly twice or four times as long. What she plays herself sets its string back to full speed. The rest of rules 7 and 8 is only tested: that Play and a clicked note take a phrase's own rhythm at the chosen speed, and that no pitch or writing changes.
 
 The proofs about fading need each step of time to be between zero and about 30 years, and a recording needs its gestures in the order of their times. Both are checked on every call.
 
@@ -125,7 +127,7 @@ Nobody has judged the tone by ear.
 
 | In site/src | |
 |-|-|
-| rules/ | Plain types and functions. Start with `places`, `vibration` and `ways`, which hold the three rules. `decay` fades a harmonic, and `ringing` proves what's left after a pluck. `synth` makes a vibration into sound, and `motion` makes it into a picture. `phrases`, `writing`, `recoloring`, `practice` and `shelf` have the rules for phrases, and `scores` slows one to a `speed`. |
+| rules/ | Plain types and functions. Start with `places`, `vibration` and `ways`, which hold the three rules. `decay` fades a harmonic, and `ringing` proves what's left after a pluck. `synth` makes a vibration into sound, and `motion` makes it into a picture. `qin` has the seven strings, and whose note is on each. `phrases`, `writing`, `recoloring`, `practice` and `shelf` have the rules for phrases, and `scores` slows one to a `speed`. |
 | `strings`, `player`, `finder`, `performer`, `speaker`, `keys`, `session`, `library` | The page's state. Every note goes through `strings.play`. `session` has the chosen phrase and what's under way, and `library` has what's saved. After changing a saved type, run `stet accept`, and commit saved/. |
 | views/ | What's drawn, each with its own style sheet. |
 

@@ -22,7 +22,7 @@ action perform(cues: List<Cue>) {
   var due = Clock.monotonic()
   @notes_begun = 0
   for index, cue in cues {
-    if not leaves_to_her(cue) { _ = strings.play(cue.gesture, :piece) }
+    _ = strings.play(cue.gesture, :piece)
     if cue.gesture.is_plucked { @notes_begun += 1 }
     if index == 0 and speaker.is_starting {
       await until not speaker.is_starting
@@ -34,13 +34,6 @@ action perform(cues: List<Cue>) {
     due += cue.pause
     if due > now { await sleep(due - now) }
   }
-}
-
-// If she plucks a string while a written note is sliding on it, the rest of the slide is left out.
-fn leaves_to_her(cue: Cue) -> Bool {
-  @latest_piece is :phrase | :note
-    and not cue.gesture.is_plucked
-    and strings.qin.is_hers(cue.gesture.fingering.string)
 }
 
 pub fn start(piece: Piece, cues: List<Cue>) {

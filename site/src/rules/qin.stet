@@ -48,6 +48,7 @@ pub fn Qin.play(edit self, gesture: Gesture, hand: Hand) -> Bool {
 
   string = gesture.fingering.string
   if gesture.is_plucked { @plucked_by[string] = hand }
+  if hand != :hers and @plucked_by.get(string) != hand { return false }
   @motions[string - 1].play(gesture)
 }
 
