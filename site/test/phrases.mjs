@@ -11,27 +11,21 @@ after(() => browser.close());
 
 const play = (title, steps) => test(title, { timeout: 120_000 }, () => browser.withTab(steps));
 
-async function click(tab, label) {
-  const button = `[...document.querySelectorAll("button")].find((it) => it.textContent.trim() === "${label}")`;
-  await tab.waitFor(`${button}?.disabled === false`, `There's no ${label} to click.`);
-  await tab.evaluate(`${button}.click()`, { userGesture: true });
-}
-
 // Opens the chosen phrase in a second tab, which has it only once it has been saved.
 async function inNextTab(first, steps) {
   const name = await first.evaluate(`document.querySelector(".shelf [aria-pressed=true]").textContent`);
   await browser.withTab(async (tab) => {
-    await click(tab, name);
+    await tab.click(name);
     await steps(tab);
   });
 }
 
 play("Play keeps its time, though the first note has to wait for the synthesizer", async (first) => {
-  await click(first, "Record");
+  await first.click("Record");
   await first.press("5");
   await sleep(2000);
   await first.press("7");
-  await click(first, "Stop");
+  await first.click("Stop");
   await inNextTab(first, async (tab) => {
     await tab.evaluate(`{
       const load = AudioWorklet.prototype.addModule;
@@ -39,7 +33,7 @@ play("Play keeps its time, though the first note has to wait for the synthesizer
         return new Promise((done) => setTimeout(done, 1500)).then(() => load.call(this, address));
       };
     }`);
-    await click(tab, "Play");
+    await tab.click("Play");
     const start = await onset(tab);
     const alone = await listen(tab, start, 0.1, 0.6);
     assert.ok(alone.at(146.67) < alone.at(110) / 10, "The second note came with the first.");
@@ -50,7 +44,7 @@ play("Play keeps its time, though the first note has to wait for the synthesizer
 // At Quarter this note is on A3 for 1.4 seconds, and on C4 from 2.2 to 3.6. If it faded as usual, C4
 // would have about a seventh of A3's strength.
 play("a slowed slide keeps its pitches, and its strength", async (tab) => {
-  await click(tab, "Quarter");
+  await tab.click("Quarter");
   await tab.evaluate(`document.querySelector(".staff li:nth-child(25) button").click()`, { userGesture: true });
   const start = await onset(tab);
   const [first, second] = [await listen(tab, start, 0.4, 0.9), await listen(tab, start, 2.8, 3.3)];
@@ -86,20 +80,20 @@ const longestPhrase = `(async () => {
 const written = `[...document.querySelectorAll(".written")].map((it) => it.ariaLabel)`;
 
 play("the longest phrase is kept whole, and can be recolored and played", async (first) => {
-  await click(first, "Record");
+  await first.click("Record");
   await first.press("p");
   await first.evaluate(longestPhrase);
-  await click(first, "Stop");
+  await first.click("Stop");
   await inNextTab(first, async (tab) => {
     const note = "E3 → A3 → E3, pressed, string 5, dot 9";
     assert.deepEqual(await tab.evaluate(written), Array(64).fill(note));
-    await click(tab, "Harmonic");
+    await tab.click("Harmonic");
     assert.deepEqual(await tab.evaluate(written), Array(64).fill(`${note}, lacks the color`));
-    await click(tab, "Play");
+    await tab.click("Play");
     const isPast = (count) => `!!document.querySelector(".staff li:nth-child(n+${count + 1}) [aria-current=true]")`;
     await tab.waitFor(isPast(2), "Play has stalled.");
-    await click(tab, "Quarter");
-    await click(tab, "Play");
+    await tab.click("Quarter");
+    await tab.click("Play");
     await tab.waitFor(isPast(1), "Play has stalled at Quarter.");
   });
 });

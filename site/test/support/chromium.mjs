@@ -72,6 +72,18 @@ class Tab {
     }
   }
 
+  async reload() {
+    await this.evaluate("window.isStale = true");
+    await this.send("Page.reload");
+    await this.waitFor(`!window.isStale && !!document.querySelector("main")`, "The page didn't load.");
+  }
+
+  async click(label) {
+    const button = `[...document.querySelectorAll("button")].find((it) => it.textContent.trim() === "${label}")`;
+    await this.waitFor(`${button}?.disabled === false`, `There's no ${label} to click.`);
+    await this.evaluate(`${button}.click()`, { userGesture: true });
+  }
+
   // `details` are DevTools' own, such as `code` and `modifiers`.
   async press(key, details = {}) {
     const text = key.length === 1 ? key : "";
@@ -100,8 +112,8 @@ class Tab {
   }
 
   // `type` is "mousePressed", "mouseMoved" or "mouseReleased".
-  mouse(type, { x, y }, button = "left") {
-    return this.send("Input.dispatchMouseEvent", { type, x, y, button, clickCount: 1 });
+  mouse(type, { x, y, timestamp }, button = "left") {
+    return this.send("Input.dispatchMouseEvent", { type, x, y, timestamp, button, clickCount: 1 });
   }
 }
 
