@@ -39,19 +39,25 @@ async function handsOf(tab) {
   });
   const mouse = (type) => (string, fraction) => (timestamp) =>
     tab.mouse(type, { ...place(string, fraction), timestamp });
+  const finger = (type) => (string, fraction) => (timestamp) => {
+    const touchPoints = type === "touchEnd" ? [] : [place(string, fraction)];
+    return tab.send("Input.dispatchTouchEvent", { type, touchPoints, timestamp });
+  };
   return {
     key: (string) => (timestamp) => tab.send("Input.dispatchKeyEvent", { type: "keyDown", key: `${string}`, timestamp }),
     mouse: { down: mouse("mousePressed"), move: mouse("mouseMoved"), up: mouse("mouseReleased") },
+    finger: { down: finger("touchStart"), move: finger("touchMove"), up: finger("touchEnd") },
+    stall: (ms) => () => tab.evaluate(`for (const end = performance.now() + ${ms}; performance.now() < end; );`),
   };
 }
 
-// Takes each `[milliseconds, step]` on time, without waiting for the page. Returns the moment of each
-// pluck and move that's kept, in order.
+// Takes each `[milliseconds, step]` on time, without waiting for the page. Returns the notes that are
+// saved.
 async function record(tab, score) {
   await tab.click("Record");
   const count = (await tab.evaluate(saved)).length;
-  const steps = score(await handsOf(tab));
-  const [start, taken] = [Date.now(), []];
+  const steps = score(await handsOf(tab)).sort(([a], [b]) => a - b);
+  const [start, taken] = [Date.now() - steps[0][0], []];
   for (const [at, step] of steps) {
     await sleep(Math.max(0, start + at - Date.now()));
     taken.push(step((start + at) / 1000));
@@ -60,13 +66,13 @@ async function record(tab, score) {
   await Promise.all(taken);
   await tab.click("Stop");
   await tab.waitFor(`${saved}.then((all) => all.length > ${count})`, "Nothing was saved.");
-  const notes = (await tab.evaluate(saved)).at(-1);
-  return notes.flatMap((note) => [note, ...note.moves].map((it) => it.at)).sort((a, b) => a - b);
+  return (await tab.evaluate(saved)).at(-1);
 }
 
-function assertRhythm(kept, played) {
+function assertRhythm(notesOrMoves, played, who = "She") {
+  const kept = notesOrMoves.map((it) => it.at);
   const isKept = kept.length === played.length && kept.every((at, index) => Math.abs(at - played[index]) <= 10);
-  assert.ok(isKept, `She played at ${played.join(", ")}, and it's kept at ${kept.join(", ")}.`);
+  assert.ok(isKept, `${who} played at ${played.join(", ")}, and it's kept at ${kept.join(", ")}.`);
 }
 
 const firstPlucks = {
@@ -80,5 +86,50 @@ for (const [name, first] of Object.entries(firstPlucks)) {
     assertRhythm(await record(tab, score), [0, 50, 500, 1500]);
     await tab.reload();
     assertRhythm(await record(tab, score), [0, 50, 500, 1500]);
+  });
+}
+
+// Each way of playing plucks at each of these moments.
+const moments = [0, 130, 210, 400];
+
+const manners = {
+  keys: ({ key }) => moments.map((at, index) => [at, key(index + 1)]),
+  taps: (_, { down, up }) => moments.flatMap((at) => [[at, down(3, 0.5)], [at + 30, up(3, 0.5)]]),
+  "keys during a slide": ({ key }, { down, move, up }) => [
+    [0, down(5, 0.7)],
+    ...moments.slice(1).flatMap((at, index) => [[at - 30, move(5, 0.65 - index / 20)], [at, key(index + 1)]]),
+    [430, move(5, 0.5)],
+    [470, up(5, 0.5)],
+  ],
+  "a sweep beside the bridge": (_, pointer) => sweep(pointer, 0.04),
+  "a sweep at dot 7": (_, pointer) => sweep(pointer, 0.5),
+};
+
+// It goes on moving after it has come to each string.
+function sweep({ down, move, up }, fraction) {
+  const steps = moments.flatMap((at, index) => [
+    [at, (index === 0 ? down : move)(index + 1.8, fraction)],
+    [at + 40, move(index + 2.2, fraction)],
+  ]);
+  return [...steps, [470, up(5.2, fraction)]];
+}
+
+for (const pointer of ["mouse", "finger"]) {
+  play(`however she plays by key or ${pointer}, a busy page keeps her moments`, async (tab) => {
+    for (const [name, manner] of Object.entries(manners)) {
+      const slides = name.includes("slide");
+      await tab.press(slides ? "p" : "t");
+
+      // It's busy for her first steps with nothing focused, and then for the later ones.
+      for (const busyFrom of [-20, 80]) {
+        await tab.press("Escape");
+        if (busyFrom > 0) await tab.evaluate(`document.querySelector("button").focus({ preventScroll: true })`);
+        else await tab.evaluate("document.activeElement.blur()");
+        const score = (hands) => [[busyFrom, hands.stall(300)], ...manner(hands, hands[pointer])];
+        const notes = await record(tab, score);
+        assertRhythm(notes, moments, `With ${name}, she`);
+        if (slides) assertRhythm(notes[0].moves.slice(-1), [430], "At the slide's end, she");
+      }
+    }
   });
 }
