@@ -40,6 +40,7 @@ A lesson of eight tasks runs along the top. A touch counts toward one only if it
 8. The speed never changes a kept phrase, its writing, or the sound of a note that she plucks herself.
 9. Practice asks her to go on only with her own, ringing note.
 10. The page's finger never bends or mutes another note. Its slides, touches and mutes belong to the note that it plucked, and the rest of them are left out once she, the piano or the list of ways plucks that string. The piece goes on in time, and its later notes sound as written. That's so for Play, a clicked note, Listen and an echo.
+11. A phrase keeps the rhythm that she played, by key or pointer, to within 10 milliseconds, whether or not the sound had started.
 
 Where the brief is silent, this is what was decided.
 
@@ -98,6 +99,7 @@ For playing:
 For phrases:
 
 - **What a recording holds.** A pluck adds one note, unless there are 64. A slide or a touch changes only the last note on its string. The notes are in order, within 60 seconds, and none has a slide or a touch after the next pluck of its string. A new phrase's number is the lowest that no name in this tab's list has.
+- **Her rhythm.** Given a moment for each gesture, in any order, each note is one of her plucks, and comes exactly as long after the earliest as that pluck did. The rest of rule 11 is only tested: that those are the moments at which she played, that slides and touches keep theirs, and that putting them in order loses none.
 - **Little of rules 5 and 6.** The proof is just that Record and Practice are fed from one place in the code, and that Delete is called from one. It's only tested that they hear only her own playing, that Delete waits for her answer, and that a kept phrase isn't changed or lost.
 - **Recoloring does no harm.** Every note keeps its moment. It's either as played, or a way of the chosen color that's offered for its name, with no vibrato. One that's muted, has an arrow or has the color is as played. No slide or touch lands on another note, and no recolored note is within a tenth of a second of another on its string. The way that's chosen is the best on a free string, by distance, string and place. It's only tested that every note which can be recolored is, which strings are free, and where the last finger was.
 - **Practice.** It skips only muted notes, and never waits for one. A pluck is a miss just when its name or color is wrong. A right pluck passes a note with no arrows, and no other pluck passes a note. A slide or a touch is never a miss. The rule for a note with arrows is only tested: that she has to begin it with a right pluck, and then take that string through its names in order.
@@ -117,6 +119,7 @@ The proofs about fading need each step of time to be between zero and about 30 y
 - **That a phrase sounds as it's written.** Generated phrases are played on the strings' model in each color, and what's heard is compared with the writing. Recoloring is compared with a plain model. A touch that comes just as its harmonic dies out could be written one way and heard the other.
 - **That no pitch changes with the speed.** Generated phrases are played on the strings' model at each speed, and their pitches are compared. site/test/phrases.mjs hears a slowed slide in Chromium. Muting a note that has only just died out is silent at any speed, and when it's slowed the readout may not show its "×".
 - **That phrases are kept.** Page tests cover a reload, full storage, a damaged phrase and two tabs. site/test/phrases.mjs records the longest phrase in Chromium, and hears Play keep its time while the synthesizer loads.
+- **That a phrase keeps her rhythm.** site/test/rhythm.mjs records in a newly started Chromium, and while the page is held up, with keys, a mouse and a finger, and reads back the moments that were saved. Over plain http a browser doesn't say when a sweep came to each string, so those that it crosses between two frames share a moment.
 - **The names of places.** Every place on a string is checked, and so is every pressed way, for a name that another note has.
 - **Several fingers.** Generated moves of three fingers on three strings are compared with a plain model of who came last.
 - **The page.** That covers where the pointer lands on each size of board, the loops that are drawn, the readout, the lists for every note, the lesson, Record, Play and Practice and how they end one another, what a change of speed ends and leaves alone, the hint and the arrows, two fingers at once, interrupted gestures, a hidden tab and a phone's layout.
@@ -127,7 +130,7 @@ Nobody has judged the tone by ear.
 
 | In site/src | |
 |-|-|
-| rules/ | Plain types and functions. Start with `places`, `vibration` and `ways`, which hold the three rules. `decay` fades a harmonic, and `ringing` proves what's left after a pluck. `synth` makes a vibration into sound, and `motion` makes it into a picture. `qin` has the seven strings, and whose note is on each. `phrases`, `writing`, `recoloring`, `practice` and `shelf` have the rules for phrases, and `scores` slows one to a `speed`. |
+| rules/ | Plain types and functions. Start with `places`, `vibration` and `ways`, which hold the three rules. `decay` fades a harmonic, and `ringing` proves what's left after a pluck. `synth` makes a vibration into sound, and `motion` makes it into a picture. `qin` has the seven strings, and whose note is on each. `recording`, `phrases`, `writing`, `recoloring`, `practice` and `shelf` have the rules for phrases, and `scores` slows one to a `speed`. |
 | `strings`, `player`, `finder`, `performer`, `speaker`, `keys`, `session`, `library` | The page's state. Every note goes through `strings.play`. `session` has the chosen phrase and what's under way, and `library` has what's saved. After changing a saved type, run `stet accept`, and commit saved/. |
 | views/ | What's drawn, each with its own style sheet. |
 

@@ -4,9 +4,10 @@ import ./library
 import ./performer
 import ./player
 import ./strings
-import ./rules/phrases { Instant, Phrase, PlayedNote, cues_of, longest_ms, study }
+import ./rules/phrases { PlayedNote, cues_of, longest_ms, study }
 import ./rules/practice { Practice }
 import ./rules/recoloring { Coloring, recolor }
+import ./rules/recording { Recording, Stamp }
 import ./rules/scores { at_speed }
 import ./rules/shelf { Kept, study_name }
 import ./rules/speed { Speed }
@@ -23,10 +24,9 @@ live kept: Kept? = if @chosen is some(id) { library.find(id) } else { none }
 pub live name: Text = @kept?.name else study_name
 pub live notes: List<PlayedNote> = recolor(@kept?.phrase else study, @coloring, finder.tolerance)
 
-var recording: Phrase? = none
-var first_pluck_at = Clock.monotonic()
+var recording: Recording? = none
 
-pub live recorded_count: Int? = @recording?.notes.size
+pub live recorded_count: Int? = @recording?.note_count
 
 pub var practice: Practice? = none
 
@@ -82,7 +82,7 @@ pub fn record() {
   @was_refused = library.is_full
   if @was_refused { return }
   begin()
-  @recording = Phrase()
+  @recording = Recording()
 }
 
 pub fn play() {
@@ -128,8 +128,8 @@ fn end_practice_if_over() {
 }
 
 // Takes one of her plucks, or a slide or a touch on a note that she plucked.
-pub fn hear(gesture: Gesture) {
-  hear_in_recording(gesture)
+pub fn hear(gesture: Gesture, stamp: Stamp) {
+  hear_in_recording(gesture, stamp)
   hear_in_practice(gesture)
 }
 
@@ -153,14 +153,12 @@ task start_lost_note_over {
   if edit @practice is some(so_far) { so_far.start_note_over() }
 }
 
-fn hear_in_recording(gesture: Gesture) {
+fn hear_in_recording(gesture: Gesture, stamp: Stamp) {
   count = @recorded_count else return
-  now = Clock.monotonic()
-  if count == 0 { @first_pluck_at = now }
 
   // A timer can be late, so this doesn't rely on `time_out`.
-  at = Instant.of((now - @first_pluck_at).ms()) else return end_recording(:out_of_time)
-  if edit @recording is some(so_far) and not so_far.add(gesture, at) {
+  if @recording?.is_out_of_time(stamp) == true { return end_recording(:out_of_time) }
+  if edit @recording is some(so_far) and not so_far.add(gesture, stamp) {
     return end_recording(:out_of_notes)
   }
 
@@ -175,7 +173,7 @@ action time_out() {
 }
 
 fn end_recording(ending: Ending) {
-  recorded = @recording.take() else return
+  recorded = @recording.take()?.phrase() else return
   time_out.stop()
   if recorded.notes.is_empty() {
     @outcome = :nothing_played

@@ -63,6 +63,25 @@ test "a slide is slowed, in Play and in a clicked note" {
   }
 }
 
+test "keys and clicks are recorded on one clock, whether or not anything has the focus" {
+  tab = open_page()
+  tab.click("Record")
+  tab.press("6")
+  wait(50ms)
+  pluck_open(tab, 1)
+  wait(450ms)
+  tab.press("2")
+  wait(1s)
+  tab.press("3")
+  for control in ["Stop", "Quarter", "Play"] { tab.click(control) }
+  expect_played([
+    (0s, "pluck 6 open"),
+    (200ms, "pluck 1 open"),
+    (2s, "pluck 2 open"),
+    (6s, "pluck 3 open"),
+  ])
+}
+
 test "a slowed touch still finds its harmonic" {
   tab = open_page()
   for control in ["A click also plucks", "Record"] { tab.click(control) }

@@ -61,10 +61,11 @@ const longestPhrase = `(async () => {
   const scale = box.width / 1280;
   let now = performance.now();
   performance.now = () => now;
-  const send = (type, fraction) => qin.dispatchEvent(new PointerEvent(type, {
+  const stamped = (event) => Object.defineProperty(event, "timeStamp", { value: now });
+  const send = (type, fraction) => qin.dispatchEvent(stamped(new PointerEvent(type, {
     bubbles: true, pointerId: 1, pointerType: "mouse", buttons: type === "pointerup" ? 0 : 1,
     clientX: box.x + (1166 - 1120 * fraction) * scale, clientY: box.y + 193 * scale,
-  }));
+  })));
   for (let note = 0; note < 64; note++) {
     send("pointerdown", 2 / 3);
     for (let move = 1; move <= 224; move++) {

@@ -1,0 +1,68 @@
+// What she has played since Record. A busy page hears of her gestures late, and not always in
+// order, so each comes with its own moment, and they're made into a phrase only at the end.
+import ./phrases { Instant, Phrase, longest_ms, most_notes }
+import ./vibration { Gesture }
+
+// When a key or a pointer did something, in milliseconds on the browser's clock.
+pub type Stamp = distinct Int
+
+pub fn stamp_of(time_stamp: F64) -> Stamp {
+  Stamp(time_stamp.round().to_int() else panic("an event's time is finite"))
+}
+
+data Stamped { stamp: Stamp, gesture: Gesture }
+
+pub type Recording {
+  played: List<Stamped> = [],
+  first_pluck: Stamp? = none,
+  pub readonly note_count: Int = 0,
+}
+  // Its time runs from the earliest pluck, which needn't be the first that the page heard of.
+  claim match @first_pluck {
+    some(first) => (any it in @played { it.gesture.is_plucked and it.stamp == first })
+      and every it in @played { not it.gesture.is_plucked or first <= it.stamp }
+    none => every it in @played { not it.gesture.is_plucked }
+  }
+
+pub fn Recording.new() -> Recording { Recording {} }
+
+pub fn Recording.is_out_of_time(self, stamp: Stamp) -> Bool {
+  @first_pluck is some(first) and Int(stamp) - Int(first) >= longest_ms
+}
+
+// Returns false for a pluck that there's no room for.
+pub fn Recording.add(edit self, gesture: Gesture, stamp: Stamp) -> Bool {
+  claim result == (not gesture.is_plucked or old @note_count != 64)
+  claim @played == if result { old @played + [Stamped { stamp, gesture }] } else { old @played }
+
+  if gesture.is_plucked {
+    if @note_count == most_notes { return false }
+    @note_count += 1
+    @first_pluck = min(stamp, @first_pluck else stamp)
+  }
+
+  @played.push(Stamped { stamp, gesture })
+  true
+}
+
+pub fn Recording.phrase(self) -> Phrase {
+  // Each note is one of her plucks, as long after the first as she played it.
+  claim every note in result.notes {
+    @first_pluck is some(first) and any it in @played {
+      it.gesture.is_plucked
+        and it.gesture.fingering == note.fingering
+        and Int(it.stamp) - Int(first) == note.at
+    }
+  }
+
+  var phrase = Phrase()
+  first = @first_pluck else return phrase
+  for it in @played.sorted_by(it => it.stamp) {
+    at = Instant.of(Int(it.stamp) - Int(first)) else continue
+
+    // allow(slow-guard): it looks at no more than 64 notes.
+    _ = phrase.add(it.gesture, at)
+  }
+
+  phrase
+}
