@@ -1,5 +1,6 @@
 import test_tabs { BrowserTab, css, open_tab, wait }
-import ../helpers { SilentSpeaker, heard }
+import ../helpers { SilentSpeaker, heard, open_page }
+import ../rules/board { Board, board_for }
 import ../speaker { Speaker }
 
 with test_tabs, Speaker = SilentSpeaker {}
@@ -32,6 +33,52 @@ test "a pressed string moves only between the finger and the bridge" {
   for key in ["p", "left", "4"] { tab.press(key) }
   wait(200ms)
   expect still_points(tab) == [606, 1166]
+}
+
+// Puts the pointer on string 1, at a fraction of the way from the bridge.
+fn point_at_first(tab: BrowserTab, board: Board, fraction: F64) {
+  x = board.bridge_x + (board.nut_x - board.bridge_x) * fraction
+  if board == :upright {
+    tab.point_at(css("#qin"), 92.0, board.length - x)
+  } else {
+    tab.point_at(css("#qin"), x, 92.0)
+  }
+}
+
+// The stretch of a string that each of its visible paths covers, in hundredths from the bridge.
+fn stretches(tab: BrowserTab, board: Board, paths: Str) -> List<(Int, Int)> {
+  qin = tab.bounding_box(css("#qin"))
+  tab.bounding_boxes(css(paths)).map(box => {
+    (near, far) = if board == :upright {
+      (1.0 - (box.y - qin.y) / qin.height, 1.0 - (box.y + box.height - qin.y) / qin.height)
+    } else {
+      ((box.x + box.width - qin.x) / qin.width, (box.x - qin.x) / qin.width)
+    }
+
+    (hundredths(board, near * board.length), hundredths(board, far * board.length))
+  })
+}
+
+fn hundredths(board: Board, x: F64) -> Int {
+  (100.0 * (board.bridge_x - x) / (board.bridge_x - board.nut_x)).round().to_int()
+    else panic("finite")
+}
+
+test "with reduced motion, a pressed string has its loop, and lies still from there to the nut" {
+  (width, height) = each((1280, 720), (390, 664))
+  board = board_for(width)
+  tab = open_page()
+  tab.resize(width, height)
+  tab.set_reduced_motion(true)
+  tab.click("Press and slide")
+  point_at_first(tab, board, 0.5)
+  tab.pointer_down()
+  for (fraction, finger) in [(0.5, 50), (2.0 / 3.0, 67)] {
+    point_at_first(tab, board, fraction)
+    wait(1s)
+    expect stretches(tab, board, `[data-string="1"] .loops`) == [(0, finger)]
+    expect stretches(tab, board, `[data-string="1"] path:not(.loops)`) == [(finger, 100)]
+  }
 }
 
 test "on a phone the qin stands upright, with its bridge at the top, and fits the screen" {
