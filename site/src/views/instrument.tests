@@ -81,6 +81,28 @@ test "with reduced motion, a pressed string has its loop, and lies still from th
   }
 }
 
+test "a string is drawn from the bridge to the nut, however it's played and wherever it's shown" {
+  set_time_limit(120s)
+  width = each(1280, 800, 390)
+  board = board_for(width)
+  tab = open_page()
+  tab.resize(width, 800)
+  for (mode, fraction) in [("t", 0.04), ("t", 0.75), ("t", 0.54), ("p", 0.12), ("p", 0.9)] {
+    tab.press(mode)
+    point_at_first(tab, board, fraction)
+    tab.press("1")
+    for pause in [0s, 1s, 20s] {
+      wait(pause)
+      for is_reduced in [false, true] {
+        tab.set_reduced_motion(is_reduced)
+        drawn = stretches(tab, board, `[data-string="1"] :is(.moving .loops, path:not(.loops))`)
+        bare = List.filled_by(100, at => at).filter(at => not drawn.any(it => it.0 <= at < it.1))
+        expect bare.is_empty()
+      }
+    }
+  }
+}
+
 test "on a phone the qin stands upright, with its bridge at the top, and fits the screen" {
   tab = open_tab("/")
   tab.resize(360, 800)
