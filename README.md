@@ -54,7 +54,7 @@ Where the brief is silent, this is what was decided.
 - A pressed place is named by the dot before it and the nearest tenth of the way to the next, or to the nut, up to "dot 13.9". Before dot 1 it's the nearest hundredth of the way from the bridge, as in "dot 0.90". No two notes that are offered pressed on one string have the same name.
 - In a window from 320 to 639 pixels wide, the qin stands upright, with the mode switch below it, and then the current note and Stop. All fit in a height of 664 pixels, and the strings are at least 500 long and 22 apart.
 - Nothing that the page shows or hides moves the qin. The sound warning has room kept for it above the qin, and never covers a string. If the list of ways gets shorter while the page is scrolled down, it leaves a blank until she scrolls back up.
-- A string has 40 harmonics. The picture shows 16 of them, in slow motion.
+- A string has 40 harmonics. The picture shows 16 of them, in slow motion. With reduced motion on, a ringing string shows its loops without swinging, and the part from a pressing finger to the nut lies still.
 
 And for phrases:
 
@@ -122,7 +122,7 @@ The proofs about fading need each step of time to be between zero and about 30 y
 - **That a phrase keeps her rhythm.** site/test/rhythm.mjs records in a newly started Chromium, and while the page is held up, with keys, a mouse and a finger, and reads back the moments that were saved. Over plain http a browser doesn't say when a sweep came to each string, so those that it crosses between two frames share a moment.
 - **The names of places.** Every place on a string is checked, and so is every pressed way, for a name that another note has.
 - **Several fingers.** Generated moves of three fingers on three strings are compared with a plain model of who came last.
-- **The page.** That covers where the pointer lands on each size of board, the loops that are drawn, the readout, the lists for every note, the lesson, Record, Play and Practice and how they end one another, what a change of speed ends and leaves alone, the hint and the arrows, two fingers at once, interrupted gestures, a hidden tab and a phone's layout.
+- **The page.** That covers where the pointer lands on each size of board, the loops that are drawn, the whole string with and without reduced motion, the readout, the lists for every note, the lesson, Record, Play and Practice and how they end one another, what a change of speed ends and leaves alone, the hint and the arrows, two fingers at once, interrupted gestures, a hidden tab and a phone's layout.
 
 Nobody has judged the tone by ear.
 

@@ -90,8 +90,9 @@ fn rounded(inset: F64, radius: F64) -> F64 {
   (1.0 - (1.0 - (inset / radius).clamp(0.0, 1.0)).powi(2)).sqrt()
 }
 
-// `loops` outlines all the ground that a string covers, and `wave` is the string at this moment.
-pub data StringPaths { loops: Text, wave: Text }
+// `loops` outlines all the ground that a string covers, and `wave` is the part that swings, at this
+// moment. `still` is the rest of it, from a finger that's pressing to the nut.
+pub data StringPaths { loops: Text, wave: Text, still: Text }
 
 const widest_swing = 13.5
 
@@ -107,8 +108,8 @@ pub fn Board.string_paths(self, motion: Motion) -> StringPaths {
     wave.push(point(x, y + swing.offset * widest_swing))
   }
 
-  wave.push(point(@nut_x, @y(string, @nut_x)))
-  StringPaths { loops: "M{(above + below.reversed()).join("L")}Z", wave: "M{wave.join("L")}" }
+  still = [@x(motion.vibration.length), @nut_x].map(x => point(x, @y(string, x)))
+  StringPaths { loops: "M{(above + below.reversed()).join("L")}Z", wave: "M{wave.join("L")}", still: "M{still.join("L")}" }
 }
 
 fn point(x: F64, y: F64) -> Text { "{x.to_fixed(1)} {y.to_fixed(1)}" }

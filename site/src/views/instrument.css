@@ -15,8 +15,8 @@
 .upright :global(text:not(.place)) { transform-box: fill-box; transform-origin: center; rotate: 90deg; }
 .upright :global(.hui-number) { translate: 0 -4px; }
 
-.wave { fill: none; stroke: #cdbf9f; stroke-linejoin: round; }
-.moving .wave { stroke: #fff8e6; }
+.wave, .still { fill: none; stroke: #cdbf9f; stroke-linejoin: round; }
+.moving .wave, .moving .still { stroke: #fff8e6; }
 .loops { fill: var(--glow); fill-opacity: 0.3; stroke: var(--glow); stroke-width: 1; }
 .key { fill: #e9dfc8; }
 .moving .key { fill: var(--glow); }

@@ -82,11 +82,13 @@ pub view Instrument() {
 view PlayedString(board: Board, motion: Motion) {
   live string = motion.vibration.string
   live paths = board.string_paths(motion)
+  live thickness = 2.3 - 0.19 * F64(@string)
   live opacity = min(1.0, motion.widest_swing() * 4.0)
 
   <g class="string {motion.color().name}" class.moving={motion.is_moving()} data-string={@string}>
     <path class="loops" d={@paths.loops} opacity={@opacity}/>
-    <path class="wave" d={@paths.wave} stroke-width={2.3 - 0.19 * F64(@string)}/>
+    <path class="wave" d={@paths.wave} stroke-width={@thickness}/>
+    <path class="still" d={@paths.still} stroke-width={@thickness}/>
     <Fingertip
       board={board}
       fingering={Fingering { string: @string, contact: motion.contact }}
