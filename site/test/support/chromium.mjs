@@ -129,21 +129,35 @@ export async function startBrowser(folder, { extras, firstScript }) {
   const ended = once(chromium, "exit");
   const send = connect(chromium);
 
+  async function withBlankTab(steps) {
+    const { targetId } = await send("Target.createTarget", { url: "about:blank" });
+    const { sessionId } = await send("Target.attachToTarget", { targetId, flatten: true });
+    const tab = new Tab((method, params) => send(method, params, sessionId));
+    try {
+      await tab.send("Page.enable");
+      await steps(tab);
+    } finally {
+      await send("Target.closeTarget", { targetId });
+    }
+  }
+
   return {
-    async withTab(steps) {
-      const { targetId } = await send("Target.createTarget", { url: "about:blank" });
-      const { sessionId } = await send("Target.attachToTarget", { targetId, flatten: true });
-      const tab = new Tab((method, params) => send(method, params, sessionId));
-      try {
-        await tab.send("Page.enable");
+    withTab: (steps) =>
+      withBlankTab(async (tab) => {
         await tab.send("Page.addScriptToEvaluateOnNewDocument", { source: firstScript });
         await tab.send("Page.navigate", { url: `http://127.0.0.1:${server.address().port}/` });
         await tab.waitFor(`!!document.querySelector("main")`, "The page didn't load.");
         await steps(tab);
-      } finally {
-        await send("Target.closeTarget", { targetId });
-      }
-    },
+      }),
+
+    // Sets site data to "allow" or "block", as a person would in the settings.
+    setSiteData: (setting) =>
+      withBlankTab(async (tab) => {
+        await tab.send("Page.navigate", { url: "chrome://settings/content/siteData" });
+        await tab.waitFor("!!window.chrome?.settingsPrivate", "The settings didn't open.");
+        const change = `chrome.settingsPrivate.setPref("generated.cookie_default_content_setting", "${setting}")`;
+        if (!(await tab.evaluate(change))) throw new Error("The setting wasn't changed.");
+      }),
 
     async close() {
       chromium.kill();
