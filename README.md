@@ -21,7 +21,7 @@ A lesson of eight tasks runs along the top. A touch counts toward one only if it
 ## Phrases
 
 - **Record** keeps her playing from the first pluck until **Stop**. Each pluck begins a note, which includes what her left hand then does to it. It ends by itself 60 seconds after the first pluck, or at a 65th, which isn't kept. With no pluck, nothing is kept.
-- A new phrase is chosen, and called "Phrase N", with the lowest free number. It can be renamed, or deleted after confirming. Phrases are saved in the browser, and the page says if one couldn't be. With twelve kept, Record is refused. The study is listed too, and can't be renamed or deleted.
+- A new phrase is chosen, and called "Phrase N", with the lowest free number. It can be renamed, or deleted after confirming. Phrases are saved in the browser, and the page says if one couldn't be. If the browser refuses its storage, the page says as it opens that they couldn't be read. All else works, and they're back at a reload once storage is allowed. With twelve kept, Record is refused. The study is listed too, and can't be renamed or deleted.
 - The chosen phrase is written out, with each note's name, color, string and place. A muted note is "×". A note whose name changes has each name where it turns back, and the last: "A3 → C4 → A3". Clicking a note plays it, and **Play** plays them all, in time.
 - **Open**, **Harmonic** and **Pressed** recolor it, a note at a time. One that's muted, has an arrow or has the color stays as played. Any other takes the offered way that's nearest to where the last fingered note now begins, or to dot 7, and loses its vibrato. Ties go to the lower-numbered string, then toward the bridge. A string is skipped if an earlier note has yet to finish on it, or another note plucks it within a tenth of a second. Notes that still lack the color are marked and counted.
 - **Full**, **Half** and **Quarter** set the speed of Play, and of a written note that she clicks. At Half the plucks are twice as far apart, and a slide or a vibrato takes twice as long. At Quarter it's four times. Listen, echoes, the list of ways and Record's 60 seconds keep their own pace. Changing the speed ends Play or a clicked note, but not Record or Practice.
@@ -118,7 +118,7 @@ The proofs about fading need each step of time to be between zero and about 30 y
 - **The tables.** The open strings and harmonics offered for every note, at every tolerance, are compared with a separate calculation in hertz.
 - **That a phrase sounds as it's written.** Generated phrases are played on the strings' model in each color, and what's heard is compared with the writing. Recoloring is compared with a plain model. A touch that comes just as its harmonic dies out could be written one way and heard the other.
 - **That no pitch changes with the speed.** Generated phrases are played on the strings' model at each speed, and their pitches are compared. site/test/phrases.mjs hears a slowed slide in Chromium. Muting a note that has only just died out is silent at any speed, and when it's slowed the readout may not show its "×".
-- **That phrases are kept.** Page tests cover a reload, full storage, a damaged phrase and two tabs. site/test/phrases.mjs records the longest phrase in Chromium, and hears Play keep its time while the synthesizer loads.
+- **That phrases are kept.** Page tests cover a reload, full storage, a damaged phrase and two tabs. site/test/storage.mjs blocks site data in Chromium, and allows it again. site/test/phrases.mjs records the longest phrase in Chromium, and hears Play keep its time while the synthesizer loads.
 - **That a phrase keeps her rhythm.** site/test/rhythm.mjs records in a newly started Chromium, and while the page is held up, with keys, a mouse and a finger, and reads back the moments that were saved. Over plain http a browser doesn't say when a sweep came to each string, so those that it crosses between two frames share a moment.
 - **The names of places.** Every place on a string is checked, and so is every pressed way, for a name that another note has.
 - **Several fingers.** Generated moves of three fingers on three strings are compared with a plain model of who came last.

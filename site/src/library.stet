@@ -20,6 +20,7 @@ pub live entries: List<Entry> = @records.all.keys()
 
 pub live is_loading = @records.is_loading
 pub live is_full = @records.all.size >= most_kept
+pub live is_unavailable = @records.is_unavailable
 pub live has_failed = @records.has_failed
 pub live unreadable_count = @records.unreadable.size
 

@@ -81,6 +81,12 @@ view Troubles() {
       "There's only room for twelve phrases. Delete one to record another."
     </p>
   }
+  if library.is_unavailable {
+    <p class="alert warning" role="alert">
+      "Saved phrases couldn't be read, because the browser refused its storage. "
+      "Allow this site's data, and reload to get them back."
+    </p>
+  }
   if library.has_failed {
     <p class="alert danger" role="alert">
       "A phrase couldn't be saved in this browser, whose storage may be full or turned off. "
