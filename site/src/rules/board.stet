@@ -109,7 +109,11 @@ pub fn Board.string_paths(self, motion: Motion) -> StringPaths {
   }
 
   still = [@x(motion.vibration.length), @nut_x].map(x => point(x, @y(string, x)))
-  StringPaths { loops: "M{(above + below.reversed()).join("L")}Z", wave: "M{wave.join("L")}", still: "M{still.join("L")}" }
+  StringPaths {
+    loops: "M{(above + below.reversed()).join("L")}Z",
+    wave: "M{wave.join("L")}",
+    still: "M{still.join("L")}",
+  }
 }
 
 fn point(x: F64, y: F64) -> Text { "{x.to_fixed(1)} {y.to_fixed(1)}" }
