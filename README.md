@@ -77,6 +77,15 @@ The owner has decided these.
 - **Practice takes one note at a time.** A pluck during a slide is a miss, even if the phrase has it there, though the slide can still be finished.
 - **Her touch on a note that the page plucked isn't her own playing,** for Record, Practice or the lesson.
 
+The owner has accepted these limits too.
+
+- A pointer that a scroll leaves on the qin is her hand.
+- Practice's mark moves only for a pressed note. It begins where she recorded it, even off pitch.
+- A finger that she sets on a ringing string belongs to the ringing note.
+- A reload doesn't ask about a recording, and an invisible name isn't blank.
+- Plucks wait without a message while the sound loads.
+- P and T go by their letters, and forced colors aren't supported.
+
 ## What's proved
 
 `stet prove` shows these for every input, of each call that returns. They're about the page's rules and its model of the strings. Two things are only tested, for all of them:

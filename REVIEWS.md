@@ -1,5 +1,7 @@
 # Reviews
 
+The five bugs below have been fixed. The owner has answered all ten questions, and README.md has the answers.
+
 ## 2027-01-09, of aaa60e4
 
 All of this was seen in the built page, in Chromium.
