@@ -75,7 +75,10 @@ class Tab {
   async reload() {
     await this.evaluate("window.isStale = true");
     await this.send("Page.reload");
-    await this.waitFor(`!window.isStale && !!document.querySelector("main")`, "The page didn't load.");
+    const load = () => this.waitFor(`!window.isStale && !!document.querySelector("main")`, "The page didn't load.");
+
+    // A question that's put to the old page fails if that goes before it answers.
+    await load().catch((error) => (error.message.includes("navigated") ? load() : Promise.reject(error)));
   }
 
   async click(label) {
