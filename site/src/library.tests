@@ -1,4 +1,4 @@
-import test_tabs { BrowserTab, css, role, wait }
+import test_tabs { BrowserTab, becomes_true, css, role, wait }
 import ./helpers {
   SilentSpeaker, chosen_name, heard, listed, open_page, prompt, record_open, record_three_notes,
   three_notes, written,
@@ -58,13 +58,18 @@ test "a phrase is deleted only once that's confirmed, which ends Play" {
   expect listed(tab) == ["The study", "Phrase 1"]
 }
 
+// News of another tab's save takes real time, which `wait` skips.
+fn expect_listed(tab: BrowserTab, names: [Text]) {
+  expect becomes_true(10s, () => listed(tab) == names)
+}
+
 test "a phrase that another tab deletes is left for the study" {
   (first, second) = (open_page(), open_page())
   record_open(first, 1)
-  wait(1s)
+  expect_listed(second, ["The study", "Phrase 1"])
   second.click("Phrase 1")
   delete_chosen(second)
-  wait(1s)
+  expect_listed(first, ["The study"])
   expect chosen_name(first) == "The study" and written(first).size == 34
 }
 
@@ -128,8 +133,7 @@ test "two tabs that record at the same time both keep their phrases" {
   first.press("1")
   second.press("2")
   for tab in [first, second] { tab.click("Stop") }
-  wait(1s)
-  for tab in [first, second] { expect listed(tab) == ["The study", "Phrase 1", "Phrase 2"] }
+  for tab in [first, second] { expect_listed(tab, ["The study", "Phrase 1", "Phrase 2"]) }
   expect written(first) == ["C2 open string 1"] and written(second) == ["D2 open string 2"]
 }
 
