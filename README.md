@@ -107,7 +107,7 @@ For playing:
 
 For phrases:
 
-- **What a recording holds.** A pluck adds one note, unless there are 64. A slide or a touch changes only the last note on its string. The notes are in order, within 60 seconds, and none has a slide or a touch after the next pluck of its string. A new phrase's number is the lowest that no name in this tab's list has.
+- **What a recording holds.** Its gestures are made into a phrase one at a time. A pluck adds one note, unless there are 64. A slide or a touch changes only the last note on its string. The notes are in order, within 60 seconds, and none has a slide or a touch after the next pluck of its string. A new phrase's number is the lowest that no name in this tab's list has.
 - **Her rhythm.** Given a moment for each gesture, in any order, each note is one of her plucks, and comes exactly as long after the earliest as that pluck did. The rest of rule 11 is only tested: that those are the moments at which she played, that slides and touches keep theirs, and that putting them in order loses none.
 - **Little of rules 5 and 6.** The proof is just that Record and Practice are fed from one place in the code, and that Delete is called from one. It's only tested that they hear only her own playing, that Delete waits for her answer, and that a kept phrase isn't changed or lost.
 - **Recoloring does no harm.** Every note keeps its moment. It's either as played, or a way of the chosen color that's offered for its name, with no vibrato. One that's muted, has an arrow or has the color is as played. No slide or touch lands on another note, and no recolored note is within a tenth of a second of another on its string. The way that's chosen is the best on a free string, by distance, string and place. It's only tested that every note which can be recolored is, which strings are free, and where the last finger was.

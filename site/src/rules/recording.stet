@@ -17,6 +17,7 @@ pub type Recording {
   first_pluck: Stamp? = none,
   pub readonly note_count: Int = 0,
 }
+  claim @note_count == @played.count(it => it.gesture.is_plucked) and @note_count <= most_notes
   // Its time runs from the earliest pluck, which needn't be the first that the page heard of.
   claim match @first_pluck {
     some(first) => (any it in @played { it.gesture.is_plucked and it.stamp == first })
@@ -32,7 +33,7 @@ pub fn Recording.is_out_of_time(self, stamp: Stamp) -> Bool {
 
 // Returns false for a pluck that there's no room for.
 pub fn Recording.add(edit self, gesture: Gesture, stamp: Stamp) -> Bool {
-  claim result == (not gesture.is_plucked or old @note_count != 64)
+  claim result == (not gesture.is_plucked or old @note_count < 64)
   claim @played == if result { old @played + [Stamped { stamp, gesture }] } else { old @played }
 
   if gesture.is_plucked {
