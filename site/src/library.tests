@@ -152,3 +152,32 @@ test "a damaged phrase is reported and left alone, and the others still open" {
   record_open(tab, 2)
   expect chosen_name(tab) == "Phrase 1" and tab.stored_file("phrases/b")?.text() == damaged
 }
+
+test "a Record that's refused ends neither Play nor Practice, and the refusal goes with a phrase" {
+  set_time_limit(120s)
+  tab = open_page()
+  for _ in 0..12 { record_open(tab, 1) }
+  for control in ["The study", "Play", "Record"] { tab.click(control) }
+  wait(1100ms)
+  expect tab.is_visible(role(:alert)) and prompt(tab).ends_with("Note 2 of 34.")
+  tab.click("Practice")
+  for key in ["1", "7"] { tab.press(key) }
+  tab.click("Record")
+  expect tab.is_visible(role(:alert)) and prompt(tab).ends_with("Miss 1: you played D3, open.")
+  tab.click("Phrase 1")
+  delete_chosen(tab)
+  expect not tab.is_visible(role(:alert))
+}
+
+const saved_with_mutes = `{"name":"Old","turn":1,"phrase":{"notes":[{"at":0,"fingering":{"string":2,"contact":{"between":45360}},"moves":[]},{"at":500,"fingering":{"string":5,"contact":{"pressed":56000}},"moves":[{"at":900,"contact":{"pressed":42000}},{"at":1200,"contact":{"between":45000}}]}]}}`
+
+test "a saved phrase with muted notes is written and played" {
+  tab = open_page()
+  tab.store_file("phrases/a", saved_with_mutes)
+  tab.reload()
+  for control in ["Old", "Play"] { tab.click(control) }
+  expect written(tab) == ["× muted string 2, dot 7.4", "E3 → A3 → × pressed string 5, dot 9"]
+  expect tab.is_visible("×, muted, string 2, dot 7.4")
+  wait(2s)
+  expect heard() == ["pluck 2 muted", "pluck 5 pressed 0.67", "move 5 pressed 0.50", "move 5 muted"]
+}

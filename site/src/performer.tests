@@ -1,5 +1,5 @@
 import test_tabs { BrowserTab, css, open_tab, wait }
-import ./helpers { SilentSpeaker, click_note, heard, open_page }
+import ./helpers { SilentSpeaker, click_note, heard, open_page, prompt }
 import ./speaker { Speaker }
 
 with test_tabs, Speaker = SilentSpeaker {}
@@ -140,4 +140,22 @@ test "an echo stops its own note, and not one that she has plucked since" {
   wait(890ms)
   expect heard_on(6, count) == [if does_pluck { "pluck 6 open" } else { "move 6 muted" }]
   expect tab.count(css(`[data-string="6"].open.moving`)) == if does_pluck { 1 } else { 0 }
+}
+
+test "Listen ends at the study's last pluck, and Play a second after it" {
+  tab = open_page()
+  tab.click("Listen")
+  wait(24s)
+  expect tab.is_visible("Stop")
+  wait(200ms)
+  expect tab.is_visible("Listen") and plucks().size == 34
+  listened = heard()
+  tab.click("Play")
+  for pause in [24_200ms, 800ms] {
+    wait(pause)
+    expect prompt(tab).ends_with("Note 34 of 34.")
+  }
+
+  wait(200ms)
+  expect not tab.is_visible("Stop") and heard() == listened + listened
 }

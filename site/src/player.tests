@@ -1,5 +1,5 @@
 import test_tabs { css, open_tab, wait }
-import ./helpers { SilentSpeaker, click_string, heard, point, x_at, y_of }
+import ./helpers { SilentSpeaker, click_string, heard, point, touch_at, written, x_at, y_of }
 import ./speaker { Speaker }
 
 with test_tabs, Speaker = SilentSpeaker {}
@@ -152,4 +152,19 @@ test "a string that's still ringing after the tab was hidden can be muted" {
   wait(50ms)
   click_string(tab, 1, 0.54)
   expect heard() == ["pluck 1 open", "move 1 muted"]
+}
+
+test "a place has one name on the qin, by the left hand's mode, and may be written by another" {
+  tab = open_tab("/")
+  point(tab, 4, 0.54)
+  expect tab.texts(css(".place")) == ["between nodes"]
+  expect tab.texts(css(".key-pitch")) == List<Text>.filled(7, "×")
+  tab.press("p")
+  expect tab.texts(css(".place")) == ["dot 7.4"]
+  expect tab.texts(css(".key-pitch")) == ["B2", "C♯3", "E3", "F♯3", "A♭3", "B3", "C♯4"]
+  tab.click("Record")
+  touch_at(tab, 4, 3.0 / 7.0)
+  expect tab.texts(css(".place")) == ["no dot · 3/7"]
+  tab.click("Stop")
+  expect written(tab) == ["F5 harmonic string 4, dot 6.3"]
 }

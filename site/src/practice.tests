@@ -91,3 +91,20 @@ test "Practice asks her to go on just while her own note rings, and doing as it 
     expect prompt(tab) == "Practice finished, with 0 misses."
   }
 }
+
+test "Practice still asks for a touch whose harmonic has faded, and that touch is no miss" {
+  tab = open_page()
+  for control in ["A click also plucks", "Record"] { tab.click(control) }
+  pluck_open(tab, 7)
+  wait(400ms)
+  touch_at(tab, 7, 0.125)
+  tab.click("Practice")
+  pluck_open(tab, 7)
+  wait(7s)
+  expect prompt(tab) == "D3 → D6 open, string 7 | Note 1 of 1. Now take it to D6."
+  touch_at(tab, 7, 0.125)
+  expect tab.texts(css(".note .name")) == ["×"]
+  expect prompt(tab) == "D3 → D6 open, string 7 | Note 1 of 1. Play it at the mark."
+  tab.click("Stop")
+  expect prompt(tab) == "Practice stopped, with 0 misses."
+}

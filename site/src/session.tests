@@ -158,3 +158,69 @@ test "choosing another phrase ends Play, but not a recording" {
   tab.type("Tolerance in cents", "3")
   expect tab.is_visible("Stop")
 }
+
+test "Listen goes on through all that's done with phrases, and its Stop leaves a recording" {
+  tab = open_page()
+  for control in ["Listen", "Record"] { tab.click(control) }
+  tab.press("2")
+  tab.click(css("#prompter button"))
+  expect prompt(tab) == "Recording stopped. It's kept as “Phrase 1”."
+  for control in ["Harmonic", "The study", "Practice"] { tab.click(control) }
+  tab.type("Tolerance in cents", "3")
+  wait(1010ms)
+  expect heard() == ["pluck 1 open", "pluck 2 open"]
+  wait(20ms)
+  expect heard()[2..] == ["pluck 3 open"]
+  tab.click("Record")
+  tab.click(css(".buttons button", text: "Stop"))
+  wait(5s)
+  expect heard().size == 3 and prompt(tab) == "Recording will begin at your first pluck."
+}
+
+test "a clicked note ends when the written notes may change, and otherwise goes on to its slide" {
+  (control, does_end) = each(
+    ("Harmonic", true),
+    ("Phrase 1", true),
+    ("Tolerance in cents", true),
+    ("The study", false),
+    ("C2", false),
+  )
+  tab = open_page()
+  record_open(tab, 1)
+  tab.click("The study")
+  click_note(tab, 25)
+  wait(100ms)
+  if control == "Tolerance in cents" { tab.type(control, "3") } else { tab.click(control) }
+  wait(3s)
+  if does_end {
+    expect heard() == ["pluck 1 open", "pluck 7 pressed 0.67"]
+  } else {
+    expect heard().has("move 7 pressed 0.56") and heard().last() == "move 7 pressed 0.67"
+  }
+}
+
+test "a clicked note ends when a recording ends by itself, and is chosen" {
+  tab = open_page()
+  tab.click("Record")
+  tab.press("1")
+  wait(59_900ms)
+  click_note(tab, 25)
+  wait(3s)
+  expect chosen_name(tab) == "Phrase 1" and heard() == ["pluck 1 open", "pluck 7 pressed 0.67"]
+}
+
+test "a clicked note ends when Practice finishes" {
+  tab = open_page()
+  for control in ["A click also plucks", "Record"] { tab.click(control) }
+  pluck_open(tab, 1)
+  wait(1s)
+  touch_at(tab, 1, 0.5)
+  pluck_open(tab, 2)
+  tab.click("Practice")
+  pluck_open(tab, 1)
+  touch_at(tab, 1, 0.5)
+  click_note(tab, 1)
+  pluck_open(tab, 2)
+  wait(3s)
+  expect prompt(tab) == "Practice finished, with 0 misses." and heard().last() == "pluck 2 open"
+}

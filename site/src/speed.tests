@@ -188,3 +188,15 @@ test "a recording goes on through a change of speed, and keeps its own time" {
   for control in ["Full", "Play"] { tab.click(control) }
   expect_played([(0s, "pluck 1 open"), (1s, "pluck 2 open")])
 }
+
+test "a slowed note has faded as far, at the same point of its slide" {
+  (speed, pause) = each(("Full", 250ms), ("Half", 500ms), ("Quarter", 1s))
+  tab = open_page()
+  tab.set_frame_rate(20)
+  tab.click(speed)
+  click_note(tab, 25)
+  wait(pause + 1ms)
+
+  // That's 60% of the level that it was plucked with.
+  expect tab.attribute(css(".spectrum li:first-child .bar"), "style") == "height: 93%;"
+}

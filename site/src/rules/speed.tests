@@ -1,6 +1,6 @@
 // These play slowed phrases on the strings' model.
 import ./motion { Motion }
-import ./phrases { PlayedNote, cues_of }
+import ./phrases { PlayedNote, cues_of, study }
 import ./playing { Whim, move, phrase_from, pluck, press, steps_from, touch }
 import ./scores { at_speed }
 import ./vibration { Vibration }
@@ -65,4 +65,14 @@ test "muting a note that has just died out is written, but can't be heard at any
   ]).notes
   expect names_label(notes[0]) == "G3 → B5 → ×"
   for speed in Speed.all { expect names_heard(notes, speed) == "G3 → B5" }
+}
+
+test "a quarter of a second into the study's 25th note, at any speed, 60% of it is left" {
+  for speed in Speed.all {
+    var vibration = Vibration(7)
+    vibration.play(at_speed(cues_of(study.notes[24..25]), speed)[0].gesture)
+    plucked = vibration.level(1)
+    for _ in 0..25 * speed.stretch { vibration.advance(0.01) }
+    expect (vibration.level(1) / plucked).is_near(0.6, 0.005)
+  }
 }

@@ -1,5 +1,5 @@
 import test_tabs { BrowserTab, css, open_tab, wait }
-import ../helpers { SilentSpeaker, click_string }
+import ../helpers { SilentSpeaker, click_string, press_at }
 import ../speaker { Speaker }
 
 with test_tabs, Speaker = SilentSpeaker {}
@@ -77,4 +77,11 @@ test "a touch that comes after its harmonics have died away is muted" {
   expect tall_bars(tab) == ""
   expect note(tab) == ["×", "Muted, on string 5", "No clear pitch"]
   expect tab.is_visible("The finger caught all that was still ringing. Pluck the string again.")
+}
+
+test "a press above the piano's notes is named, and can't be echoed" {
+  tab = open_tab("/")
+  press_at(tab, 7, 0.101)
+  expect tab.texts(css(".place")) == ["dot 0.81"] and note(tab)[0] == "F♯6"
+  expect tab.is_disabled("Echo it in other colors")
 }
