@@ -6,85 +6,104 @@ A guqin, the long seven-string Chinese zither, to play in a browser. Touch a str
     stet prove && stet test --scripts
     stet release        # writes the site to site/dist
 
-It's written in Stet, whose pages are experimental. It has only been tried in Chromium. Sound needs https or localhost, and the page says so if it can't start, and tries again with each note.
+A lesson of eight tasks runs along the top, and **Listen** plays a short study that was written for the page.
 
-## Playing
-
-- **Pluck** with the keys 1 to 7, or click a string beside the bridge. The top row works on any layout, unless Ctrl, Alt or Meta is held. A key that types a digit from 1 to 7 plucks that string, wherever it is.
-- **Touch lightly** by clicking a string level with a dot. Or rest the pointer there, and each key that you pluck is touched at that place. The left and right arrows move from dot to dot, and Escape takes the hand away.
-- **Press and slide** (P, and T to go back) by holding a string down and dragging along it.
-- Turn off **A click also plucks** to touch a string that's already ringing, or to play with two fingers on a touch screen.
-- **Choose a note** on the piano to see its open, harmonic and pressed fingerings, and hear them echoed one after another. While the piano or the tolerance has the focus, it has the arrows too, and the hint under the qin says so. Escape gives them back to the hand.
-
-A lesson of eight tasks runs along the top. A touch counts toward one only if it gives its own note. **Listen** plays a short study that was written for the page.
-
-## Phrases
-
-- **Record** keeps her playing from the first pluck until **Stop**. Each pluck begins a note, which includes what her left hand then does to it. It ends by itself 60 seconds after the first pluck, or at a 65th, which isn't kept. With no pluck, nothing is kept.
-- A new phrase is chosen, and called "Phrase N", with the lowest free number. It can be renamed, or deleted after confirming. Phrases are saved in the browser, and the page says if one couldn't be. If the browser refuses its storage, the page says as it opens that they couldn't be read. All else works, and they're back at a reload once storage is allowed. With twelve kept, Record is refused. The study is listed too, and can't be renamed or deleted.
-- The chosen phrase is written out, with each note's name, color, string and place. A muted note is "×". A note whose name changes has each name where it turns back, and the last: "A3 → C4 → A3". Clicking a note plays it, and **Play** plays them all, in time.
-- **Open**, **Harmonic** and **Pressed** recolor it, a note at a time. One that's muted, has an arrow or has the color stays as played. Any other takes the offered way that's nearest to where the last fingered note now begins, or to dot 7, and loses its vibrato. Ties go to the lower-numbered string, then toward the bridge. A string is skipped if an earlier note has yet to finish on it, or another note plucks it within a tenth of a second. Notes that still lack the color are marked and counted.
-- **Full**, **Half** and **Quarter** set the speed of Play, and of a written note that she clicks. At Half the plucks are twice as far apart, and a slide or a vibrato takes twice as long. At Quarter it's four times. Listen, echoes, the list of ways and Record's 60 seconds keep their own pace. Changing the speed ends Play or a clicked note, but not Record or Practice.
-- **Practice** marks the next note on the qin, and waits for a pluck of that name and color, on any string, which then has to be taken through the note's other names. Any other pluck is a miss. Muted notes are skipped. While a pressed note that she has begun waits for its next name, the mark is where her string gives that name in tune. If it has no such place, or the name is "×", the mark is at the written place. Once a note that she has begun dies away, or the page plucks its string, Practice goes back to that note's first prompt and mark. That isn't a miss, and earlier notes and misses stand.
-- Starting one of the three ends whichever was under way, keeps a recording, and scrolls the qin into view unless a finger is on it. Changing the phrase, color or tolerance ends Play and Practice. Play, Listen and an echo stop one another.
-
-## The rules
+## Rules that always hold
 
 1. A touch at a fraction in lowest terms favors exactly the harmonics that are multiples of its denominator. This is about a string that swings over its whole length.
 2. A touch between those points gives a muted note.
 3. The fingerings offered include every open string and marked harmonic within the stated tolerance.
 4. Play sounds each note as it's written, and recoloring never changes a note's name or moment.
 5. Nothing changes a kept phrase's notes, and only Delete loses it.
-6. Only her own playing is recorded, passes a note or counts toward the lesson.
+6. Only your own playing is recorded, passes a note or counts toward the lesson. Your touch on a note that the page plucked isn't your own playing.
 7. At every speed, a phrase's notes keep their order, their rhythm and their pitches.
-8. The speed never changes a kept phrase, its writing, or the sound of a note that she plucks herself.
-9. Practice asks her to go on only with her own, ringing note.
-10. The page's finger never bends or mutes another note. Its slides, touches and mutes belong to the note that it plucked, and the rest of them are left out once she, the piano or the list of ways plucks that string. The piece goes on in time, and its later notes sound as written. That's so for Play, a clicked note, Listen and an echo.
-11. A phrase keeps the rhythm that she played, by key or pointer, to within 10 milliseconds, whether or not the sound had started.
+8. The speed never changes a kept phrase, its writing, or the sound of a note that you pluck.
+9. Practice asks you to go on only with your own, ringing note.
+10. The page's finger never bends or mutes another note. Once you, the piano or the list of ways plucks a string, a piece leaves out the rest of its own note there, and plays its later notes in time and as written.
+11. A phrase keeps the rhythm that you played, by key or pointer, to within 10 milliseconds, whether or not the sound had started.
 
-Where the brief is silent, this is what was decided.
+## The other rules
 
-- The simple fractions are the 21 with a denominator up to 8. Thirteen have dots. The sevenths, 3/8 and 5/8 ring too, but aren't marked, so they aren't offered.
-- A fingertip has width. It finds the nearest fraction within 0.8% of the string's length, or 1.5% on a touch screen. Where two fractions are closer than that allows for, the middle fifth of the gap between them is still muted.
-- The strings are C2 D2 F2 G2 A2 C3 D3, in pure fifths from A at 110 Hz. The notes to choose are the equal-tempered ones from C2 to D6.
+### The strings
+
+- The strings are C2 D2 F2 G2 A2 C3 D3, in pure fifths from A at 110 Hz. Each has 40 harmonics, and the picture shows 16, in slow motion.
+- The simple fractions are the 21 with a denominator up to 8. Thirteen have dots. The sevenths, 3/8 and 5/8 ring too, but aren't offered. Finer fractions count as between.
+- A touch finds the nearest fraction within 0.8% of the string's length, or 1.5% on a touch screen, but the middle fifth of every gap is muted.
+- Pressing has no frets, and doesn't snap. A light touch mutes a ringing pressed note, even at a dot.
+- A note rings on after the finger lifts. A finger that you set on a ringing string belongs to the ringing note.
+- A pressed place is named by the dot before it and the nearest tenth of the way to the next, or to the nut, up to "dot 13.9". Before dot 1 it's the nearest hundredth of the way from the bridge, as in "dot 0.90". No two notes that are offered on one string share a place's name.
+
+### Your hands
+
+- The keys 1 to 7 pluck. The top row works on any layout, unless Ctrl, Alt or Meta is held, and so does any key that types one of those digits.
+- A pointer that comes down in the first tenth of a string, or beyond the nut, plucks. Anywhere else it's the left hand, which touches lightly (T), or presses and slides (P).
+- A key plucks wherever the pointer rests, even if a scroll left it on the qin. The left and right arrows move the hand from dot to dot, and Escape takes every finger away, even one that's still on the glass.
+- With **A click also plucks** off, you can touch a string that's already ringing, or play with two fingers.
+- Of several fingers on a string, all are shown, and the last to come decides. When it lifts, is interrupted or leaves the string, the one before takes over from wherever it now is. Taking over, or moving while it waits, makes no sound and leaves the ringing note alone.
+- In the lesson, a touch counts only if it gives its own note.
+
+### The ways to play a note
+
+- The piano has the equal-tempered notes from C2 to D6. Choosing one shows its open, harmonic and pressed fingerings, which an echo plays in turn.
 - The tolerance is shown beside the piano. It starts at ±25 cents, and goes from 1 to 49.
-- A note rings on after the finger lifts, even a pressed one, so that a click is enough to play it. Pressing has no frets, and doesn't snap.
-- A finger counts as the left hand's unless it came down in the first tenth of a string or beyond the nut, where it plucks. Escape takes every finger away, even one that's still on the glass.
-- What the page plays for her, from **Listen**, **Play**, a written note, the piano or the list of ways, has its own fingering, wherever her fingers are.
-- A pressed place is named by the dot before it and the nearest tenth of the way to the next, or to the nut, up to "dot 13.9". Before dot 1 it's the nearest hundredth of the way from the bridge, as in "dot 0.90". No two notes that are offered pressed on one string have the same name.
-- In a window from 320 to 639 pixels wide, the qin stands upright, with the mode switch below it, and then the current note and Stop. All fit in a height of 664 pixels, and the strings are at least 500 long and 22 apart.
-- Nothing that the page shows or hides moves the qin. The sound warning has room kept for it above the qin, and never covers a string. If the list of ways gets shorter while the page is scrolled down, it leaves a blank until she scrolls back up.
-- A string has 40 harmonics. The picture shows 16 of them, in slow motion. With reduced motion on, a ringing string shows its loops without swinging, and the part from a pressing finger to the nut lies still.
+- While the piano or the tolerance has the focus it has the arrows too, and the hint under the qin says so. Escape gives them back to the hand.
+- Whatever the page plays has its own fingering, wherever your fingers are.
 
-And for phrases:
+### Recording and keeping a phrase
 
-- A note has the color that it was plucked in. A muted one lacks every color. Its later names are what the string then sounds, so a touch that comes too late to find its harmonic is "×".
-- A vibrato keeps a string busy too, and so does a pluck exactly a tenth of a second away. The last fingered note may be a muted one.
-- In Practice, plucking a note with arrows again starts it over, and isn't a miss. A quick slide that passes over a name has reached it. A slide to her string's own note is marked at the nut or just short of it, and one above the piano's notes is marked too.
-- Clicking a written note stops Play, Listen or an echo, but not Record or Practice. Listen and an echo go on through those two.
-- A slowed note fades at the slower speed until its last slide or touch, so that the finger finds it as it was recorded. It fades as usual after that, or if it has none, or once it's stopped. A finger damps as fast at any speed.
-- The page opens on the study, as played and at Full. The color stays chosen from one phrase to the next, and the speed from one phrase or color to the next. A recording that's still under way at a reload is lost.
-- A name can't be blank, but may be the same as another. A phrase that couldn't be saved lasts until the page is closed, and is tried again with the next change. One that can't be read is reported, and left alone.
-- Tabs share their phrases. If two record at once with eleven kept, both recordings are kept.
+- **Record** keeps your playing from the first pluck until **Stop**. It ends by itself after 60 seconds, or at a 65th pluck, which isn't kept. With no pluck, nothing is kept.
+- A new phrase is chosen, and called "Phrase N", with the lowest free number. It can be renamed, or deleted after confirming. A name can't be blank, but may be the same as another. The study is listed too, and can't be renamed or deleted.
+- With twelve kept, Record is refused. Tabs share their phrases, and if two record at once with eleven kept, both recordings are kept.
+- Phrases are saved in the browser. If one couldn't be, the page says so, holds it until it's closed, and tries again with the next change. One that can't be read is reported, and left alone.
+- If the browser refuses its storage, the page says so as it opens. All else works, and the phrases are back at a reload once storage is allowed.
 
-The owner has decided these.
+### Writing and recoloring
 
-- **The keyboard needn't do all that the pointer does.** The keys alone can't touch between fractions or at an unmarked one, press between dots, slide, or touch a string that's ringing. So tasks 4 (Miss on purpose), 6 (Make it sing) and 8 (Find the hidden bell) need a pointer.
-- **Of the left hand's fingers on a string, the one that came last decides.** When it lifts, is interrupted or moves to another string, the one before takes over, from wherever it now is. Taking over makes no sound, and leaves the ringing note alone. So does moving a waiting finger along its string. All of them are shown.
-- **A light touch mutes a ringing pressed note,** even at a dot, since the dots aren't the fractions of the shortened string.
-- **Ninths and finer fractions count as between,** and the middle fifth of each gap is muted.
-- **A note that she damps is written "C3 → ×".** So it keeps its color, and Practice has her mute it. Only a note that's plucked muted is a plain "×", and is skipped.
-- **Practice takes one note at a time.** A pluck during a slide is a miss, even if the phrase has it there, though the slide can still be finished.
-- **Her touch on a note that the page plucked isn't her own playing,** for Record, Practice or the lesson.
+- Each pluck begins a note, which includes what the left hand then does to it. It's written with its name, the color that it was plucked in, its string and its place.
+- A note whose name changes has each name where it turns back, and the last: "A3 → C4 → A3". Those are what the string then sounds, so a note that you damp, or touch too late to find its harmonic, is "C3 → ×". Only one that's plucked muted is a plain "×", and it lacks every color.
+- **Open**, **Harmonic** and **Pressed** recolor a phrase, a note at a time. One that's muted, has an arrow or has the color stays as played. Any other loses its vibrato, and takes the offered way that's nearest to where the last fingered note, even a muted one, now begins, or else to dot 7. Ties go to the lower-numbered string, and then toward the bridge.
+- A string is skipped if an earlier note has yet to finish on it, even with a vibrato, or another note plucks it a tenth of a second away or less. Notes that still lack the color are marked and counted.
 
-The owner has accepted these limits too.
+### Play and its speed
 
-- A pointer that a scroll leaves on the qin is her hand.
-- Practice's mark moves only for a pressed note. It begins where she recorded it, even off pitch.
-- A finger that she sets on a ringing string belongs to the ringing note.
-- A reload doesn't ask about a recording, and an invisible name isn't blank.
-- Plucks wait without a message while the sound loads.
-- P and T go by their letters, and forced colors aren't supported.
+- Clicking a written note plays it, and **Play** plays them all, in time. **Half** and **Quarter** make those two, with their slides and vibratos, take twice and four times as long. They slow nothing else.
+- A slowed note fades slowly until its last slide or touch, or until it's stopped, so that the finger finds it as it was recorded. Otherwise it fades as usual, and a finger damps as fast at any speed.
+- The page opens on the study, as played and at Full. The color and the speed stay chosen as the phrase or the other changes.
+
+### Practice
+
+- **Practice** marks the next note on the qin, skipping muted ones. It waits for a pluck of that name and color, on any string, which you then take through the note's other names, including a "×". A quick slide that passes over a name has reached it.
+- Any other pluck is a miss, even one that the phrase has during a slide, though the slide can still be finished.
+- The mark begins where the note was recorded, even off pitch. Once you've begun a pressed note, it moves to where your string gives the next name in tune, from the nut to above the piano's notes. It stays at the written place for "×", for a name out of reach, and for the other colors.
+- A note that you've begun starts over if you pluck it again. If it dies away, or the page plucks its string, Practice goes back to its first prompt and mark. Neither is a miss, and earlier notes and misses stand.
+
+### What ends what
+
+| This | Ends |
+|-|-|
+| Record, Play, Practice, or the Stop under the qin | A recording, which is kept, and Play, Practice and a clicked note |
+| A change of phrase or color, or the end of Practice | Play, Practice and a clicked note |
+| A change of tolerance | Play, Practice, a clicked note and an echo |
+| A change of speed | Play and a clicked note |
+| Choosing or clearing a note on the piano, or playing one of its ways | An echo |
+| Play, a clicked note, Listen or an echo | Whichever of those four was playing |
+
+A Record that's refused ends only a recording.
+
+### The screen
+
+- Record, Play and Practice scroll the qin into view, unless a finger is on it. Nothing that the page shows or hides moves the qin, so the sound warning has room kept for it above the strings, and a list of ways that gets shorter leaves a blank until you scroll back up.
+- In a window from 320 to 639 pixels wide the qin stands upright, with the mode switch below it, and then the current note and Stop. All fit in a height of 664 pixels, and the strings are at least 500 long and 22 apart.
+- With reduced motion on, a ringing string shows its loops without swinging, and lies still from a pressing finger to the nut.
+
+## Limits
+
+- Stet's pages are experimental, and this one has only been tried in Chromium. Nobody has judged its tone by ear, and forced colors aren't supported.
+- Sound needs https or localhost. The page says so if it can't start, and tries again with each note. Plucks wait without a message while it loads.
+- The keys alone can't touch between fractions or at an unmarked one, press between dots, slide, or touch a ringing string, so the lesson's tasks 4, 6 and 8 need a pointer. P and T go by their letters, and not their places.
+- A reload loses a recording that's under way, without asking. An invisible name doesn't count as blank.
+- Practice may ask for a touch whose harmonic has faded while the string rings on. That touch mutes the note, which starts over with no miss.
+- Over plain http, the strings that a sweep crosses between two frames share a moment, since the browser doesn't say when it came to each. That's an exception to rule 11.
 
 ## What's proved
 
@@ -128,12 +147,10 @@ The proofs about fading need each step of time to be between zero and about 30 y
 - **That a phrase sounds as it's written.** Generated phrases are played on the strings' model in each color, and what's heard is compared with the writing. Recoloring is compared with a plain model. A touch that comes just as its harmonic dies out could be written one way and heard the other.
 - **That no pitch changes with the speed.** Generated phrases are played on the strings' model at each speed, and their pitches are compared. site/test/phrases.mjs hears a slowed slide in Chromium. Muting a note that has only just died out is silent at any speed, and when it's slowed the readout may not show its "×".
 - **That phrases are kept.** Page tests cover a reload, full storage, a damaged phrase and two tabs. site/test/storage.mjs blocks site data in Chromium, and allows it again. site/test/phrases.mjs records the longest phrase in Chromium, and hears Play keep its time while the synthesizer loads.
-- **That a phrase keeps her rhythm.** site/test/rhythm.mjs records in a newly started Chromium, and while the page is held up, with keys, a mouse and a finger, and reads back the moments that were saved. Over plain http a browser doesn't say when a sweep came to each string, so those that it crosses between two frames share a moment.
+- **That a phrase keeps her rhythm.** site/test/rhythm.mjs records in a newly started Chromium, and while the page is held up, with keys, a mouse and a finger, and reads back the moments that were saved.
 - **The names of places.** Every place on a string is checked, and so is every pressed way, for a name that another note has.
 - **Several fingers.** Generated moves of three fingers on three strings are compared with a plain model of who came last.
 - **The page.** That covers where the pointer lands on each size of board, the loops that are drawn, the whole string with and without reduced motion, the readout, the lists for every note, the lesson, Record, Play and Practice and how they end one another, what a change of speed ends and leaves alone, the hint and the arrows, two fingers at once, interrupted gestures, a hidden tab and a phone's layout.
-
-Nobody has judged the tone by ear.
 
 ## The code
 
