@@ -1,11 +1,10 @@
 import test_tabs { css, open_tab, wait }
-import ./helpers { SilentSpeaker, heard }
+import ./helpers { SilentSpeaker, heard, open_page }
 
 with test_tabs, Speaker = SilentSpeaker {}
 
 test "a number key plucks its string, which rings and comes to rest" {
-  tab = open_tab("/")
-  tab.set_frame_rate(2)
+  tab = open_page()
   expect tab.texts(css(".key-pitch")) == ["C2", "D2", "F2", "G2", "A2", "C3", "D3"]
   tab.press("3")
   expect tab.texts(css(".moving .key-pitch")) == ["F2"]
@@ -15,8 +14,7 @@ test "a number key plucks its string, which rings and comes to rest" {
 }
 
 test "a key that's held down plucks once" {
-  tab = open_tab("/")
-  tab.set_frame_rate(2)
+  tab = open_page()
   tab.key_down("3")
   wait(30s)
   tab.key_repeat("3")
@@ -42,7 +40,6 @@ test "the dialog says which dots give how many loops, and the keys work after it
 
 test "nothing that's done at random breaks the page" {
   set_time_limit(120s)
-  tab = open_tab("/")
-  tab.set_frame_rate(4)
+  tab = open_page(frame_rate: 4)
   tab.run_random_steps(60)
 }

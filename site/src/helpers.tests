@@ -1,5 +1,6 @@
 import test_tabs { BoundingBox, BrowserTab, css, open_blank_tab, open_tab, wait }
 import ./speaker { Speaker }
+import ./rules/fingering { Color }
 import ./rules/vibration { Gesture }
 
 pub data SilentSpeaker {}
@@ -38,9 +39,15 @@ pub fn click_string(tab: BrowserTab, string: Int, fraction: F64) {
   tab.pointer_up()
 }
 
-// Plucks the fifth string open, at 1/4, muted or pressed, and leaves the hand touching lightly.
-pub fn pluck_in_some_way(tab: BrowserTab, way: Int) {
-  (mode, fraction) = [("t", 0.04), ("t", 0.25), ("t", 0.54), ("p", 0.6)][way]
+// Plucks the fifth string, and leaves the hand touching lightly.
+pub fn pluck_fifth_string(tab: BrowserTab, color: Color) {
+  (mode, fraction) = match color {
+    :open => ("t", 0.04)
+    :harmonic => ("t", 0.25)
+    :pressed => ("p", 0.6)
+    :dull => ("t", 0.54)
+  }
+
   point(tab, 5, fraction)
   for key in [mode, "5", "t"] { tab.press(key) }
 }
@@ -56,12 +63,12 @@ pub fn click_note(tab: BrowserTab, number: Int) {
   tab.click(css(".staff li:nth-child({number}) button"))
 }
 
-pub fn open_phone(width: Int, height: Int) -> BrowserTab {
+pub fn open_phone(width: Int, height: Int, frame_rate: Int = 4) -> BrowserTab {
   tab = open_blank_tab()
   tab.add_touch_screen()
   tab.resize(width, height)
   tab.visit("/")
-  tab.set_frame_rate(4)
+  tab.set_frame_rate(frame_rate)
   tab
 }
 
@@ -79,9 +86,21 @@ pub fn is_on_screen(box: BoundingBox, width: Int, height: Int) -> Bool {
 // What the line under the qin says.
 pub fn prompt(tab: BrowserTab) -> Text { tab.texts(css("#prompter p")).join(" | ") }
 
-pub fn open_page() -> BrowserTab {
+// What the readout says of the latest note.
+pub data Readout { name: Text, title: Text, tuning: Text }
+
+pub fn readout(tab: BrowserTab) -> Readout {
+  [name, title, tuning] = tab.texts(css(".readout .note > *")) else panic("it has three lines")
+  Readout { name, title, tuning }
+}
+
+// As in "A3: Harmonic 2 of string 5".
+pub fn Readout.headline(self) -> Text { "{@name}: {@title}" }
+
+// Every frame has to run while a test waits, so this has few.
+pub fn open_page(frame_rate: Int = 2) -> BrowserTab {
   tab = open_tab("/")
-  tab.set_frame_rate(2)
+  tab.set_frame_rate(frame_rate)
   tab
 }
 

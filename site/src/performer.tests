@@ -1,5 +1,5 @@
-import test_tabs { BrowserTab, css, open_tab, wait }
-import ./helpers { SilentSpeaker, click_note, heard, open_page, prompt }
+import test_tabs { css, wait }
+import ./helpers { SilentSpeaker, click_note, heard, open_page, prompt, readout }
 import ./speaker { Speaker }
 
 with test_tabs, Speaker = SilentSpeaker {}
@@ -7,8 +7,7 @@ with test_tabs, Speaker = SilentSpeaker {}
 fn plucks() -> List<Text> { heard().filter(it => it.starts_with("pluck")) }
 
 test "an echo plays each way in turn, and stops each before the next" {
-  tab = open_tab("/")
-  tab.set_frame_rate(4)
+  tab = open_page(frame_rate: 4)
   tab.click("D2")
   tab.click("Echo them all")
   wait(1500ms)
@@ -19,8 +18,7 @@ test "an echo plays each way in turn, and stops each before the next" {
 }
 
 test "a note that was played can be echoed, unless it was muted" {
-  tab = open_tab("/")
-  tab.set_frame_rate(4)
+  tab = open_page(frame_rate: 4)
   expect tab.is_disabled("Echo it in other colors")
   for key in ["left", "1"] { tab.press(key) }
   tab.click("Echo C3 in other colors")
@@ -31,25 +29,18 @@ test "a note that was played can be echoed, unless it was muted" {
 
 test "an echo ends when it's stopped, or when its list of ways changes" {
   set_time_limit(120s)
-  tab = open_tab("/")
-  tab.set_frame_rate(4)
+  tab = open_page(frame_rate: 4)
   tab.click("C3")
   tab.click("Echo them all")
-  match each(0..4) {
-    0 => tab.click("Stop")
-    1 => tab.click("Clear")
-    2 => tab.type("Tolerance in cents", "3")
-    else => tab.click("E5")
-  }
-
+  control = each("Stop", "Clear", "Tolerance in cents", "E5")
+  if control == "Tolerance in cents" { tab.type(control, "3") } else { tab.click(control) }
   count = heard().size
   wait(3s)
   expect heard().size == count and not tab.is_visible("Stop")
 }
 
 test "the study plays to its end in all three colors" {
-  tab = open_tab("/")
-  tab.set_frame_rate(1)
+  tab = open_page(frame_rate: 1)
   tab.click("Listen")
   wait(10s)
   expect tab.is_visible("Stop")
@@ -59,8 +50,7 @@ test "the study plays to its end in all three colors" {
 }
 
 test "an echo takes over from the study" {
-  tab = open_tab("/")
-  tab.set_frame_rate(4)
+  tab = open_page(frame_rate: 4)
   tab.click("D2")
   tab.click("Listen")
   tab.click("Echo them all")
@@ -70,8 +60,7 @@ test "an echo takes over from the study" {
 }
 
 test "a note of the study that began while the tab was hidden is still ringing when it's back" {
-  tab = open_tab("/")
-  tab.set_frame_rate(4)
+  tab = open_page(frame_rate: 4)
   tab.click("Listen")
   wait(600ms)
   tab.hide()
@@ -87,13 +76,11 @@ fn heard_on(string: Int, count: Int) -> List<Text> {
   heard()[count..].filter(it => it.contains(" {string} "))
 }
 
-fn readout(tab: BrowserTab) -> Text { tab.texts(css(".note .name, .note h2")).join(", ") }
-
 test "a way or the piano's note isn't taken over by a written note's slide" {
   (chosen, control, sound) = each(
-    ("D3", css(".open .way"), "D3, Open string 7"),
-    ("D3", "D3", "D3, Open string 7"),
-    ("D4", css(".harmonic .way", showing: "String 7, dot 7"), "D4, Harmonic 2 of string 7"),
+    ("D3", css(".open .way"), "D3: Open string 7"),
+    ("D3", "D3", "D3: Open string 7"),
+    ("D4", css(".harmonic .way", showing: "String 7, dot 7"), "D4: Harmonic 2 of string 7"),
   )
   tab = open_page()
   for first in [chosen, "Quarter"] { tab.click(first) }
@@ -103,7 +90,7 @@ test "a way or the piano's note isn't taken over by a written note's slide" {
   count = heard().size
   for pause in [0s, 1s, 2s] {
     wait(pause)
-    expect readout(tab) == sound and heard().size == count
+    expect readout(tab).headline() == sound and heard().size == count
   }
 }
 
@@ -119,10 +106,10 @@ test "the study leaves another's open string alone, and then plays its next note
   }
 
   wait(1460ms)
-  expect heard()[count..] == ["pluck 7 open"] and readout(tab) == "D3, Open string 7"
+  expect heard()[count..] == ["pluck 7 open"] and readout(tab).headline() == "D3: Open string 7"
   for (pause, name) in [(20ms, "A3"), (700ms, "C4"), (500ms, "A3")] {
     wait(pause)
-    expect readout(tab).starts_with(name)
+    expect readout(tab).name == name
   }
 }
 
@@ -143,6 +130,7 @@ test "an echo stops its own note, and not one that she has plucked since" {
 }
 
 test "Listen ends at the study's last pluck, and Play a second after it" {
+  set_time_limit(120s)
   tab = open_page()
   tab.click("Listen")
   wait(24s)

@@ -1,7 +1,7 @@
 // What Practice asks of her on the page, whatever comes between a pluck and the rest of its note.
 import test_tabs { BrowserTab, css, wait }
 import ./helpers {
-  SilentSpeaker, click_note, open_page, pluck_open, point, press_at, prompt, touch_at,
+  SilentSpeaker, click_note, open_page, pluck_open, point, press_at, prompt, readout, touch_at,
 }
 import ./speaker { Speaker }
 
@@ -103,7 +103,7 @@ test "Practice still asks for a touch whose harmonic has faded, and that touch i
   wait(7s)
   expect prompt(tab) == "D3 → D6 open, string 7 | Note 1 of 1. Now take it to D6."
   touch_at(tab, 7, 0.125)
-  expect tab.texts(css(".note .name")) == ["×"]
+  expect readout(tab).name == "×"
   expect prompt(tab) == "D3 → D6 open, string 7 | Note 1 of 1. Play it at the mark."
   tab.click("Stop")
   expect prompt(tab) == "Practice stopped, with 0 misses."

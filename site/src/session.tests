@@ -1,7 +1,7 @@
 import test_tabs { BrowserTab, css, wait }
 import ./helpers {
-  SilentSpeaker, chosen_name, click_note, heard, listed, open_page, pluck_open, point, press_at,
-  prompt, record_open, record_three_notes, three_notes, touch_at, written,
+  SilentSpeaker, chosen_name, click_note, heard, listed, open_page, pluck_open, prompt, record_open,
+  record_three_notes, three_notes, touch_at, written,
 }
 import ./speaker { Speaker }
 

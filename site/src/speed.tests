@@ -1,8 +1,8 @@
 // The choice of speed, on the page.
-import test_tabs { BrowserTab, css, wait }
+import test_tabs { css, wait }
 import ./helpers {
-  SilentSpeaker, chosen_speed, click_note, heard, open_page, pluck_open, point, prompt, record_open,
-  record_three_notes, three_notes, touch_at, written,
+  SilentSpeaker, chosen_speed, click_note, heard, open_page, pluck_open, point, prompt, readout,
+  record_open, record_three_notes, three_notes, touch_at, written,
 }
 import ./speaker { Speaker }
 
@@ -23,8 +23,6 @@ fn expect_played(wanted: [(Duration, Text)]) {
 
   expect heard()[first..] == wanted.map(it => it.1)
 }
-
-fn sounding(tab: BrowserTab) -> Text { tab.texts(css(".note .name")).join("") }
 
 test "Play keeps the rhythm and the writing at each speed, and the current note keeps step" {
   tab = open_page()
@@ -57,9 +55,9 @@ test "a slide is slowed, in Play and in a clicked note" {
   for (speed, arrival) in [("Half", 1s), ("Quarter", 2s)] {
     tab.click(speed)
     if speed == "Half" { tab.click("Play") } else { click_note(tab, 1) }
-    expect sounding(tab) == "E3"
+    expect readout(tab).name == "E3"
     expect_played([(0s, "pluck 5 pressed 0.67"), (arrival, "move 5 pressed 0.50")])
-    expect sounding(tab) == "A3" and written(tab) == ["E3 → A3 pressed string 5, dot 9"]
+    expect readout(tab).name == "A3" and written(tab) == ["E3 → A3 pressed string 5, dot 9"]
   }
 }
 
@@ -91,9 +89,9 @@ test "a slowed touch still finds its harmonic" {
   for control in ["Stop", "Quarter", "Play"] { tab.click(control) }
   expect written(tab) == ["D3 → D6 open string 7"]
   wait(5900ms)
-  expect sounding(tab) == "D3"
+  expect readout(tab).name == "D3"
   wait(200ms)
-  expect sounding(tab) == "D6"
+  expect readout(tab).name == "D6"
 }
 
 test "her own note fades as ever, even on a string where a slowed slide was under way" {
@@ -113,7 +111,7 @@ test "a slowed note that's cut short stays where it is, and fades as usual" {
   tab.press("1")
   if each(false, true) {
     tab.click("Full")
-    expect sounding(tab) == "C2"
+    expect readout(tab).name == "C2"
   } else {
     click_note(tab, 1)
   }
@@ -191,8 +189,7 @@ test "a recording goes on through a change of speed, and keeps its own time" {
 
 test "a slowed note has faded as far, at the same point of its slide" {
   (speed, pause) = each(("Full", 250ms), ("Half", 500ms), ("Quarter", 1s))
-  tab = open_page()
-  tab.set_frame_rate(20)
+  tab = open_page(frame_rate: 20)
   tab.click(speed)
   click_note(tab, 25)
   wait(pause + 1ms)

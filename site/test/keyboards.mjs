@@ -1,8 +1,9 @@
 #!/usr/bin/env node
 // Plays the built page on other countries' keyboards. A page test can't say which key typed a sign.
 import assert from "node:assert/strict";
-import { after, test } from "node:test";
+import { after } from "node:test";
 import { startBrowser } from "./support/chromium.mjs";
+import { playIn } from "./support/qin.mjs";
 
 // Nothing here is heard, and drawing the strings with no GPU would hold up the keys.
 const firstScript = `
@@ -13,7 +14,7 @@ window.cancelAnimationFrame = (id) => clearTimeout(id);`;
 const browser = await startBrowser(process.env.SITE, { extras: {}, firstScript });
 after(() => browser.close());
 
-const play = (title, steps) => test(title, { timeout: 90_000 }, () => browser.withTab(steps));
+const play = playIn(browser);
 
 const held = { nothing: 0, alt: 1, ctrl: 2, meta: 4, shift: 8 };
 const silence = "Nothing played yet";

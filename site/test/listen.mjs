@@ -2,14 +2,15 @@
 // Plays the built page in Chromium, and measures what comes out of it: past the hand-over to the
 // audio thread, the synthesizer, the room and the limiter. The fifth string is A at 110 Hz.
 import assert from "node:assert/strict";
-import { after, test } from "node:test";
+import { after } from "node:test";
 import { startBrowser } from "./support/chromium.mjs";
 import { ear, listen, now, onset } from "./support/ear.mjs";
+import { placesOnQin, playIn } from "./support/qin.mjs";
 
 const browser = await startBrowser(process.env.SITE, ear);
 after(() => browser.close());
 
-const play = (title, steps) => test(title, { timeout: 90_000 }, () => browser.withTab(steps));
+const play = playIn(browser);
 
 // Waits for half a second, from the sample `start` on, in which each frequency in `loud` is plainly
 // heard, and each in `quiet` is 20 dB under all of those.
@@ -23,13 +24,6 @@ async function expectPitches(tab, start, { loud, quiet }) {
   }
 
   assert.fail(`It never sounded right. It began with:\n${misses.slice(0, 4).join("\n")}`);
-}
-
-// The bridge is at 1166 in the drawing and the nut at 46, and the fifth string is at about 193.
-async function onFifthString(tab, fraction) {
-  const qin = await tab.evaluate(`document.querySelector("#qin").getBoundingClientRect().toJSON()`);
-  const scale = qin.width / 1280;
-  return { x: qin.x + (1166 - 1120 * fraction) * scale, y: qin.y + 193 * scale };
 }
 
 async function click(tab, point) {
@@ -78,12 +72,14 @@ play("a chord that's struck again and again is held back, and doesn't clip", asy
 });
 
 play("a pluck under a touch at 2/3 rings with the multiples of 3", async (tab) => {
-  await click(tab, await onFifthString(tab, 2 / 3));
+  const place = await placesOnQin(tab);
+  await click(tab, place(5, 2 / 3));
   await expectPitches(tab, await onset(tab), { loud: [330, 660], quiet: [110, 220, 440, 550] });
 });
 
 play("a touch between nodes is a thud, which the room answers, and then silence", async (tab) => {
-  const between = await onFifthString(tab, 0.54);
+  const place = await placesOnQin(tab);
+  const between = place(5, 0.54);
   await click(tab, between);
   const start = await onset(tab);
   const answer = await listen(tab, start, 0.4, 0.6);
@@ -99,7 +95,8 @@ play("a touch between nodes is a thud, which the room answers, and then silence"
 });
 
 play("a slide is heard, though it has no pluck of its own", async (tab) => {
-  const [from, to] = [await onFifthString(tab, 2 / 3), await onFifthString(tab, 1 / 2)];
+  const place = await placesOnQin(tab);
+  const [from, to] = [place(5, 2 / 3), place(5, 1 / 2)];
   await tab.press("p");
   await tab.mouse("mousePressed", from);
   const start = await onset(tab);
@@ -108,7 +105,8 @@ play("a slide is heard, though it has no pluck of its own", async (tab) => {
 });
 
 play("a finger lifts even if a menu swallows the button's release", async (tab) => {
-  const [dot, between] = [await onFifthString(tab, 2 / 3), await onFifthString(tab, 0.54)];
+  const place = await placesOnQin(tab);
+  const [dot, between] = [place(5, 2 / 3), place(5, 0.54)];
   const fingers = `document.querySelectorAll(".held").length`;
   await tab.mouse("mousePressed", dot);
   await onset(tab);

@@ -1,15 +1,16 @@
 #!/usr/bin/env node
 // Records and plays phrases in the built page, with its real storage, clock and sound.
 import assert from "node:assert/strict";
-import { after, test } from "node:test";
+import { after } from "node:test";
 import { setTimeout as sleep } from "node:timers/promises";
 import { startBrowser } from "./support/chromium.mjs";
 import { ear, listen, onset } from "./support/ear.mjs";
+import { placesOnQin, playIn } from "./support/qin.mjs";
 
 const browser = await startBrowser(process.env.SITE, ear);
 after(() => browser.close());
 
-const play = (title, steps) => test(title, { timeout: 120_000 }, () => browser.withTab(steps));
+const play = playIn(browser, { timeout: 120_000 });
 
 // Opens the chosen phrase in a second tab, which has it only once it has been saved.
 async function inNextTab(first, steps) {
@@ -55,24 +56,22 @@ play("a slowed slide keeps its pitches, and its strength", async (tab) => {
 
 // The page's clock is moved by hand, so that 64 notes and 240 moves a second fill all 60 seconds.
 // Each note slides from dot 9 up to dot 7 and back.
-const longestPhrase = `(async () => {
+const longestPhrase = (dot9, dot7) => `(async () => {
   const qin = document.querySelector("#qin");
-  const box = qin.getBoundingClientRect();
-  const scale = box.width / 1280;
   let now = performance.now();
   performance.now = () => now;
   const stamped = (event) => Object.defineProperty(event, "timeStamp", { value: now });
-  const send = (type, fraction) => qin.dispatchEvent(stamped(new PointerEvent(type, {
+  const send = (type, clientX) => qin.dispatchEvent(stamped(new PointerEvent(type, {
     bubbles: true, pointerId: 1, pointerType: "mouse", buttons: type === "pointerup" ? 0 : 1,
-    clientX: box.x + (1166 - 1120 * fraction) * scale, clientY: box.y + 193 * scale,
+    clientX, clientY: ${dot9.y},
   })));
   for (let note = 0; note < 64; note++) {
-    send("pointerdown", 2 / 3);
+    send("pointerdown", ${dot9.x});
     for (let move = 1; move <= 224; move++) {
       now += 4.18;
-      send("pointermove", 0.5 + Math.abs(move - 112) / 112 / 6);
+      send("pointermove", ${dot7.x} + ${dot9.x - dot7.x} * Math.abs(move - 112) / 112);
     }
-    send("pointerup", 2 / 3);
+    send("pointerup", ${dot9.x});
     await new Promise((done) => setTimeout(done));
   }
   delete performance.now;
@@ -83,7 +82,8 @@ const written = `[...document.querySelectorAll(".written")].map((it) => it.ariaL
 play("the longest phrase is kept whole, and can be recolored and played", async (first) => {
   await first.click("Record");
   await first.press("p");
-  await first.evaluate(longestPhrase);
+  const place = await placesOnQin(first);
+  await first.evaluate(longestPhrase(place(5, 2 / 3), place(5, 1 / 2)));
   await first.click("Stop");
   await inNextTab(first, async (tab) => {
     const note = "E3 → A3 → E3, pressed, string 5, dot 9";

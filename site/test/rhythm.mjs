@@ -2,20 +2,22 @@
 // Records in a newly started browser, and compares what's saved with when each step was taken. A page
 // test can't, since its clock stands still while the page is busy.
 import assert from "node:assert/strict";
-import { test } from "node:test";
 import { setTimeout as sleep } from "node:timers/promises";
 import { startBrowser } from "./support/chromium.mjs";
+import { placesOnQin, playIn } from "./support/qin.mjs";
 
-function play(title, steps) {
-  test(title, { timeout: 120_000 }, async () => {
+const newBrowserEachTime = {
+  async withTab(steps) {
     const browser = await startBrowser(process.env.SITE, { extras: {}, firstScript: "" });
     try {
       await browser.withTab(steps);
     } finally {
       await browser.close();
     }
-  });
-}
+  },
+};
+
+const play = playIn(newBrowserEachTime, { timeout: 120_000 });
 
 // The notes of each saved phrase, in the order that they were recorded.
 const saved = `(async () => {
@@ -30,13 +32,7 @@ const saved = `(async () => {
 
 // Returns the steps that she can take. Each is given its moment, as a device would stamp it.
 async function handsOf(tab) {
-  // The bridge is at 1166 in the drawing and the nut at 46, and the strings are about 25.5 apart.
-  const [qin] = await tab.boxes("#qin");
-  const scale = qin.width / 1280;
-  const place = (string, fraction) => ({
-    x: qin.x + (1166 - 1120 * fraction) * scale,
-    y: qin.y + (168 + 25.5 * (string - 4)) * scale,
-  });
+  const place = await placesOnQin(tab);
   const mouse = (type) => (string, fraction) => (timestamp) =>
     tab.mouse(type, { ...place(string, fraction), timestamp });
   const finger = (type) => (string, fraction) => (timestamp) => {

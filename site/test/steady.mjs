@@ -1,22 +1,23 @@
 #!/usr/bin/env node
 // Checks that the qin stays still, in the cases that a page test can't set up.
 import assert from "node:assert/strict";
-import { after, test } from "node:test";
-import { startBrowser } from "./support/chromium.mjs";
+import { after } from "node:test";
+import { button, startBrowser } from "./support/chromium.mjs";
 import { ear } from "./support/ear.mjs";
+import { playIn } from "./support/qin.mjs";
 
 const browser = await startBrowser(process.env.SITE, ear);
 after(() => browser.close());
 
-function play(title, [width, height], steps) {
-  test(`at ${width}×${height}, ${title}`, { timeout: 90_000 }, () =>
-    browser.withTab(async (tab) => {
-      const board = width < 640 ? "upright" : width < 1000 ? "short" : "long";
-      await tab.resize(width, height, { mobile: board === "upright" });
-      await tab.waitFor(`!!document.querySelector(".${board}")`, "The qin wasn't refitted.");
-      await steps(tab);
-    }),
-  );
+const play = playIn(browser);
+
+function playAtSize(title, [width, height], steps) {
+  play(`at ${width}×${height}, ${title}`, async (tab) => {
+    const board = width < 640 ? "upright" : width < 1000 ? "short" : "long";
+    await tab.resize(width, height, { mobile: board === "upright" });
+    await tab.waitFor(`!!document.querySelector(".${board}")`, "The qin wasn't refitted.");
+    await steps(tab);
+  });
 }
 
 const warning = `document.querySelector("[role=alert]")`;
@@ -53,14 +54,14 @@ function isInWindow(box, [width, height]) {
 }
 
 for (const size of [[1280, 720], [390, 664]]) {
-  play("the warning comes and goes, and moves and covers nothing", size, async (tab) => {
+  playAtSize("the warning comes and goes, and moves and covers nothing", size, async (tab) => {
     const box = await flashWarning(tab, ".wave, .hui, .instrument text, header, .controls");
     assert.ok(isInWindow(box, size));
   });
 }
 
 for (const size of [[390, 664], [390, 800], [844, 390]]) {
-  play("the warning is seen with the heading scrolled away", size, async (tab) => {
+  playAtSize("the warning is seen with the heading scrolled away", size, async (tab) => {
     await tab.evaluate(`document.querySelector("#qin").scrollIntoView()`);
     assert.ok(isInWindow(await flashWarning(tab, ".wave, .hui, .key, .controls"), size));
   });
@@ -69,7 +70,7 @@ for (const size of [[390, 664], [390, 800], [844, 390]]) {
 // These give the warning from one line to three, on each size of qin.
 for (const size of [[320, 568], [390, 664], [640, 360], [1000, 600], [1400, 500]]) {
   for (const top of [0, 150, 300, 600]) {
-    play(`scrolled by ${top}, the warning keeps off the strings`, size, async (tab) => {
+    playAtSize(`scrolled by ${top}, the warning keeps off the strings`, size, async (tab) => {
       await tab.evaluate(`scrollTo(0, ${top})`);
       await flashWarning(tab);
     });
@@ -92,7 +93,7 @@ function scrollDown(tab) {
 }
 
 // A4 has more ways than fit in a row, and C3 doesn't.
-play("the qin stays still when the list of ways gets shorter", [1280, 720], async (tab) => {
+playAtSize("the qin stays still when the list of ways gets shorter", [1280, 720], async (tab) => {
   await choose(tab, "A4");
   await scrollDown(tab);
   const qin = await tab.boxes("#qin");
@@ -100,7 +101,7 @@ play("the qin stays still when the list of ways gets shorter", [1280, 720], asyn
   assert.deepEqual(await tab.boxes("#qin"), qin);
 });
 
-play("the qin stays still when the list of ways outgrows the window", [1280, 820], async (tab) => {
+playAtSize("the qin stays still when the list of ways outgrows the window", [1280, 820], async (tab) => {
   const qin = await tab.boxes("#qin");
   await choose(tab, "A4");
   assert.deepEqual(await tab.boxes("#qin"), qin);
@@ -117,7 +118,7 @@ const controls = [
 ];
 
 for (const size of [[320, 568], [390, 800], [768, 1024], [1100, 800], [1280, 720], [1280, 820]]) {
-  play("no control moves the qin, even with the page scrolled down", size, async (tab) => {
+  playAtSize("no control moves the qin, even with the page scrolled down", size, async (tab) => {
     for (const control of controls) {
       await scrollDown(tab);
       const qin = await tab.boxes("#qin");
@@ -127,29 +128,26 @@ for (const size of [[320, 568], [390, 800], [768, 1024], [1100, 800], [1280, 720
   });
 }
 
-const labeled = (label) =>
-  `[...document.querySelectorAll("button")].findLast((it) => (it.ariaLabel ?? it.textContent.trim()) === "${label}")`;
-
 for (const size of [[390, 664], [1280, 720]]) {
-  play("the warning is seen once Practice has scrolled to the qin", size, async (tab) => {
-    await tab.evaluate(`scrollTo(0, 3000); ${labeled("Practice")}.click()`);
+  playAtSize("the warning is seen once Practice has scrolled to the qin", size, async (tab) => {
+    await tab.evaluate("scrollTo(0, 3000)");
+    await tab.click("Practice");
     assert.ok(isInWindow(await flashWarning(tab, ".wave, .hui, .key, .controls"), size));
   });
 }
 
 for (const size of [[320, 568], [390, 664], [768, 1024], [1280, 720]]) {
-  play("once a recording has begun, nothing that's done with it moves the qin", size, async (tab) => {
-    await tab.waitFor(`!${labeled("Record")}.disabled`, "The phrases didn't load.");
-    await tab.evaluate(`${labeled("Record")}.click()`);
+  playAtSize("once a recording has begun, nothing that's done with it moves the qin", size, async (tab) => {
+    await tab.click("Record");
     await tab.press("5");
     await scrollDown(tab);
     const qin = await tab.boxes("#qin");
     for (const label of ["Stop", "The study", "Phrase 1", "Rename", "Save", "Delete", "Delete"]) {
-      await tab.evaluate(`${labeled(label)}.click()`);
+      await tab.click(label);
       assert.deepEqual(await tab.boxes("#qin"), qin, `${label} moved it.`);
     }
 
-    await tab.waitFor(`!${labeled("Phrase 1")}`, "The phrase wasn't deleted.");
+    await tab.waitFor(`!${button("Phrase 1")}`, "The phrase wasn't deleted.");
     assert.deepEqual(await tab.boxes("#qin"), qin);
   });
 }

@@ -1,5 +1,8 @@
 import test_tabs { BrowserTab, css, open_tab, wait }
-import ../helpers { SilentSpeaker, click_note, click_string, pluck_in_some_way, point }
+import ../helpers {
+  SilentSpeaker, click_note, click_string, open_page, pluck_fifth_string, point, readout,
+}
+import ../rules/fingering { Color }
 import ../speaker { Speaker }
 
 with test_tabs, Speaker = SilentSpeaker {}
@@ -17,7 +20,7 @@ fn choose_as_told(tab: BrowserTab) {
 fn play_as_told(tab: BrowserTab, string: Int, fraction: F64) -> Text {
   choose_as_told(tab)
   click_string(tab, string, fraction)
-  tab.texts(css(".note h2")).join("")
+  readout(tab).title
 }
 
 test "doing just what each task says makes the sound that it describes, and finishes the lesson" {
@@ -58,8 +61,7 @@ test "a pressed note counts as an echo too" {
 }
 
 test "an echo has to be the same note in another color, and her own playing" {
-  tab = open_tab("/")
-  tab.set_frame_rate(2)
+  tab = open_page()
   tab.click("Echo a note")
   tab.click("C3")
   tab.click("Echo them all")
@@ -95,11 +97,10 @@ test "a touch finishes its task just when the string then rings in that many loo
     ("Find five loops", 5),
     ("Find the hidden bell", 7),
   )
-  tab = open_tab("/")
-  tab.set_frame_rate(4)
+  tab = open_page(frame_rate: 4)
   tab.click("A click also plucks")
   tab.click(title)
-  pluck_in_some_way(tab, each(0..4))
+  pluck_fifth_string(tab, Color.all[each(0..Color.all.size)])
   click_string(tab, 5, 1.0 / F64(loops))
   expect (task_of(tab) != "{title}.") == tab.is_visible("Harmonic {loops} of string 5")
 }
@@ -111,7 +112,7 @@ test "the ring in the echo task gives a harmonic, though the task before it was 
   choose_as_told(tab)
   tab.click("C3")
   click_string(tab, 1, 0.5)
-  expect tab.texts(css(".note h2")) == ["Harmonic 2 of string 1"]
+  expect readout(tab).title == "Harmonic 2 of string 1"
 }
 
 test "a touch on a note that the page plucked doesn't count" {

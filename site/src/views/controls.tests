@@ -1,5 +1,5 @@
 import test_tabs { BrowserTab, css, open_tab, wait }
-import ../helpers { SilentSpeaker, heard, is_on_screen, open_phone, parts_of_qin }
+import ../helpers { SilentSpeaker, heard, is_on_screen, open_page, open_phone, parts_of_qin }
 import ../speaker { Speaker }
 
 with test_tabs, Speaker = SilentSpeaker {}
@@ -64,41 +64,55 @@ test "the hint says that the piano has the arrows, and Escape gives them back to
   expect tab.is_visible("Harmonic 2 of string 1") and tab.is_visible("7 ways to play C3")
 }
 
-// What the arrows might change: the hand's place, the chosen note and the tolerance.
-fn settings(tab: BrowserTab) -> List<Text> {
-  [".place", ".ways h2", ".tolerance span"].map(part => tab.texts(css(part)).join(""))
+// What an arrow might change, and the part of the page that shows it.
+table Setting | selector: Str {
+  place       | ".place"
+  note        | ".ways h2"
+  tolerance   | ".tolerance span"
 }
 
-fn move_focus(tab: BrowserTab, way: Int) {
-  match way {
-    0 => tab.click("C3")
-    1 => tab.focus("Tolerance in cents")
-    2 => tab.press("tab")
-    3 => tab.click("Touch lightly")
-    else => tab.press("escape")
+fn settings(tab: BrowserTab) -> List<Text> {
+  Setting.all.map(setting => tab.texts(css(setting.selector)).join(""))
+}
+
+type FocusMove = to_piano | to_tolerance | by_tab | to_button | by_escape
+
+fn move_focus(tab: BrowserTab, move: FocusMove) {
+  match move {
+    :to_piano => tab.click("C3")
+    :to_tolerance => tab.focus("Tolerance in cents")
+    :by_tab => tab.press("tab")
+    :to_button => tab.click("Touch lightly")
+    :by_escape => tab.press("escape")
   }
 }
 
 test "wherever the focus goes, an arrow does what the hint says, and nothing else" {
   set_time_limit(120s)
-  tab = if each(false, true) { open_phone(390, 664) } else { open_tab("/") }
-  tab.set_frame_rate(1)
-  for first in 0..5 {
-    for second in 0..5 {
-      for way in [first, second] { move_focus(tab, way) }
+  tab = if each(false, true) {
+    open_phone(390, 664, frame_rate: 1)
+  } else {
+    open_page(frame_rate: 1)
+  }
+
+  for first in FocusMove.all {
+    for second in FocusMove.all {
+      for move in [first, second] { move_focus(tab, move) }
       (said, before) = (hint(tab), settings(tab))
-      job = if said.contains("choose a note") {
-        1
+      promised: Setting = if said.contains("choose a note") {
+        :note
       } else if said.contains("tolerance") {
-        2
+        :tolerance
       } else {
-        0
+        :place
       }
 
-      expect said.contains("Escape gives them back to the hand") == (job != 0)
+      expect said.contains("Escape gives them back to the hand") == (promised != :place)
       tab.press("left")
       after = settings(tab)
-      for index in 0..3 { expect (after[index] != before[index]) == (index == job) }
+      for index, setting in Setting.all {
+        expect (after[index] != before[index]) == (setting == promised)
+      }
 
       // Escape takes the hand away, and leaves the note and the tolerance.
       tab.press("escape")

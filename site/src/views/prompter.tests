@@ -1,6 +1,6 @@
-import test_tabs { BrowserTab, css, open_tab, wait }
+import test_tabs { BrowserTab, css, wait }
 import ../helpers {
-  SilentSpeaker, chosen_speed, is_on_screen, open_phone, parts_of_qin, point, prompt,
+  SilentSpeaker, chosen_speed, is_on_screen, open_page, open_phone, parts_of_qin, point, prompt,
 }
 import ../speaker { Speaker }
 
@@ -8,9 +8,8 @@ with test_tabs, Speaker = SilentSpeaker {}
 
 fn open_sized(width: Int, height: Int) -> BrowserTab {
   if width < 640 { return open_phone(width, height) }
-  tab = open_tab("/")
+  tab = open_page(frame_rate: 4)
   tab.resize(width, height)
-  tab.set_frame_rate(4)
   tab
 }
 

@@ -1,5 +1,5 @@
 import test_tabs { css, open_tab, wait }
-import ../helpers { SilentSpeaker, click_note, heard, written }
+import ../helpers { SilentSpeaker, click_note, heard, open_page, readout, written }
 import ../speaker { Speaker }
 
 with test_tabs, Speaker = SilentSpeaker {}
@@ -19,21 +19,19 @@ test "the study is written out" {
 }
 
 test "clicking a note plays it, with its slide, and doesn't count toward the lesson" {
-  tab = open_tab("/")
-  tab.set_frame_rate(2)
+  tab = open_page()
   click_note(tab, 6)
   click_note(tab, 25)
   expect heard() == ["pluck 3 at 1/2", "pluck 7 pressed 0.67"]
   wait(700ms)
-  expect tab.texts(css(".note .name")) == ["C4"]
+  expect readout(tab).name == "C4"
   wait(3s)
-  expect tab.texts(css(".note .name")) == ["A3"] and heard().size == 42
+  expect readout(tab).name == "A3" and heard().size == 42
   expect tab.count(css(".coach .done")) == 0
 }
 
 test "a written note's slide leaves alone a string that she has since plucked" {
-  tab = open_tab("/")
-  tab.set_frame_rate(2)
+  tab = open_page()
   click_note(tab, 25)
   tab.press("7")
   wait(3s)

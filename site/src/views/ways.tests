@@ -1,5 +1,6 @@
 import test_tabs { BrowserTab, css, open_tab }
-import ../helpers { SilentSpeaker, click_string, heard, pluck_in_some_way }
+import ../helpers { SilentSpeaker, click_string, heard, open_page, pluck_fifth_string, readout }
+import ../rules/fingering { Color }
 import ../rules/pitch { note_name }
 import ../rules/ways { ways_to_play }
 import ../rules/words { way_place }
@@ -46,8 +47,7 @@ test "the third string's fifth harmonics are offered at 22 cents, and not at 21"
 }
 
 test "pressed notes beyond the first and last dots have their own directions" {
-  tab = open_tab("/")
-  tab.set_frame_rate(1)
+  tab = open_page(frame_rate: 1)
   for (note, directions) in [
     ("C♯2", "String 1, dot 13.5"),
     ("D2", "String 1, dot 13.1"),
@@ -133,8 +133,7 @@ test "the tolerance starts at 25 cents, and goes from 1 to 49" {
 
 test "each key of the piano lists and marks all of its note's ways" {
   set_time_limit(120s)
-  tab = open_tab("/")
-  tab.set_frame_rate(1)
+  tab = open_page(frame_rate: 1)
   expect tab.count(css(".piano-key")) == 51
   for note in 36..=86 {
     tab.click(note_name(note))
@@ -147,12 +146,10 @@ test "each key of the piano lists and marks all of its note's ways" {
 
 test "a way lights up just when the string that's touched there sounds its note" {
   set_time_limit(120s)
-  tab = open_tab("/")
-  tab.set_frame_rate(4)
+  tab = open_page(frame_rate: 4)
   tab.click("A click also plucks")
   tab.click("A3")
-  pluck_in_some_way(tab, each(0..4))
+  pluck_fifth_string(tab, Color.all[each(0..Color.all.size)])
   click_string(tab, 5, 0.5)
-  expect (tab.texts(css(".sounding > span")) == ["String 5, dot 7"])
-    == (tab.texts(css(".note .name")) == ["A3"])
+  expect (tab.texts(css(".sounding > span")) == ["String 5, dot 7"]) == (readout(tab).name == "A3")
 }

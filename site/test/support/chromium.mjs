@@ -52,6 +52,13 @@ function connect(chromium) {
     });
 }
 
+// An expression for the button with this label. It's the last, so that a dialog's comes before the
+// page's own.
+export function button(label) {
+  const buttons = `[...document.querySelectorAll("button")]`;
+  return `${buttons}.findLast((it) => (it.ariaLabel ?? it.textContent.trim()) === "${label}")`;
+}
+
 class Tab {
   constructor(send) {
     this.send = send;
@@ -82,9 +89,8 @@ class Tab {
   }
 
   async click(label) {
-    const button = `[...document.querySelectorAll("button")].find((it) => it.textContent.trim() === "${label}")`;
-    await this.waitFor(`${button}?.disabled === false`, `There's no ${label} to click.`);
-    await this.evaluate(`${button}.click()`, { userGesture: true });
+    await this.waitFor(`${button(label)}?.disabled === false`, `There's no ${label} to click.`);
+    await this.evaluate(`${button(label)}.click()`, { userGesture: true });
   }
 
   // `details` are DevTools' own, such as `code` and `modifiers`.
