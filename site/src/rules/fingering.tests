@@ -16,7 +16,6 @@ test "a touch between nodes has no pitch" {
   expect name_of(1, :between(45_000)) is none
 }
 
-// The reaches were once 680 and 1,250 steps, which is a little over 0.8% and a little under 1.5%.
 test "a mouse finds the middle from 0.8% of the string away, and a finger from 1.5%" {
   (pointer, steps) = each((Pointer.mouse, 672), (Pointer.finger, 1260))
   side = each(-1, 1)

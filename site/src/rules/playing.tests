@@ -1,9 +1,12 @@
-// Helpers that make phrases for tests.
+// Helpers that make phrases for tests, and play them on the strings' model.
 import ./fingering { Contact, Fingering }
-import ./phrases { Phrase }
+import ./motion { Motion }
+import ./phrases { Phrase, PlayedNote, cues_of }
 import ./pitch { StringNumber }
 import ./places { Hui, all_nodes, hui_node, hui_position }
-import ./vibration { Gesture }
+import ./scores { at_speed }
+import ./speed { Speed }
+import ./vibration { Gesture, Vibration }
 
 pub data Step { at: Int, gesture: Gesture }
 
@@ -54,4 +57,32 @@ pub fn steps_from(whims: [Whim]) -> List<Step> {
   }
 
   steps
+}
+
+// A gesture that reached its string, and the pitch that it left. A move `is_late` if its note had
+// already died out, though the string was still moving.
+pub data Heard { at: Int, string: StringNumber, is_plucked: Bool, is_late: Bool, pitch: Int? }
+
+pub fn listen_to(notes: [PlayedNote], speed: Speed) -> List<Heard> {
+  var motions = List.filled_by(7, index => Motion(index + 1)), heard = List<Heard>(), at = 0
+  for cue in at_speed(cues_of(notes), speed) {
+    (string, is_plucked) = (cue.gesture.fingering.string, cue.gesture.is_plucked)
+    is_late = not is_plucked and not is_ringing(motions[string - 1].vibration)
+    if motions[string - 1].play(cue.gesture) {
+      pitch = motions[string - 1].vibration.pitch()
+      heard.push(Heard { at, string, is_plucked, is_late, pitch })
+    }
+
+    at += cue.pause.ms()
+    frames = cue.pause.ms().ceil_div(60 * speed.stretch)
+    for _ in 0..frames {
+      for edit motion in motions { motion.advance(cue.pause.float_seconds() / F64(frames)) }
+    }
+  }
+
+  heard
+}
+
+fn is_ringing(vibration: Vibration) -> Bool {
+  vibration.lowest_harmonic() is some(lowest) and vibration.level(lowest) > 0.0
 }

@@ -1,7 +1,8 @@
-import ./motion { Motion }
-import ./phrases { cues_of, study }
-import ./pitch { highest_note, lowest_note, note_name, pitch_name }
-import ./playing { Step, Whim, move, phrase_from, pluck, press, steps_from, touch }
+import ./phrases { study }
+import ./pitch { highest_note, lowest_note, note_name }
+import ./playing {
+  Heard, Step, Whim, listen_to, move, phrase_from, pluck, press, steps_from, touch,
+}
 import ./writing { name_of, names_label, note_label }
 
 fn in_color(steps: [Step], coloring: Coloring, cents: Tolerance = 25) -> List<Text> {
@@ -74,7 +75,8 @@ test "every way that's offered for a note is written with that note's name" {
   }
 }
 
-// The ticket's rule, a note at a time. It's written apart from the code, and kept slow.
+// The README's rule for recoloring, a note at a time. It's written apart from the code, and kept
+// slow.
 fn recolored_plainly(played: [PlayedNote], color: Color, cents: Tolerance) -> List<PlayedNote> {
   var done = List<PlayedNote>(), hand = 42_000
   for index, note in played {
@@ -117,26 +119,20 @@ test "recoloring agrees with a plain model" (whims: List<Whim>, cents: Tolerance
 }
 
 // When a note was plucked, and each pitch that its string then gave, until the next pluck.
-data Heard { at: Int, string: StringNumber, pitches: List<Int?> }
+data HeardNote { at: Int, string: StringNumber, pitches: List<Int?> }
 
-fn listen_to(notes: [PlayedNote]) -> List<Heard> {
-  var motions = List.filled_by(7, index => Motion(index + 1)), heard = List<Heard>(), at = 0
-  for cue in cues_of(notes) {
-    string = cue.gesture.fingering.string
-    if cue.gesture.is_plucked { heard.push(Heard { at, string, pitches: [] }) }
-    if motions[string - 1].play(cue.gesture)
-        and heard.find_last_where(it => it.string == string) is some(last) {
-      heard[last].pitches.push(motions[string - 1].vibration.pitch())
+fn note_by_note(heard: [Heard]) -> List<HeardNote> {
+  var notes = List<HeardNote>()
+  for it in heard {
+    if it.is_plucked {
+      notes.push(HeardNote { at: it.at, string: it.string, pitches: [] })
     }
 
-    at += cue.pause.ms()
-    frames = cue.pause.ms().ceil_div(60)
-    for _ in 0..frames {
-      for edit motion in motions { motion.advance(cue.pause.float_seconds() / F64(frames)) }
-    }
+    last = notes.find_last_where(note => note.string == it.string) else continue
+    notes[last].pitches.push(it.pitch)
   }
 
-  heard
+  notes
 }
 
 fn spelled(pitches: [Int?]) -> Text {
@@ -165,7 +161,7 @@ test "in any color, each note sounds as it's written, with the name and moment t
   wanted = phrase.notes.map(note => (Int(note.at), names_label(note)))
   for coloring in Coloring.all {
     notes = recolor(phrase, coloring, cents)
-    heard = listen_to(notes)
+    heard = note_by_note(listen_to(notes, :full))
     expect notes.map(note => (Int(note.at), names_label(note))) == wanted
     expect heard.map(it => (it.at, spelled(it.pitches))) == wanted
     expect heard.map(it => it.string) == notes.map(note => note.string())

@@ -1,49 +1,27 @@
 // These play slowed phrases on the strings' model.
-import ./motion { Motion }
 import ./phrases { PlayedNote, cues_of, study }
-import ./playing { Whim, move, phrase_from, pluck, press, steps_from, touch }
+import ./playing { Heard, Whim, listen_to, move, phrase_from, pluck, press, steps_from, touch }
 import ./scores { at_speed }
 import ./vibration { Vibration }
 import ./writing { name_of, names_label }
 
-// A pluck, or a move on a note that can still be heard, and the pitch that it left.
-data Heard { at: Int, string: Int, pitch: Int? }
-
-fn is_ringing(vibration: Vibration) -> Bool {
-  vibration.lowest_harmonic() is some(lowest) and vibration.level(lowest) > 0.0
-}
-
-fn listen_to(notes: [PlayedNote], speed: Speed) -> List<Heard> {
-  var motions = List.filled_by(7, index => Motion(index + 1)), heard = List<Heard>(), at = 0
-  for cue in at_speed(cues_of(notes), speed) {
-    string = cue.gesture.fingering.string
-    is_heard = cue.gesture.is_plucked or is_ringing(motions[string - 1].vibration)
-    if motions[string - 1].play(cue.gesture) and is_heard {
-      heard.push(Heard { at, string, pitch: motions[string - 1].vibration.pitch() })
-    }
-
-    at += cue.pause.ms()
-    frames = cue.pause.ms().ceil_div(60 * speed.stretch)
-    for _ in 0..frames {
-      for edit motion in motions { motion.advance(cue.pause.float_seconds() / F64(frames)) }
-    }
-  }
-
-  heard
+// Each pluck, and each move on a note that can still be heard.
+fn audible(notes: [PlayedNote], speed: Speed) -> List<Heard> {
+  listen_to(notes, speed).filter(it => not it.is_late)
 }
 
 test "at any speed, a phrase has the same pitches, in the same order and rhythm" (
   whims: List<Whim>,
 ) {
   notes = phrase_from(steps_from(whims)).notes
-  at_full = listen_to(notes, :full)
+  at_full = audible(notes, :full)
   for (speed, times) in [(Speed.half, 2), (Speed.quarter, 4)] {
-    expect listen_to(notes, speed) == at_full.map(it => Heard { ..it, at: it.at * times })
+    expect audible(notes, speed) == at_full.map(it => Heard { ..it, at: it.at * times })
   }
 }
 
 fn names_heard(notes: [PlayedNote], speed: Speed) -> Text {
-  listen_to(notes, speed).map(it => name_of(it.pitch).label()).join(" → ")
+  audible(notes, speed).map(it => name_of(it.pitch).label()).join(" → ")
 }
 
 test "a slowed touch finds just the harmonics that it did, and a slowed slide lasts to its end" {
