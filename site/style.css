@@ -22,7 +22,7 @@ html { scrollbar-gutter: stable; }
 .open { --ink: light-dark(#8a5c06, #f2bf5e); --glow: #f2bf5e; }
 .harmonic { --ink: light-dark(#146d63, #7fe3d2); --glow: #7fe3d2; }
 .pressed { --ink: light-dark(#ad3a23, #ff9479); --glow: #ff9479; }
-.dull { --ink: light-dark(#6b655c, #b0a99e); --glow: #b0a99e; }
+.muted-note { --ink: light-dark(#6b655c, #b0a99e); --glow: #b0a99e; }
 
 main { --row-gap: 12px; display: grid; grid-template-columns: minmax(0, 1fr); align-content: start; gap: var(--row-gap); max-width: 1360px; margin-inline: auto; padding: 16px 32px 32px; }
 

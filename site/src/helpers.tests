@@ -45,7 +45,7 @@ pub fn pluck_fifth_string(tab: BrowserTab, color: Color) {
     :open => ("t", 0.04)
     :harmonic => ("t", 0.25)
     :pressed => ("p", 0.6)
-    :dull => ("t", 0.54)
+    :muted => ("t", 0.54)
   }
 
   point(tab, 5, fraction)

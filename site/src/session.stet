@@ -5,6 +5,7 @@ import ./performer
 import ./player
 import ./strings
 import ./rules/phrases { PlayedNote, cues_of, longest_ms, study }
+import ./rules/pitch { name_of }
 import ./rules/practice { Practice }
 import ./rules/recoloring { Coloring, recolor }
 import ./rules/recording { Recording, Stamp }
@@ -12,7 +13,6 @@ import ./rules/scores { at_speed }
 import ./rules/shelf { Kept, study_name }
 import ./rules/speed { Speed }
 import ./rules/vibration { Gesture }
-import ./rules/writing { name_of }
 
 // The id of a kept phrase, or none for the study.
 pub var chosen: Text? = none

@@ -4,14 +4,21 @@ import ./places {
   Hui, Node, Position, distance, hui_node, is_clearly_nearest, node_near, string_length,
 }
 
-// A light touch is either at a `node` or `between` nodes. A string that's `pressed` is held against
-// the wood, and sounds only from there to the bridge.
+// Where the finger is, whatever sound comes of it. A light touch is either at a `node` or `between`
+// nodes. A string that's `pressed` is held against the wood, and sounds only from there to the
+// bridge. Phrases are saved with these names.
 pub type Contact = open | node(Node) | between(Position) | pressed(Position)
 
 pub data Fingering { string: StringNumber, contact: Contact }
 
-// The qin's three colors of sound, and the thud of a touch that misses.
-pub type Color = open | harmonic | pressed | dull
+// The qin's three colors of sound, and the thud of a touch that misses. `class` gives each its ink
+// in style.css. Stet's look already has a class called "muted", which grays any text.
+pub table Color | class: Literal {
+  open          | "open"
+  harmonic      | "harmonic"
+  pressed       | "pressed"
+  muted         | "muted-note"
+}
 
 // A fingertip on glass is less exact than a mouse, so it finds a node from further off.
 pub table Pointer | reach: Size {
@@ -80,7 +87,7 @@ pub fn Contact.color(self) -> Color {
   match self {
     :open => :open
     :node(_) => :harmonic
-    :between(_) => :dull
+    :between(_) => :muted
     :pressed(_) => :pressed
   }
 }

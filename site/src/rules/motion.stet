@@ -68,7 +68,7 @@ pub fn Motion.sounds_as(self, fingering: Fingering) -> Bool {
 }
 
 pub fn Motion.color(self) -> Color {
-  if @vibration.lowest_harmonic() is none { :dull } else { @contact.color() }
+  if @vibration.lowest_harmonic() is none { :muted } else { @contact.color() }
 }
 
 pub fn Motion.widest_swing(self) -> F64 { @swings.max() else 0.0 }

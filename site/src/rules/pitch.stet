@@ -60,7 +60,19 @@ const letters: List<Text> = ["C", "C♯", "D", "E♭", "E", "F", "F♯", "G", "A
 
 pub fn note_name(note: Int) -> Text { "{letters[note % 12]}{note / 12 - 1}" }
 
-pub fn pitch_name(pitch: Int) -> Text { note_name(nearest_note(pitch)) }
+// What a sound is called, by the MIDI number that's nearest. A press can go above the piano's
+// notes.
+pub type Name = note(Int) | muted
+
+pub fn name_of(pitch: Int?) -> Name {
+  if pitch is some(heard) { :note(nearest_note(heard)) } else { :muted }
+}
+
+pub fn Name.label(self) -> Text {
+  if self is :note(number) { note_name(number) } else { "×" }
+}
+
+pub fn pitch_name(pitch: Int?) -> Text { name_of(pitch).label() }
 
 // Says how far a pitch is from the note that it's named for, as in "6 cents flat".
 pub fn tuning_label(pitch: Int) -> Text {

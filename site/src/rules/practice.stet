@@ -1,9 +1,9 @@
 // Takes her through a phrase, and waits at each note until she has played it.
 import ./fingering { Fingering }
 import ./phrases { PlayedNote }
-import ./pitch { StringNumber }
+import ./pitch { Name, StringNumber, name_of }
 import ./ways { can_slide, gives, place_to_slide }
-import ./writing { Name, first_name, later_names, name_of }
+import ./writing { first_name, later_names }
 
 // A note with arrows that she has plucked. It now has this `fingering` and `name`, and has yet to
 // be taken through `names_left`.
@@ -19,7 +19,7 @@ pub type Practice {
   begun: Begun? = none,
 }
   // It never waits for a muted note.
-  claim @index == @notes.size or (@index < @notes.size and @notes[@index].color() != :dull)
+  claim @index == @notes.size or (@index < @notes.size and @notes[@index].color() != :muted)
   claim if @begun is some(begun) { @index < @notes.size and not begun.names_left.is_empty() }
 
 pub fn Practice.new(notes: [PlayedNote]) -> Practice {
@@ -33,7 +33,7 @@ fn next_sounded(notes: [PlayedNote], from: Size) -> Size {
   require from <= notes.size
 
   for index in from..notes.size {
-    if notes[index].color() != :dull { return index }
+    if notes[index].color() != :muted { return index }
   }
 
   notes.size

@@ -1,9 +1,9 @@
 import ./phrases { study }
-import ./pitch { highest_note, lowest_note, note_name }
+import ./pitch { highest_note, lowest_note, name_of, note_name }
 import ./playing {
   Heard, Step, Whim, listen_to, move, phrase_from, pluck, press, steps_from, touch,
 }
-import ./writing { name_of, names_label, note_label }
+import ./writing { names_label, note_label }
 
 fn in_color(steps: [Step], coloring: Coloring, cents: Tolerance = 25) -> List<Text> {
   recolor(phrase_from(steps), coloring, cents).map(note => note_label(note))

@@ -1,9 +1,10 @@
 // These play slowed phrases on the strings' model.
 import ./phrases { PlayedNote, cues_of, study }
+import ./pitch { pitch_name }
 import ./playing { Heard, Whim, listen_to, move, phrase_from, pluck, press, steps_from, touch }
 import ./scores { at_speed }
 import ./vibration { Vibration }
-import ./writing { name_of, names_label }
+import ./writing { names_label }
 
 // Each pluck, and each move on a note that can still be heard.
 fn audible(notes: [PlayedNote], speed: Speed) -> List<Heard> {
@@ -21,7 +22,7 @@ test "at any speed, a phrase has the same pitches, in the same order and rhythm"
 }
 
 fn names_heard(notes: [PlayedNote], speed: Speed) -> Text {
-  audible(notes, speed).map(it => name_of(it.pitch).label()).join(" → ")
+  audible(notes, speed).map(it => pitch_name(it.pitch)).join(" → ")
 }
 
 test "a slowed touch finds just the harmonics that it did, and a slowed slide lasts to its end" {

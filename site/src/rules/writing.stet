@@ -1,21 +1,9 @@
 // How a phrase's notes are written. Their names come from the model that makes the sound.
 import ./fingering { Fingering }
 import ./phrases { PlayedNote }
-import ./pitch { nearest_note, note_name }
+import ./pitch { Name, name_of }
 import ./vibration { Gesture, Vibration }
 import ./words { way_place }
-
-// What a sound is called, by the MIDI number that's nearest. A press can go above the piano's
-// notes.
-pub type Name = note(Int) | muted
-
-pub fn name_of(pitch: Int?) -> Name {
-  if pitch is some(heard) { :note(nearest_note(heard)) } else { :muted }
-}
-
-pub fn Name.label(self) -> Text {
-  if self is :note(number) { note_name(number) } else { "×" }
-}
 
 // The name that a note is plucked with.
 pub fn first_name(note: PlayedNote) -> Name { name_of(note.fingering.pitch()) }
@@ -67,10 +55,6 @@ pub fn names_label(note: PlayedNote) -> Text {
   ([first_name(note)] + later_names(note)).map(name => name.label()).join(" → ")
 }
 
-pub fn color_label(fingering: Fingering) -> Text {
-  if fingering.contact is :between(_) { "muted" } else { fingering.contact.color().name }
-}
-
 // As in "string 4, dot 7". An open string has no place.
 pub fn place_label(fingering: Fingering) -> Text {
   if fingering.contact is :open { return "string {fingering.string}" }
@@ -79,11 +63,11 @@ pub fn place_label(fingering: Fingering) -> Text {
 
 // As in "G3, harmonic, string 4, dot 7".
 pub fn note_label(note: PlayedNote) -> Text {
-  "{names_label(note)}, {color_label(note.fingering)}, {place_label(note.fingering)}"
+  "{names_label(note)}, {note.color().name}, {place_label(note.fingering)}"
 }
 
 // What a pluck sounds as, as in "G3, pressed".
 pub fn sound_label(fingering: Fingering) -> Text {
   name = name_of(fingering.pitch())
-  if name == :muted { "a muted note" } else { "{name.label()}, {color_label(fingering)}" }
+  if name == :muted { "a muted note" } else { "{name.label()}, {fingering.contact.color().name}" }
 }

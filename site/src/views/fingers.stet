@@ -10,7 +10,7 @@ pub view LeftHand(board: Board) {
 
   if @contact.position() is some(position) {
     x = board.x(position)
-    <g class="hovering {@contact.color().name}">
+    <g class="hovering {@contact.color().class}">
       <line x1={x} x2={x} y1={board.dot_y(x)} y2={board.y(string_count, x) + 8.0}/>
       for string in 1..=string_count { <circle cx={x} cy={board.y(string, x)} r="4"/> }
       <Place board={board} x={x} name={contact_name(@contact)}/>
@@ -18,7 +18,7 @@ pub view LeftHand(board: Board) {
   }
   for pointer, finger in player.hands.fingers key pointer {
     position = finger.contact.position() else continue
-    <g class="held {finger.contact.color().name}">
+    <g class="held {finger.contact.color().class}">
       <Fingertip board={board} fingering={finger} opacity={1.0}/>
       <Place board={board} x={board.x(position)} name={contact_name(finger.contact)}/>
     </g>

@@ -85,7 +85,7 @@ view PlayedString(board: Board, motion: Motion) {
   live thickness = 2.3 - 0.19 * F64(@string)
   live opacity = min(1.0, motion.widest_swing() * 4.0)
 
-  <g class="string {motion.color().name}" class.moving={motion.is_moving()} data-string={@string}>
+  <g class="string {motion.color().class}" class.moving={motion.is_moving()} data-string={@string}>
     <path class="loops" d={@paths.loops} opacity={@opacity}/>
     <path class="wave" d={@paths.wave} stroke-width={@thickness}/>
     <path class="still" d={@paths.still} stroke-width={@thickness}/>
@@ -105,7 +105,7 @@ view Key(board: Board, string: StringNumber) {
 
   <rect class="key" x={board.bridge_x + 12.0} y={@y - 10.0} width="20" height="20" rx="5"/>
   <text class="key-name" x={board.bridge_x + 22.0} y={@y}>"{string}"</text>
-  <text class="key-pitch {@fingering.contact.color().name}" x={board.bridge_x + 51.0} y={@y}>
-    if @fingering.pitch() is some(pitch) { {pitch_name(pitch)} } else { "×" }
+  <text class="key-pitch {@fingering.contact.color().class}" x={board.bridge_x + 51.0} y={@y}>
+    {pitch_name(@fingering.pitch())}
   </text>
 }

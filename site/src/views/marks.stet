@@ -27,7 +27,7 @@ view Mark(board: Board, way: Fingering, is_awaited: Bool = false) {
   live x = board.x(way.contact.position() else 4_000)
 
   <g
-    class="mark {way.contact.color().name}"
+    class="mark {way.contact.color().class}"
     class.awaited={is_awaited}
     transform="translate({@x.round()} {board.y(way.string, @x).round()})"
   >

@@ -5,15 +5,15 @@ import ../performer
 import ../session { Ending, Outcome }
 import ../rules/phrases { most_notes }
 import ../rules/practice { Practice }
-import ../rules/writing { color_label, names_label, place_label, sound_label }
+import ../rules/writing { names_label, place_label, sound_label }
 
 pub view Prompter() {
   <div id="prompter" class="prompter">
     <div class="words">
       if session.current_note is some(note) {
-        <p class="current {note.color().name}">
+        <p class="current {note.color().class}">
           <b>{names_label(note)}</b>
-          <span>" {color_label(note.fingering)}, {place_label(note.fingering)}"</span>
+          <span>" {note.color().name}, {place_label(note.fingering)}"</span>
         </p>
       }
 

@@ -10,7 +10,7 @@ pub view Readout() {
     if strings.latest is some(motion) {
       <Note motion={motion}/>
     } else {
-      <div class="note dull">
+      <div class="note muted-note">
         <p class="name">"–"</p>
         <h2>"Nothing played yet"</h2>
         <p class="tuning">"Pluck a string to begin."</p>
@@ -27,10 +27,8 @@ pub view Readout() {
 view Note(motion: Motion) {
   live pitch = motion.vibration.pitch()
 
-  <div class="note {motion.color().name}">
-    <p class="name">
-      if @pitch is some(pitch) { {pitch_name(pitch)} } else { "×" }
-    </p>
+  <div class="note {motion.color().class}">
+    <p class="name">{pitch_name(@pitch)}</p>
     <h2>{title(motion)}</h2>
     <p class="tuning">
       if @pitch is some(pitch) {
@@ -61,7 +59,7 @@ view EchoButton() {
 }
 
 view Spectrum(motion: Motion) {
-  <ol class="spectrum {motion.color().name}" aria-hidden="true">
+  <ol class="spectrum {motion.color().class}" aria-hidden="true">
     for harmonic in 1..=visible_harmonics {
       <li class.favored={motion.vibration.favors(harmonic)}>
         <span class="track">

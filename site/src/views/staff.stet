@@ -2,7 +2,7 @@
 import browser
 import ../session
 import ../rules/phrases { PlayedNote }
-import ../rules/writing { color_label, names_label, note_label, place_label }
+import ../rules/writing { names_label, note_label, place_label }
 
 pub view Staff() {
   // Only the row is scrolled, since scrolling the note into view might move the qin.
@@ -27,15 +27,15 @@ view WrittenNote(note: PlayedNote, is_current: Bool) {
   live is_lacking = session.coloring.is_lacked_by(note)
 
   <button
-    class="plain written {note.color().name}"
+    class="plain written {note.color().class}"
     class.lacking={@is_lacking}
     aria-label="{note_label(note)}{if @is_lacking { ", lacks the color" } else { "" }}"
     aria-current={is_current}
     on.click={session.play_note(note)}
   >
     <b>{names_label(note)}</b>
-    <span class="color {note.color().name}">
-      <span class="swatch"></span>{color_label(note.fingering)}
+    <span class="color {note.color().class}">
+      <span class="swatch"></span>{note.color().name}
     </span>
     <small>{place_label(note.fingering)}</small>
   </button>

@@ -83,7 +83,7 @@ view Heading() {
 view FamilyRow(family: Family) {
   live ways = finder.offered.filter(way => way.contact.color() == family.color)
 
-  <div class="family {family.color.name}">
+  <div class="family {family.color.class}">
     <span class="swatch"></span>
     <h3>{family.label}<small>{family.tradition}</small></h3>
     if finder.note is none {
