@@ -16,7 +16,7 @@ pub var lesson = Lesson()
 fn play(gesture: Gesture, stamp: Stamp) {
   proved require gesture.speed == :full
 
-  if not strings.play(gesture, :hers) or not strings.qin.is_hers(gesture.fingering.string) {
+  if not strings.play(gesture, :learner) or not strings.qin.is_hers(gesture.fingering.string) {
     return
   }
 

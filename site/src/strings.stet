@@ -3,7 +3,7 @@ import ./speaker { Speaker }
 import ./rules/fingering { Fingering }
 import ./rules/motion { Motion }
 import ./rules/pitch { StringNumber }
-import ./rules/qin { Hand, Qin }
+import ./rules/qin { Plucker, Qin }
 import ./rules/vibration { Gesture }
 
 pub var qin = Qin()
@@ -23,9 +23,9 @@ pub fn is_sounding(fingering: Fingering) -> Bool {
 }
 
 // Returns whether there was anything to hear.
-pub fn play(gesture: Gesture, hand: Hand) -> Bool {
+pub fn play(gesture: Gesture, plucker: Plucker) -> Bool {
   // The speed never touches what she plays herself.
-  proved require hand != :hers or gesture.speed == :full
+  proved require plucker != :learner or gesture.speed == :full
 
   // Every pluck goes to the speaker, once and unchanged.
   claim result or not gesture.is_plucked
@@ -33,7 +33,7 @@ pub fn play(gesture: Gesture, hand: Hand) -> Bool {
   claim before Speaker.play(sent) { sent == gesture }
 
   catch_up()
-  if not @qin.play(gesture, hand) { return false }
+  if not @qin.play(gesture, plucker) { return false }
   @latest_string = gesture.fingering.string
   Speaker.play(gesture)
   true

@@ -2,7 +2,7 @@ import ./phrases { cues_of, study }
 import ./playing { Step, move, phrase_from, pluck, press, touch }
 import ./recoloring { Coloring, recolor }
 import ./vibration { Vibration }
-import ./writing { place_label }
+import ./words { place_in_writing }
 
 fn practice_after(notes: [PlayedNote], played: [Step]) -> Practice {
   var practice = Practice(notes), vibrations = List.filled_by(7, index => Vibration(index + 1))
@@ -89,7 +89,7 @@ test "playing the study as it's written passes it, in any color" {
 
 fn marked(recorded: [Step], played: [Step]) -> Text? {
   way = try practice_after(phrase_from(recorded).notes, played).mark()
-  "{way.contact.color().name}, {place_label(way)}"
+  "{way.contact.color().name}, {place_in_writing(way)}"
 }
 
 test "the mark leads a pressed note through its names, on the string where she began it" {

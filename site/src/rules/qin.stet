@@ -3,18 +3,18 @@ import ./motion { Motion }
 import ./pitch { StringNumber, string_count }
 import ./vibration { Gesture }
 
-// Besides hers, the page has a hand for the piece that's under way, and one for a single way, from
-// the piano or the list.
-pub type Hand = hers | piece | way
+// Who plays a string: the learner, the piece that's under way, or a single way, from the piano or
+// the list.
+pub type Plucker = learner | piece | way
 
-pub type Qin { pub readonly motions: List<Motion>, plucked_by: Map<StringNumber, Hand> = Map() }
+pub type Qin { pub readonly motions: List<Motion>, plucked_by: Map<StringNumber, Plucker> = Map() }
   claim @motions.size == string_count
 
 pub fn Qin.new() -> Qin {
   Qin { motions: List.filled_by(string_count, index => Motion(index + 1)) }
 }
 
-pub fn Qin.is_hers(self, string: StringNumber) -> Bool { @plucked_by.get(string) == :hers }
+pub fn Qin.is_hers(self, string: StringNumber) -> Bool { @plucked_by.get(string) == :learner }
 
 // Whether a slide or a touch would still be heard, as part of her own note.
 pub fn Qin.rings_for_her(self, string: StringNumber) -> Bool {
@@ -22,14 +22,14 @@ pub fn Qin.rings_for_her(self, string: StringNumber) -> Bool {
 }
 
 // Returns whether there was anything to hear.
-pub fn Qin.play(edit self, gesture: Gesture, hand: Hand) -> Bool {
+pub fn Qin.play(edit self, gesture: Gesture, plucker: Plucker) -> Bool {
   spec played = gesture.fingering.string
 
-  // A note belongs to the hand that plucked it, until the next pluck of its string.
+  // A note belongs to whoever plucked it, until the next pluck of its string.
   claim every other: StringNumber {
     @plucked_by.get(other)
       == if gesture.is_plucked and other == played {
-        some(hand)
+        some(plucker)
       } else {
         (old @plucked_by).get(other)
       }
@@ -39,7 +39,7 @@ pub fn Qin.play(edit self, gesture: Gesture, hand: Hand) -> Bool {
   claim result
     == (gesture.is_plucked
       or ((old @motions)[played - 1].vibration.is_moving()
-        and (hand == :hers or (old @plucked_by).get(played) == hand)))
+        and (plucker == :learner or (old @plucked_by).get(played) == plucker)))
 
   // What isn't played changes nothing, and nothing reaches another string.
   claim every other: StringNumber {
@@ -47,8 +47,8 @@ pub fn Qin.play(edit self, gesture: Gesture, hand: Hand) -> Bool {
   }
 
   string = gesture.fingering.string
-  if gesture.is_plucked { @plucked_by[string] = hand }
-  if hand != :hers and @plucked_by.get(string) != hand { return false }
+  if gesture.is_plucked { @plucked_by[string] = plucker }
+  if plucker != :learner and @plucked_by.get(string) != plucker { return false }
   @motions[string - 1].play(gesture)
 }
 

@@ -1,11 +1,12 @@
-// How the page names places and notes.
-import ./fingering { Contact }
+// How the page names a place on a string, wherever it shows one, and what the readout says of a
+// note.
+import ./fingering { Contact, Fingering }
 import ./motion { Motion }
 import ./places { Node, Position, hui_count, hui_position, string_length }
 
 // Qin players name a place by the dot before it and the tenths of the way to the next, as in 7.6.
 // The notes crowd together between the bridge and dot 1, so that's counted in hundredths.
-pub fn place_name(position: Position) -> Text {
+fn place_by_dots(position: Position) -> Text {
   hundredths = parts_along(position, 0, hui_position(1), 100)
   if hundredths < 100 { return "dot 0.{hundredths.zero_pad(2)}" }
   for hui in 1..=hui_count {
@@ -24,8 +25,8 @@ fn parts_along(position: Position, from: Int, to: Int, parts: Int) -> Int {
   (2 * parts * (position - from) + to - from) / (2 * (to - from))
 }
 
-// A few words on where the finger is.
-pub fn contact_name(contact: Contact) -> Text {
+// Beside a finger on the qin, as in "dot 7 · 1/2" or "between nodes".
+pub fn place_on_qin(contact: Contact) -> Text {
   match contact {
     :open => "open"
     :node(node) => if node.hui() is some(hui) {
@@ -34,12 +35,19 @@ pub fn contact_name(contact: Contact) -> Text {
       "no dot · {node.label()}"
     }
     :between(_) => "between nodes"
-    :pressed(position) => place_name(position)
+    :pressed(position) => place_by_dots(position)
   }
 }
 
-pub fn way_place(contact: Contact) -> Text {
-  contact.position().map(position => place_name(position)) else "open"
+// In the list of ways, as in "dot 7" or "open".
+pub fn place_in_ways(contact: Contact) -> Text {
+  contact.position().map(position => place_by_dots(position)) else "open"
+}
+
+// In a written phrase, as in "string 4, dot 7". An open string has no place.
+pub fn place_in_writing(fingering: Fingering) -> Text {
+  position = fingering.contact.position() else return "string {fingering.string}"
+  "string {fingering.string}, {place_by_dots(position)}"
 }
 
 pub fn title(motion: Motion) -> Text {
@@ -61,7 +69,7 @@ pub fn explanation(motion: Motion) -> Text {
     (:node(node), some(lowest)) => touch_explanation(node, lowest)
     (:pressed(position), _) => {
       percent = (100 * position + string_length / 2) / string_length
-      "Pressing ({place_name(position)}) leaves {percent}% of the string to swing, with all of its harmonics. Hold and drag to slide."
+      "Pressing ({place_by_dots(position)}) leaves {percent}% of the string to swing, with all of its harmonics. Hold and drag to slide."
     }
   }
 }

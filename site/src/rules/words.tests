@@ -3,13 +3,13 @@ import ./places { Hui }
 import ./ways { place_to_press, ways_to_play }
 
 test "a place at a dot is named for it" (hui: Hui) {
-  expect place_name(hui_position(hui)) == "dot {hui}"
+  expect place_by_dots(hui_position(hui)) == "dot {hui}"
 }
 
 // These are the places that qin tablature gives for a C major scale on the first string.
 test "places between dots have their traditional names" {
   names = [38, 40, 41, 43, 45, 47, 48, 50].map(
-    note => place_to_press(1, note).map(it => place_name(it)) else ""
+    note => place_to_press(1, note).map(it => place_by_dots(it)) else ""
   )
   expect names
     == ["dot 13.1", "dot 10.8", "dot 10", "dot 9", "dot 7.9", "dot 7.3", "dot 7", "dot 6.4"]
@@ -21,7 +21,7 @@ test "no two notes that are offered pressed on one string have the same place na
   for note in lowest_note..=highest_note {
     for way in ways_to_play(note, tolerance) {
       if way.contact is not :pressed(_) { continue }
-      expect notes.put("String {way.string}, {way_place(way.contact)}", note) is none
+      expect notes.put("String {way.string}, {place_in_ways(way.contact)}", note) is none
     }
   }
 }
@@ -49,10 +49,10 @@ test "every place has the name that leads nearest to it" {
       nearest += 1
     }
 
-    expect place_name(position) == names[nearest]
+    expect place_by_dots(position) == names[nearest]
   }
 }
 
-expect place_name(9_000) == "dot 0.86"
-expect place_name(9_450) == "dot 0.90"
-expect place_name(84_000) == "dot 13.9"
+expect place_by_dots(9_000) == "dot 0.86"
+expect place_by_dots(9_450) == "dot 0.90"
+expect place_by_dots(84_000) == "dot 13.9"

@@ -3,7 +3,7 @@ import ./fingering { Fingering }
 import ./phrases { PlayedNote }
 import ./pitch { Name, name_of }
 import ./vibration { Gesture, Vibration }
-import ./words { way_place }
+import ./words { place_in_writing }
 
 // The name that a note is plucked with.
 pub fn first_name(note: PlayedNote) -> Name { name_of(note.fingering.pitch()) }
@@ -55,15 +55,9 @@ pub fn names_label(note: PlayedNote) -> Text {
   ([first_name(note)] + later_names(note)).map(name => name.label()).join(" → ")
 }
 
-// As in "string 4, dot 7". An open string has no place.
-pub fn place_label(fingering: Fingering) -> Text {
-  if fingering.contact is :open { return "string {fingering.string}" }
-  "string {fingering.string}, {way_place(fingering.contact)}"
-}
-
 // As in "G3, harmonic, string 4, dot 7".
 pub fn note_label(note: PlayedNote) -> Text {
-  "{names_label(note)}, {note.color().name}, {place_label(note.fingering)}"
+  "{names_label(note)}, {note.color().name}, {place_in_writing(note.fingering)}"
 }
 
 // What a pluck sounds as, as in "G3, pressed".

@@ -3,7 +3,7 @@ import ../player
 import ../rules/board { Board }
 import ../rules/fingering { Fingering }
 import ../rules/pitch { string_count }
-import ../rules/words { contact_name }
+import ../rules/words { place_on_qin }
 
 pub view LeftHand(board: Board) {
   live contact = player.hands.hovering()
@@ -13,14 +13,14 @@ pub view LeftHand(board: Board) {
     <g class="hovering {@contact.color().class}">
       <line x1={x} x2={x} y1={board.dot_y(x)} y2={board.y(string_count, x) + 8.0}/>
       for string in 1..=string_count { <circle cx={x} cy={board.y(string, x)} r="4"/> }
-      <Place board={board} x={x} name={contact_name(@contact)}/>
+      <Place board={board} x={x} name={place_on_qin(@contact)}/>
     </g>
   }
   for pointer, finger in player.hands.fingers key pointer {
     position = finger.contact.position() else continue
     <g class="held {finger.contact.color().class}">
       <Fingertip board={board} fingering={finger} opacity={1.0}/>
-      <Place board={board} x={board.x(position)} name={contact_name(finger.contact)}/>
+      <Place board={board} x={board.x(position)} name={place_on_qin(finger.contact)}/>
     </g>
   }
 }

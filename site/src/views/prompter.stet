@@ -5,7 +5,8 @@ import ../performer
 import ../session { Ending, Outcome }
 import ../rules/phrases { most_notes }
 import ../rules/practice { Practice }
-import ../rules/writing { names_label, place_label, sound_label }
+import ../rules/words { place_in_writing }
+import ../rules/writing { names_label, sound_label }
 
 pub view Prompter() {
   <div id="prompter" class="prompter">
@@ -13,7 +14,7 @@ pub view Prompter() {
       if session.current_note is some(note) {
         <p class="current {note.color().class}">
           <b>{names_label(note)}</b>
-          <span>" {note.color().name}, {place_label(note.fingering)}"</span>
+          <span>" {note.color().name}, {place_in_writing(note.fingering)}"</span>
         </p>
       }
 

@@ -2,7 +2,8 @@
 import browser
 import ../session
 import ../rules/phrases { PlayedNote }
-import ../rules/writing { names_label, note_label, place_label }
+import ../rules/words { place_in_writing }
+import ../rules/writing { names_label, note_label }
 
 pub view Staff() {
   // Only the row is scrolled, since scrolling the note into view might move the qin.
@@ -37,6 +38,6 @@ view WrittenNote(note: PlayedNote, is_current: Bool) {
     <span class="color {note.color().class}">
       <span class="swatch"></span>{note.color().name}
     </span>
-    <small>{place_label(note.fingering)}</small>
+    <small>{place_in_writing(note.fingering)}</small>
   </button>
 }

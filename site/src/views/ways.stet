@@ -6,7 +6,7 @@ import ../strings
 import ../rules/fingering { Color, Fingering, marked_harmonic, open_string }
 import ../rules/pitch { note_name, tuning_label }
 import ../rules/places { hui_position }
-import ../rules/words { way_place }
+import ../rules/words { place_in_ways }
 import ./piano { Piano }
 import ./play_button { PlayButton }
 import ./sketch { Sketch }
@@ -110,11 +110,11 @@ view Way(way: Fingering) {
   <button
     class="plain way"
     class.sounding={strings.is_sounding(way)}
-    aria-label="{way.contact.color().name}, string {way.string}, {way_place(way.contact)}, {@tuning}"
+    aria-label="{way.contact.color().name}, string {way.string}, {place_in_ways(way.contact)}, {@tuning}"
     on.click={finder.demonstrate(way)}
   >
     <Sketch contact={way.contact}/>
-    <span>"String {way.string}, "<b>{way_place(way.contact)}</b></span>
+    <span>"String {way.string}, "<b>{place_in_ways(way.contact)}</b></span>
     <small>{@tuning}</small>
   </button>
 }

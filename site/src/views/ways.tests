@@ -3,7 +3,7 @@ import ../helpers { SilentSpeaker, click_string, heard, open_page, pluck_fifth_s
 import ../rules/fingering { Color }
 import ../rules/pitch { note_name }
 import ../rules/ways { ways_to_play }
-import ../rules/words { way_place }
+import ../rules/words { place_in_ways }
 import ../speaker { Speaker }
 
 with test_tabs, Speaker = SilentSpeaker {}
@@ -139,7 +139,7 @@ test "each key of the piano lists and marks all of its note's ways" {
     tab.click(note_name(note))
     offered = ways_to_play(note, 25)
     expect tab.texts(css(".way > span"))
-      == offered.map(way => "String {way.string}, {way_place(way.contact)}")
+      == offered.map(way => "String {way.string}, {place_in_ways(way.contact)}")
     expect tab.count(css(".mark")) == offered.size
   }
 }
