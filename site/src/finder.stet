@@ -2,9 +2,9 @@
 import ./performer
 import ./session
 import ./strings
+import ./rules/echo { echo_of }
 import ./rules/fingering { Fingering }
 import ./rules/pitch { Note }
-import ./rules/scores
 import ./rules/vibration { Gesture }
 import ./rules/ways { Tolerance, ways_to_play }
 
@@ -41,7 +41,7 @@ pub fn demonstrate(way: Fingering) {
   _ = strings.play(Gesture { fingering: way, is_plucked: true }, :way)
 }
 
-pub fn toggle_echo() { performer.toggle(:echo, scores.echo(@offered)) }
+pub fn toggle_echo() { performer.toggle(:echo, echo_of(@offered)) }
 
 // Chooses the note of a sound that has just been played, and plays it in each of its ways.
 pub fn echo(chosen: Note) {

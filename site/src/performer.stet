@@ -1,7 +1,7 @@
 // Plays a score on the strings. There's only ever one under way.
 import ./speaker
 import ./strings
-import ./rules/scores { Cue }
+import ./rules/cues { Cue }
 
 // `study` is Listen's. `phrase` is the one that's written out, and `note` is one of its notes.
 pub type Piece = echo | study | phrase | note

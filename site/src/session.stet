@@ -4,14 +4,15 @@ import ./library
 import ./performer
 import ./player
 import ./strings
-import ./rules/phrases { PlayedNote, cues_of, longest_ms, study }
+import ./rules/cues { at_speed, cues_of }
+import ./rules/phrases { PlayedNote, longest_ms }
 import ./rules/pitch { name_of }
 import ./rules/practice { Practice }
 import ./rules/recoloring { Coloring, recolor }
 import ./rules/recording { Recording, Stamp }
-import ./rules/scores { at_speed }
-import ./rules/shelf { Kept, study_name }
+import ./rules/shelf { Kept }
 import ./rules/speed { Speed }
+import ./rules/study { study, study_name }
 import ./rules/vibration { Gesture }
 
 // The id of a kept phrase, or none for the study.

@@ -2,7 +2,6 @@
 import json { Json }
 import ./fingering { Color, Contact, Fingering }
 import ./pitch { StringNumber }
-import ./scores { Cue }
 import ./vibration { Gesture }
 
 pub const most_notes = 64
@@ -99,41 +98,4 @@ spec fn is_last_on(string: StringNumber, notes: [PlayedNote], index: Int) -> Boo
 
   notes[index].fingering.string == string
     and every later in index + 1..notes.size { notes[later].fingering.string != string }
-}
-
-pub const study: Phrase = phrase_of(scores.study())
-
-fn phrase_of(cues: [Cue]) -> Phrase {
-  var phrase = Phrase(), at = 0
-  for cue in cues {
-    if not phrase.add(cue.gesture, at) { panic("the study fits in a phrase") }
-    at += cue.pause.ms()
-  }
-
-  phrase
-}
-
-// The last note stays marked for this long.
-const last_pause = 1s
-
-// The gestures that play some notes, from the first one's pluck.
-pub fn cues_of(notes: [PlayedNote]) -> List<Cue> {
-  var timed = List<(Instant, Gesture)>()
-  for note in notes {
-    timed.push((note.at, Gesture { fingering: note.fingering, is_plucked: true }))
-    for move in note.moves {
-      fingering = Fingering { string: note.string(), contact: move.contact }
-      timed.push((move.at, Gesture { fingering, is_plucked: false }))
-    }
-  }
-
-  // The sort is stable, so a note's last move comes before a pluck at the same instant.
-  timed.sort_by(((at, _)) => at)
-  var cues = List<Cue>()
-  for index, (at, gesture) in timed {
-    pause = timed.get(index + 1).map(next => Duration.from_ms(next.0 - at)) else last_pause
-    cues.push(Cue { gesture, pause })
-  }
-
-  cues
 }

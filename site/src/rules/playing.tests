@@ -1,10 +1,10 @@
 // Helpers that make phrases for tests, and play them on the strings' model.
+import ./cues { at_speed, cues_of }
 import ./fingering { Contact, Fingering }
 import ./motion { Motion }
-import ./phrases { Phrase, PlayedNote, cues_of }
+import ./phrases { Phrase, PlayedNote }
 import ./pitch { StringNumber }
 import ./places { Hui, all_nodes, hui_node, hui_position }
-import ./scores { at_speed }
 import ./speed { Speed }
 import ./vibration { Gesture, Vibration }
 

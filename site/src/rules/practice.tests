@@ -1,6 +1,7 @@
-import ./phrases { cues_of, study }
+import ./cues { cues_of }
 import ./playing { Step, move, phrase_from, pluck, press, touch }
 import ./recoloring { Coloring, recolor }
+import ./study { study }
 import ./vibration { Vibration }
 import ./words { place_in_writing }
 

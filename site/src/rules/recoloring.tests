@@ -1,8 +1,8 @@
-import ./phrases { study }
 import ./pitch { highest_note, lowest_note, name_of, note_name }
 import ./playing {
   Heard, Step, Whim, listen_to, move, phrase_from, pluck, press, steps_from, touch,
 }
+import ./study { study }
 import ./writing { names_label, note_label }
 
 fn in_color(steps: [Step], coloring: Coloring, cents: Tolerance = 25) -> List<Text> {

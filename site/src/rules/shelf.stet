@@ -3,7 +3,6 @@ import json { Json }
 import ./phrases { Phrase }
 
 pub const most_kept = 12
-pub const study_name = "The study"
 
 // They're listed by `turn`, which is the order that they were recorded in. Only a name can be
 // changed.

@@ -1,8 +1,9 @@
 // These play slowed phrases on the strings' model.
-import ./phrases { PlayedNote, cues_of, study }
+import ./cues { at_speed, cues_of }
+import ./phrases { PlayedNote }
 import ./pitch { pitch_name }
 import ./playing { Heard, Whim, listen_to, move, phrase_from, pluck, press, steps_from, touch }
-import ./scores { at_speed }
+import ./study { study }
 import ./vibration { Vibration }
 import ./writing { names_label }
 

@@ -1,5 +1,5 @@
-import ./phrases { study }
 import ./playing { Step, move, phrase_from, pluck, press, touch }
+import ./study { study }
 
 fn written(steps: [Step]) -> List<Text> { phrase_from(steps).notes.map(note => note_label(note)) }
 

@@ -1,7 +1,8 @@
 // The top of the page.
 import icons { Icon }
 import ../performer
-import ../rules/scores
+import ../rules/cues { cues_of }
+import ../rules/study { study }
 import ./about { About }
 import ./coach { Coach }
 import ./play_button { PlayButton }
@@ -19,7 +20,7 @@ pub view Masthead() {
       <PlayButton
         piece={:study}
         label="Listen"
-        on.click={performer.toggle(:study, scores.study())}
+        on.click={performer.toggle(:study, cues_of(study.notes, last_pause: 0s))}
       />
       <button class="icon" aria-label="About" title="About" on.click={@shows_about = true}>
         <Icon name={icons.info}/>

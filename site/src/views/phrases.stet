@@ -3,8 +3,8 @@ import icons { Icon }
 import ../library
 import ../session
 import ../rules/recoloring { Coloring }
-import ../rules/shelf { study_name }
 import ../rules/speed { Speed }
+import ../rules/study { study_name }
 import ./editing { Editing }
 import ./staff { Staff }
 
