@@ -18,7 +18,7 @@ import ./views/warning { SoundWarning }
 import ./views/ways { Ways }
 
 // Nothing is sounded without being drawn.
-claim never uses Speaker.play except [strings.play]
+claim never uses Speaker.play except [strings.sound]
 
 // A phrase is deleted only where she's asked first.
 claim never uses library.delete except [editing.ask_to_delete]

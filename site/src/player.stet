@@ -16,10 +16,7 @@ pub var lesson = Lesson()
 fn play(gesture: Gesture, stamp: Stamp) {
   proved require gesture.speed == :full
 
-  if not strings.play(gesture, :learner) or not strings.qin.is_hers(gesture.fingering.string) {
-    return
-  }
-
+  if strings.play(gesture, :learner) != :own_note { return }
   session.hear(gesture, stamp)
 
   // The lesson doesn't hear a touch or a press that failed to give its note.

@@ -140,7 +140,7 @@ fn hear_in_practice(gesture: Gesture) {
     if gesture.is_plucked {
       so_far.hear_pluck(played)
     } else {
-      so_far.hear_move(played, name_of(strings.qin.motions[played.string - 1].vibration.pitch()))
+      so_far.hear_move(played, name_of(strings.pitch_of(played.string)))
     }
   }
 
@@ -149,7 +149,7 @@ fn hear_in_practice(gesture: Gesture) {
 
 // She can't finish a note that has died away, or whose string the page has plucked.
 task start_lost_note_over {
-  run while @practice?.begun_string() is some(string) and not strings.qin.rings_for_her(string)
+  run while @practice?.begun_string() is some(string) and not strings.rings_for_her(string)
 
   if edit @practice is some(so_far) { so_far.start_note_over() }
 }

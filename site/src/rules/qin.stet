@@ -14,15 +14,18 @@ pub fn Qin.new() -> Qin {
   Qin { motions: List.filled_by(string_count, index => Motion(index + 1)) }
 }
 
-pub fn Qin.is_hers(self, string: StringNumber) -> Bool { @plucked_by.get(string) == :learner }
+pub fn Qin.motion(self, string: StringNumber) -> read Motion { @motions[string - 1] }
 
 // Whether a slide or a touch would still be heard, as part of her own note.
 pub fn Qin.rings_for_her(self, string: StringNumber) -> Bool {
-  @is_hers(string) and @motions[string - 1].vibration.is_moving()
+  @plucked_by.get(string) == :learner and @motion(string).vibration.is_moving()
 }
 
-// Returns whether there was anything to hear.
-pub fn Qin.play(edit self, gesture: Gesture, plucker: Plucker) -> Bool {
+// What came of a gesture. If it was heard, it played a note that the same plucker began, or
+// another's.
+pub type Effect = unheard | own_note | anothers_note
+
+pub fn Qin.play(edit self, gesture: Gesture, plucker: Plucker) -> Effect {
   spec played = gesture.fingering.string
 
   // A note belongs to whoever plucked it, until the next pluck of its string.
@@ -36,20 +39,25 @@ pub fn Qin.play(edit self, gesture: Gesture, plucker: Plucker) -> Bool {
   }
 
   // Every pluck is played. She may slide on or touch any ringing note, and the page only its own.
-  claim result
+  claim (result != :unheard)
     == (gesture.is_plucked
       or ((old @motions)[played - 1].vibration.is_moving()
         and (plucker == :learner or (old @plucked_by).get(played) == plucker)))
 
+  claim (result == :own_note) == (result != :unheard and @plucked_by.get(played) == plucker)
+
   // What isn't played changes nothing, and nothing reaches another string.
   claim every other: StringNumber {
-    (result and other == played) or identical(@motions[other - 1], (old @motions)[other - 1])
+    (result != :unheard and other == played)
+      or identical(@motions[other - 1], (old @motions)[other - 1])
   }
 
   string = gesture.fingering.string
   if gesture.is_plucked { @plucked_by[string] = plucker }
-  if plucker != :learner and @plucked_by.get(string) != plucker { return false }
-  @motions[string - 1].play(gesture)
+  is_own = @plucked_by.get(string) == plucker
+  if not is_own and plucker != :learner { return :unheard }
+  if not @motions[string - 1].play(gesture) { return :unheard }
+  if is_own { :own_note } else { :anothers_note }
 }
 
 pub fn Qin.advance(edit self, seconds: F64) {

@@ -69,7 +69,7 @@ pub view Instrument() {
       on.pointerleave={player.hover(none)}
     >
       <g transform={@board.transform()}>
-        for motion in strings.qin.motions key motion.vibration.string {
+        for motion in strings.motions key motion.vibration.string {
           <PlayedString board={@board} motion={motion}/>
         }
         <Marks board={@board}/>
