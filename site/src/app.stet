@@ -41,7 +41,6 @@ view Page() {
   fn follow_window(page: HTMLElement) {
     window.on_scroll(_ => measure(page))
     window.on_resize(_ => measure(page))
-    keys.watch_originals()
   }
 
   <main

@@ -1,10 +1,10 @@
 // The keyboard. It's the player's right hand, and can hold the left one over a dot.
 import browser
 import widgets/shortcuts { Command }
+import ./moments
 import ./player
 import ./rules/hands { Direction, Mode }
 import ./rules/pitch { StringNumber, string_count }
-import ./rules/recording { stamp_of }
 
 pub type Action = pluck(StringNumber) | step(Direction) | choose(Mode) | lift
 
@@ -25,23 +25,6 @@ pub const left_hand: List<Command<Action>> = [
 
 var listener = shortcuts.Listener()
 
-// With nothing focused, `press` gets a copy of the key's event, which is stamped only once the page
-// has come to it. The copy is sent while the original is still under way.
-var original: KeyboardEvent? = none
-
-pub fn watch_originals() {
-  window.on_keydown(
-    event => if (@original?.event_phase else event.none) == event.none { @original = event },
-    capture: true,
-  )
-}
-
-fn time_of(event: KeyEvent) -> F64 {
-  // A page test has a clock of its own, which the browser's events don't follow.
-  if browser.event_of(event.handle)?.time_stamp != event.time_stamp { return event.time_stamp }
-  @original?.time_stamp else event.time_stamp
-}
-
 // On some layouts the top row types signs or letters, so its keys count as the digits in their
 // places. One that types a string's number is left to pluck that string.
 fn with_top_row_digit(event: KeyEvent) -> KeyEvent {
@@ -54,7 +37,7 @@ pub fn press(event: KeyEvent) {
   chosen = @listener.press(with_top_row_digit(event), plucks + left_hand) else return
   match chosen {
     // A key that's held down plucks only once.
-    :pluck(string) => if not event.repeat { player.pluck(string, stamp_of(time_of(event))) }
+    :pluck(string) => if not event.repeat { player.pluck(string, moments.of_key(event)) }
     :step(direction) => player.step(direction)
     :choose(mode) => player.choose_mode(mode)
     :lift => player.lift_all()

@@ -2,44 +2,38 @@
 import ./finder
 import ./session
 import ./strings
-import ./rules/hands { Aim, Direction, Hands, Mode, Waypoint }
+import ./rules/hands { Aim, Direction, Hands, Mode }
 import ./rules/lessons { Lesson, Task }
 import ./rules/pitch { StringNumber }
-import ./rules/recording { Stamp }
-import ./rules/vibration { Gesture }
+import ./rules/stamps { Stamp, Stamped }
+import ./rules/trails { Trail, Waypoint }
 
 pub var hands = Hands()
 pub var lesson = Lesson()
 
 // Her own playing is her plucks, and what she then does to those notes. A slide or a touch on a
 // note that the page plucked isn't part of it.
-fn play(gesture: Gesture, stamp: Stamp) {
-  proved require gesture.speed == :full
+fn play(played: Stamped) {
+  proved require played.gesture.speed == :full
 
+  gesture = played.gesture
   if strings.play(gesture, :learner) != :own_note { return }
-  session.hear(gesture, stamp)
+  session.hear(played)
 
   // The lesson doesn't hear a touch or a press that failed to give its note.
   if strings.is_sounding(gesture.fingering) { @lesson.hear(gesture, finder.tolerance) }
 }
 
-pub fn pluck(string: StringNumber, stamp: Stamp) { play(@hands.pluck(string), stamp) }
+pub fn pluck(string: StringNumber, stamp: Stamp) {
+  play(Stamped { stamp, gesture: @hands.pluck(string) })
+}
 
-pub fn put_down(pointer: Int, aim: Aim, stamp: Stamp) { play(@hands.put_down(pointer, aim), stamp) }
+pub fn put_down(pointer: Int, point: Waypoint) {
+  play(Stamped { stamp: point.stamp, gesture: @hands.put_down(pointer, point.aim) })
+}
 
-// `trail` has the moves that the browser merged into this one. A sweep's plucks are all heard now,
-// but each has the moment at which she came to its string.
-pub fn drag(pointer: Int, aim: Aim, stamp: Stamp, trail: [Waypoint]) {
-  before = copy @hands
-  for gesture in @hands.drag(pointer, aim) {
-    plucked_at = if gesture.is_plucked {
-      before.first_pluck(pointer, trail, gesture.fingering.string)
-    } else {
-      none
-    }
-
-    play(gesture, plucked_at else stamp)
-  }
+pub fn drag(pointer: Int, trail: Trail) {
+  for played in trail.drag(edit @hands, pointer) { play(played) }
 }
 
 pub fn lift(pointer: Int) { @hands.lift(pointer) }

@@ -9,9 +9,10 @@ import ./rules/phrases { PlayedNote, longest_ms }
 import ./rules/pitch { name_of }
 import ./rules/practice { Practice }
 import ./rules/recoloring { Coloring, recolor }
-import ./rules/recording { Recording, Stamp }
+import ./rules/recording { Recording }
 import ./rules/shelf { Kept }
 import ./rules/speed { Speed }
+import ./rules/stamps { Stamped }
 import ./rules/study { study, study_name }
 import ./rules/vibration { Gesture }
 
@@ -129,9 +130,9 @@ fn end_practice_if_over() {
 }
 
 // Takes one of her plucks, or a slide or a touch on a note that she plucked.
-pub fn hear(gesture: Gesture, stamp: Stamp) {
-  hear_in_recording(gesture, stamp)
-  hear_in_practice(gesture)
+pub fn hear(played: Stamped) {
+  hear_in_recording(played)
+  hear_in_practice(played.gesture)
 }
 
 fn hear_in_practice(gesture: Gesture) {
@@ -154,16 +155,16 @@ task start_lost_note_over {
   if edit @practice is some(so_far) { so_far.start_note_over() }
 }
 
-fn hear_in_recording(gesture: Gesture, stamp: Stamp) {
+fn hear_in_recording(played: Stamped) {
   count = @recorded_count else return
 
   // A timer can be late, so this doesn't rely on `time_out`.
-  if @recording?.is_out_of_time(stamp) == true { return end_recording(:out_of_time) }
-  if edit @recording is some(so_far) and not so_far.add(gesture, stamp) {
+  if @recording?.is_out_of_time(played.stamp) == true { return end_recording(:out_of_time) }
+  if edit @recording is some(so_far) and not so_far.add(played) {
     return end_recording(:out_of_notes)
   }
 
-  if count == 0 and gesture.is_plucked { time_out() }
+  if count == 0 and played.gesture.is_plucked { time_out() }
 }
 
 action time_out() {

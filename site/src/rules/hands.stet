@@ -2,7 +2,6 @@
 import ./fingering { Contact, Fingering, Pointer, is_light_touch, light_touch }
 import ./pitch { StringNumber }
 import ./places { Position, hui_count, hui_position, string_length }
-import ./recording { Stamp }
 import ./vibration { Gesture }
 import ./ways { left_hand_limit }
 
@@ -233,20 +232,6 @@ pub fn Hands.drag(edit self, id: Int, aim: Aim) -> List<Gesture> {
   }
 
   gestures
-}
-
-// Where a pointer was at some moment.
-pub data Waypoint { aim: Aim, stamp: Stamp }
-
-// When a drag along a trail first plucks a string, if it does.
-pub fn Hands.first_pluck(self, id: Int, trail: [Waypoint], string: StringNumber) -> Stamp? {
-  var trial = copy self
-  for point in trail {
-    gestures = trial.drag(id, point.aim)
-    if gestures.any(it => it.is_plucked and it.fingering.string == string) { return point.stamp }
-  }
-
-  none
 }
 
 // Puts a finger on a string, after all those that are already there.

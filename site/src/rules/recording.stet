@@ -1,16 +1,7 @@
-// What she has played since Record. A busy page hears of her gestures late, and not always in
-// order, so each comes with its own moment, and they're made into a phrase only at the end.
+// What she has played since Record. A busy page doesn't always hear of her gestures in order, so
+// they're made into a phrase only at the end.
 import ./phrases { Instant, Phrase, longest_ms, most_notes }
-import ./vibration { Gesture }
-
-// When a key or a pointer did something, in milliseconds on the browser's clock.
-pub type Stamp = distinct Int
-
-pub fn stamp_of(time_stamp: F64) -> Stamp {
-  Stamp(time_stamp.round().to_int() else panic("an event's time is finite"))
-}
-
-data Stamped { stamp: Stamp, gesture: Gesture }
+import ./stamps { Stamp, Stamped }
 
 pub type Recording {
   played: List<Stamped> = [],
@@ -32,17 +23,17 @@ pub fn Recording.is_out_of_time(self, stamp: Stamp) -> Bool {
 }
 
 // Returns false for a pluck that there's no room for.
-pub fn Recording.add(edit self, gesture: Gesture, stamp: Stamp) -> Bool {
-  claim result == (not gesture.is_plucked or old @note_count < 64)
-  claim @played == if result { old @played + [Stamped { stamp, gesture }] } else { old @played }
+pub fn Recording.add(edit self, next: Stamped) -> Bool {
+  claim result == (not next.gesture.is_plucked or old @note_count < 64)
+  claim @played == if result { old @played + [next] } else { old @played }
 
-  if gesture.is_plucked {
+  if next.gesture.is_plucked {
     if @note_count == most_notes { return false }
     @note_count += 1
-    @first_pluck = min(stamp, @first_pluck else stamp)
+    @first_pluck = min(next.stamp, @first_pluck else next.stamp)
   }
 
-  @played.push(Stamped { stamp, gesture })
+  @played.push(next)
   true
 }
 

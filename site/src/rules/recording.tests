@@ -3,7 +3,10 @@ import ./playing { Step, Whim, move, phrase_from, pluck, press, steps_from }
 // The browser's clock is at 5 seconds when a step is at 0.
 fn recorded(steps: [Step]) -> Recording {
   var recording = Recording()
-  for step in steps { _ = recording.add(step.gesture, Stamp(5000 + step.at)) }
+  for step in steps {
+    _ = recording.add(Stamped { stamp: Stamp(5000 + step.at), gesture: step.gesture })
+  }
+
   recording
 }
 

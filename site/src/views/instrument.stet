@@ -1,13 +1,12 @@
 // The qin, with its strings in motion.
-import browser
+import ../moments
 import ../player
 import ../strings
 import ../rules/board { Board, board_for }
 import ../rules/fingering { Fingering }
-import ../rules/hands { Aim, Waypoint }
+import ../rules/hands { Aim }
 import ../rules/motion { Motion }
 import ../rules/pitch { StringNumber, pitch_name }
-import ../rules/recording { stamp_of }
 import ./body { Body }
 import ./fingers { Fingertip, LeftHand }
 import ./marks { Marks }
@@ -27,28 +26,16 @@ pub view Instrument() {
     @board.aim(x, y, if event.touch { :finger } else { :mouse })
   }
 
-  // Not every browser tells of the moves that it has merged, and none does over plain http.
-  fn trail_of(event: PointerEvent) -> List<Waypoint> {
-    whole = browser.event_of(event.handle)?.as<browser.PointerEvent>() else return []
-    if not whole.supports("getCoalescedEvents") { return [] }
-    whole.get_coalesced_events().map(move => {
-      x = event.x + move.client_x - event.client_x
-      y = event.y + move.client_y - event.client_y
-      time = event.time_stamp + move.time_stamp - whole.time_stamp
-      Waypoint { aim: aim_of(PointerEvent { ..event, x, y }), stamp: stamp_of(time) }
-    })
-  }
-
   fn put_down(event: PointerEvent) {
     // The other buttons open a menu, which would swallow the release.
     if event.button == 0 and not event.ctrl {
-      player.put_down(event.id, aim_of(event), stamp_of(event.time_stamp))
+      player.put_down(event.id, moments.of_pointer(event, aim_of))
     }
   }
 
   fn follow(event: PointerEvent) {
     if not event.touch { player.hover(aim_of(event)) }
-    player.drag(event.id, aim_of(event), stamp_of(event.time_stamp), trail_of(event))
+    player.drag(event.id, moments.of_drag(event, aim_of))
   }
 
   // The body is a drawing of its own, so that the browser needn't repaint it with each frame.
