@@ -59,14 +59,12 @@ pub fn is_playable(notes: [PlayedNote]) -> Bool {
 pub fn Phrase.new() -> Phrase { Phrase {} }
 
 // A pluck begins a note, and anything else belongs to the last note on its string, if it has one.
-// Returns false for a pluck that there's no room for.
-pub fn Phrase.add(edit self, gesture: Gesture, at: Instant) -> Bool {
+// The caller sees that there's room for a pluck, as `Recording.add` does for the page.
+pub fn Phrase.add(edit self, gesture: Gesture, at: Instant) {
+  proved require not gesture.is_plucked or @notes.size < most_notes
   require every note in @notes { note.end() <= at }
 
-  claim result == (not gesture.is_plucked or old @notes.size < 64)
-  claim if gesture.is_plucked {
-    @notes == if result { old @notes + [PlayedNote(at, gesture.fingering)] } else { old @notes }
-  }
+  claim if gesture.is_plucked { @notes == old @notes + [PlayedNote(at, gesture.fingering)] }
 
   // A slide or a touch changes nothing but the last note on its string.
   claim if not gesture.is_plucked {
@@ -83,14 +81,11 @@ pub fn Phrase.add(edit self, gesture: Gesture, at: Instant) -> Bool {
   }
 
   if gesture.is_plucked {
-    if @notes.size == most_notes { return false }
     @notes.push(PlayedNote(at, gesture.fingering))
   } else if @notes.find_last_where(note => note.string() == gesture.fingering.string)
       is some(last) {
     @notes[last].moves.push(Move { at, contact: gesture.fingering.contact })
   }
-
-  true
 }
 
 spec fn is_last_on(string: StringNumber, notes: [PlayedNote], index: Int) -> Bool {

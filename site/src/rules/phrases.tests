@@ -8,11 +8,3 @@ test "a move belongs to the last note on its string, and is dropped if there's n
   expect notes.map(note => (note.string(), note.at, note.end()))
     == [(1, 0, 0), (1, 10, 30), (6, 20, 20)]
 }
-
-test "a 65th pluck isn't kept, though the 64th note can still slide" {
-  var phrase = Phrase()
-  for index in 0..64 { expect phrase.add(pluck(0, 1, press(9)).gesture, index) }
-  expect phrase.add(move(0, 1, press(7)).gesture, 100)
-  expect not phrase.add(pluck(0, 2, :open).gesture, 200)
-  expect phrase.notes.size == 64 and phrase.notes[63].end() == 100
-}

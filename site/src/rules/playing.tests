@@ -24,7 +24,7 @@ pub fn move(at: Int, string: StringNumber, contact: Contact) -> Step {
 
 pub fn phrase_from(steps: [Step]) -> Phrase {
   var phrase = Phrase()
-  for step in steps { _ = phrase.add(step.gesture, step.at) }
+  for step in steps { phrase.add(step.gesture, step.at) }
   phrase
 }
 

@@ -22,7 +22,7 @@ pub fn Recording.is_out_of_time(self, stamp: Stamp) -> Bool {
   @first_pluck is some(first) and Int(stamp) - Int(first) >= longest_ms
 }
 
-// Returns false for a pluck that there's no room for.
+// Returns false for a 65th pluck, so all that's taken here will fit in a phrase.
 pub fn Recording.add(edit self, next: Stamped) -> Bool {
   claim result == (not next.gesture.is_plucked or old @note_count < 64)
   claim @played == if result { old @played + [next] } else { old @played }
@@ -49,11 +49,14 @@ pub fn Recording.phrase(self) -> Phrase {
 
   var phrase = Phrase()
   first = @first_pluck else return phrase
-  for it in @played.sorted_by(it => it.stamp) {
+  in_order = @played.sorted_by(it => it.stamp)
+  for index, it in in_order {
+    invariant phrase.notes.size <= in_order[..index].count(done => done.gesture.is_plucked)
+
     at = Instant.of(Int(it.stamp) - Int(first)) else continue
 
     // allow(slow-guard): it looks at no more than 64 notes.
-    _ = phrase.add(it.gesture, at)
+    phrase.add(it.gesture, at)
   }
 
   phrase

@@ -1,7 +1,7 @@
 // A short study that was written for this page. It's in F, and visits the three colors in turn.
 import math { tau }
 import ./fingering { Fingering, marked_harmonic, open_string }
-import ./phrases { Phrase }
+import ./phrases { Phrase, most_notes }
 import ./pitch { StringNumber }
 import ./places { Hui, Position }
 import ./vibration { Gesture }
@@ -68,6 +68,8 @@ fn Draft.slide(edit self, string: StringNumber, position: Position, pause_ms: In
 }
 
 fn Draft.add(edit self, gesture: Gesture, pause_ms: Int) {
-  if not @phrase.add(gesture, @next_at) { panic("the study fits in a phrase") }
+  require not gesture.is_plucked or @phrase.notes.size < most_notes
+
+  @phrase.add(gesture, @next_at)
   @next_at += pause_ms
 }
