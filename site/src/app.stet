@@ -2,10 +2,15 @@
 // beside this one hold the page's state.
 import browser
 import widgets/dialog
+import ./finder
 import ./keys
 import ./library
+import ./playback
 import ./player
+import ./practice
+import ./recorder
 import ./session
+import ./sheet
 import ./speaker { Speaker }
 import ./strings
 import ./views/controls { Controls }
@@ -25,6 +30,15 @@ claim never uses library.delete except [editing.ask_to_delete]
 
 // Recording and Practice hear only what comes from her hands.
 claim never uses session.hear except [player.play]
+claim never uses recorder.hear except [session.hear]
+claim never uses practice.hear except [session.hear]
+
+// A choice is changed only by the session, which first ends what went by the old one.
+claim never uses sheet.choose except [session.choose_phrase]
+claim never uses sheet.choose_coloring except [session.choose_coloring]
+claim never uses playback.choose_speed except [session.choose_speed]
+claim never uses finder.set_tolerance except [session.set_tolerance]
+claim never uses finder.choose except [session.choose_note, session.echo]
 
 with Speaker = speaker.WebAudio {}
 

@@ -2,15 +2,10 @@
 // overwrite what another has kept, and a damaged one costs no others.
 import page
 import storage
-import ./session
 import ./rules/phrases { Phrase }
 import ./rules/shelf { Kept, most_kept, new_kept }
 
-live records = storage.records<Kept>(
-  "phrases",
-  shows_notice: false,
-  on.outside_change: session.leave_if_deleted(),
-)
+live records = storage.records<Kept>("phrases", shows_notice: false)
 
 pub data Entry { key id: Text, name: Text }
 
@@ -35,7 +30,4 @@ pub fn keep(phrase: Phrase) -> Text {
 
 pub fn rename(id: Str, name: Str) { @records.change(id, kept => kept.name = name) }
 
-pub fn delete(id: Str) {
-  @records.remove(id)
-  session.leave_if_deleted()
-}
+pub fn delete(id: Str) { @records.remove(id) }

@@ -1,10 +1,10 @@
-// Plays a score on the strings. There's only ever one under way.
+// Plays a piece on the strings, from its cues. There's only ever one under way.
 import ./speaker
 import ./strings
 import ./rules/cues { Cue }
 
-// `study` is Listen's. `phrase` is the one that's written out, and `note` is one of its notes.
-pub type Piece = echo | study | phrase | note
+// Each is named for what starts it.
+pub type Piece = play | clicked_note | listen | echo
 
 var latest_piece = Piece.echo
 

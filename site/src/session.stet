@@ -1,187 +1,180 @@
-// The phrase that's written out, and what's being done: recording, playing or practicing.
+// Starts what she asks for, and is the one place that says what ends what.
 import ./finder
 import ./library
 import ./performer
-import ./player
+import ./playback
+import ./practice
+import ./recorder { Ending }
+import ./sheet
 import ./strings
-import ./rules/cues { at_speed, cues_of }
+import ./rules/cues { cues_of }
+import ./rules/echo { echo_of }
+import ./rules/fingering { Fingering }
 import ./rules/phrases { PlayedNote, longest_ms }
-import ./rules/pitch { name_of }
-import ./rules/practice { Practice }
-import ./rules/recoloring { Coloring, recolor }
-import ./rules/recording { Recording }
-import ./rules/shelf { Kept }
+import ./rules/pitch { Note }
+import ./rules/recoloring { Coloring }
 import ./rules/speed { Speed }
 import ./rules/stamps { Stamped }
-import ./rules/study { study, study_name }
+import ./rules/study { study }
 import ./rules/vibration { Gesture }
+import ./rules/ways { Tolerance }
 
-// The id of a kept phrase, or none for the study.
-pub var chosen: Text? = none
-pub var coloring = Coloring.as_played
-pub var speed = Speed.full
+// `start_or_stop` is Record, Play, Practice or their Stop. Playback is Play or a clicked note.
+// Besides these, the performer has only one piece at a time, so starting Play, a clicked note,
+// Listen or an echo ends whichever was playing. Only that and its own Stop end Listen.
+table Cause         | ends_recording: Bool | ends_practice: Bool | ends_playback: Bool | ends_echo: Bool {
+  start_or_stop     | true                 | true                | true                | false
+  practice_finished | false                | true                | true                | false
+  phrase_or_color   | false                | true                | true                | false
+  tolerance         | false                | true                | true                | true
+  speed             | false                | false               | true                | false
+  piano_or_way      | false                | false               | false               | true
+}
 
-live kept: Kept? = if @chosen is some(id) { library.find(id) } else { none }
+fn end_for(cause: Cause) {
+  if cause.ends_recording { keep_recording(:stopped) }
+  if cause.ends_practice and practice.stop() is some(ended) {
+    @outcome = :practiced(ended.misses, ended.is_over())
+  }
 
-pub live name: Text = @kept?.name else study_name
-pub live notes: List<PlayedNote> = recolor(@kept?.phrase else study, @coloring, finder.tolerance)
+  if cause.ends_playback { playback.stop() }
+  if cause.ends_echo { performer.stop(:echo) }
+}
 
-var recording: Recording? = none
-
-pub live recorded_count: Int? = @recording?.note_count
-
-pub var practice: Practice? = none
-
-// Why a recording ended.
-pub type Ending = stopped | out_of_time | out_of_notes
-
-// What came of the last thing that was under way. It's about the chosen phrase.
+// What came of the last recording or practice. It's about the chosen phrase.
 pub type Outcome = nothing_played | kept(Ending) | practiced(misses: Int, is_over: Bool)
 
 pub var outcome: Outcome? = none
 pub var was_refused = false
 
-// The index of the note that Play has come to, or that Practice waits for.
-pub live current: Int? = if @practice is some(practice) {
-  practice.index
-} else if performer.playing == :phrase {
-  performer.notes_begun - 1
+// The index of the note that Practice waits for, or that Play has come to.
+pub live current: Int? = if practice.progress is some(so_far) {
+  so_far.index
+} else {
+  playback.current
+}
+
+pub live current_note: PlayedNote? = if @current is some(index) {
+  sheet.notes.get(index)
 } else {
   none
 }
 
-pub live current_note: PlayedNote? = if @current is some(index) { @notes.get(index) } else { none }
-pub live is_under_way = @recording is not none or @current is not none
+pub live is_under_way = recorder.note_count is not none or @current is not none
 
-pub fn choose(id: Text?) {
-  if id == @chosen { return }
-  stop_reading()
-  @chosen = id
-  @outcome = none
-}
+// Record, Play and Practice.
 
-pub fn choose_coloring(next: Coloring) {
-  if next == @coloring { return }
-  stop_reading()
-  @coloring = next
-}
-
-pub fn choose_speed(next: Speed) {
-  if next == @speed { return }
-  stop_playing()
-  @speed = next
-}
-
-pub fn leave_if_deleted() {
-  if @chosen is some(id) and library.find(id) is none { choose(none) }
-}
-
-pub fn play_note(note: PlayedNote) { performer.start(:note, at_speed(cues_of([note]), @speed)) }
-
-pub fn record() {
+pub fn start_recording() {
   // One that's under way may be the twelfth.
-  end_recording(:stopped)
+  keep_recording(:stopped)
   @was_refused = library.is_full
   if @was_refused { return }
-  begin()
-  @recording = Recording()
+  make_way()
+  recorder.start()
 }
 
-pub fn play() {
-  begin()
-  performer.start(:phrase, at_speed(cues_of(@notes), @speed))
+pub fn start_play() {
+  make_way()
+  playback.play(sheet.notes)
 }
 
 pub fn start_practice() {
-  begin()
-  @practice = Practice(@notes)
-  end_practice_if_over()
+  make_way()
+  practice.start(sheet.notes)
+  end_practice_if_finished()
 }
 
-fn begin() {
-  stop()
+fn make_way() {
+  end_for(:start_or_stop)
   @outcome = none
-
-  // The prompter is below the qin, which comes first if the window is too short for both.
-  if player.hands.fingers.is_empty() {
-    Window.scroll_into_view("prompter")
-    Window.scroll_into_view("qin")
-  }
 }
 
-pub fn stop() {
-  end_recording(:stopped)
-  stop_reading()
-}
-
-fn stop_playing() {
-  performer.stop(:phrase)
-  performer.stop(:note)
-}
-
-// This is called whenever the written notes may change.
-pub fn stop_reading() {
-  stop_playing()
-  if @practice.take() is some(ended) { @outcome = :practiced(ended.misses, ended.is_over()) }
-}
-
-fn end_practice_if_over() {
-  if @practice?.is_over() == true { stop_reading() }
-}
+pub fn stop() { end_for(:start_or_stop) }
 
 // Takes one of her plucks, or a slide or a touch on a note that she plucked.
 pub fn hear(played: Stamped) {
-  hear_in_recording(played)
-  hear_in_practice(played.gesture)
+  if recorder.hear(played) is some(limit) { keep_recording(limit) }
+  practice.hear(played.gesture)
+  end_practice_if_finished()
 }
 
-fn hear_in_practice(gesture: Gesture) {
-  if edit @practice is some(so_far) {
-    played = gesture.fingering
-    if gesture.is_plucked {
-      so_far.hear_pluck(played)
-    } else {
-      so_far.hear_move(played, name_of(strings.pitch_of(played.string)))
-    }
-  }
-
-  end_practice_if_over()
+fn end_practice_if_finished() {
+  if practice.progress?.is_over() == true { end_for(:practice_finished) }
 }
 
-// She can't finish a note that has died away, or whose string the page has plucked.
-task start_lost_note_over {
-  run while @practice?.begun_string() is some(string) and not strings.rings_for_her(string)
-
-  if edit @practice is some(so_far) { so_far.start_note_over() }
-}
-
-fn hear_in_recording(played: Stamped) {
-  count = @recorded_count else return
-
-  // A timer can be late, so this doesn't rely on `time_out`.
-  if @recording?.is_out_of_time(played.stamp) == true { return end_recording(:out_of_time) }
-  if edit @recording is some(so_far) and not so_far.add(played) {
-    return end_recording(:out_of_notes)
-  }
-
-  if count == 0 and played.gesture.is_plucked { time_out() }
-}
-
-action time_out() {
-  restart if running
+task end_recording_on_time {
+  run while recorder.has_first_pluck
 
   await sleep(Duration.from_ms(longest_ms))
-  end_recording(:out_of_time)
+  keep_recording(:out_of_time)
 }
 
-fn end_recording(ending: Ending) {
-  recorded = @recording.take()?.phrase() else return
-  time_out.stop()
+// Ends any recording that's under way, and chooses the phrase that it made.
+fn keep_recording(ending: Ending) {
+  recorded = recorder.stop() else return
   if recorded.notes.is_empty() {
     @outcome = :nothing_played
     return
   }
 
-  choose(library.keep(recorded))
+  choose_phrase(library.keep(recorded))
   @outcome = :kept(ending)
+}
+
+// The choices that they go by.
+
+pub fn choose_phrase(id: Text?) {
+  if id == sheet.chosen { return }
+  end_for(:phrase_or_color)
+  sheet.choose(id)
+  @outcome = none
+}
+
+task leave_deleted_phrase {
+  run while sheet.is_deleted
+
+  choose_phrase(none)
+}
+
+pub fn choose_coloring(coloring: Coloring) {
+  if coloring == sheet.coloring { return }
+  end_for(:phrase_or_color)
+  sheet.choose_coloring(coloring)
+}
+
+pub fn choose_speed(speed: Speed) {
+  if speed == playback.speed { return }
+  end_for(:speed)
+  playback.choose_speed(speed)
+}
+
+pub fn set_tolerance(cents: Tolerance) {
+  end_for(:tolerance)
+  finder.set_tolerance(cents)
+}
+
+// The piano, its ways and their echo, and Listen.
+
+// Plays the note's first way. With none, it clears the piano.
+pub fn choose_note(note: Note?) {
+  end_for(:piano_or_way)
+  finder.choose(note)
+  if finder.offered.first() is some(way) { play_way(way) }
+}
+
+pub fn play_way(way: Fingering) {
+  end_for(:piano_or_way)
+  _ = strings.play(Gesture { fingering: way, is_plucked: true }, :way)
+}
+
+pub fn echo(note: Note) {
+  finder.choose(note)
+  performer.start(:echo, echo_of(finder.offered))
+}
+
+pub fn toggle_echo() { performer.toggle(:echo, echo_of(finder.offered)) }
+
+// Listen marks no note, so it ends with the last pluck.
+pub fn toggle_listen() {
+  performer.toggle(:listen, cues_of(study.notes, last_pause: 0s))
 }

@@ -116,6 +116,19 @@ test "an earlier recording's clock doesn't end the next one" {
   expect tab.is_visible("Stop")
 }
 
+test "a recording that takes over from another has 60 seconds of its own" {
+  tab = open_page()
+  for _ in 0..2 {
+    tab.click("Record")
+    tab.press("1")
+    wait(40s)
+  }
+
+  expect prompt(tab) == "Recording: 1 of up to 64 notes."
+  wait(20_100ms)
+  expect prompt(tab) == "Recording ended by itself, after 60 seconds. It's kept as “Phrase 2”."
+}
+
 test "recording ends by itself at a 65th pluck, which sounds but isn't kept" {
   set_time_limit(120s)
   tab = open_page()

@@ -5,11 +5,11 @@ import icons { Icon }
 import unicode
 import widgets/dialog { Dialog }
 import ../library { Entry }
-import ../session
+import ../sheet
 
 pub view Editing() {
   var renaming: Entry? = none
-  live chosen = library.entries.first_where(entry => session.chosen == entry.id)
+  live chosen = library.entries.first_where(entry => sheet.chosen == entry.id)
 
   <button
     class="ghost small icon"

@@ -2,7 +2,7 @@
 // dots that the lesson asks for.
 import ../finder
 import ../player
-import ../session
+import ../practice
 import ../rules/board { Board }
 import ../rules/fingering { Fingering }
 import ../rules/places { hui_count, hui_node, hui_position }
@@ -11,7 +11,7 @@ pub view Marks(board: Board) {
   for way in finder.offered key (way.string, way.contact.color(), way.contact.position() else 0) {
     <Mark board={board} way={way}/>
   }
-  if session.practice?.mark() is some(way) {
+  if practice.progress?.mark() is some(way) {
     <Mark board={board} way={way} is_awaited/>
   }
   if player.lesson.current is some(task) and task.shows_dots {

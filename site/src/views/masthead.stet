@@ -1,8 +1,6 @@
 // The top of the page.
 import icons { Icon }
-import ../performer
-import ../rules/cues { cues_of }
-import ../rules/study { study }
+import ../session
 import ./about { About }
 import ./coach { Coach }
 import ./play_button { PlayButton }
@@ -17,11 +15,7 @@ pub view Masthead() {
     </hgroup>
     <Coach/>
     <div class="buttons">
-      <PlayButton
-        piece={:study}
-        label="Listen"
-        on.click={performer.toggle(:study, cues_of(study.notes, last_pause: 0s))}
-      />
+      <PlayButton piece={:listen} label="Listen" on.click={session.toggle_listen()}/>
       <button class="icon" aria-label="About" title="About" on.click={@shows_about = true}>
         <Icon name={icons.info}/>
       </button>

@@ -1,7 +1,10 @@
 // The panel in which to record a phrase, or choose one to read, recolor, play and practice.
 import icons { Icon }
 import ../library
+import ../playback
+import ../player
 import ../session
+import ../sheet
 import ../rules/recoloring { Coloring }
 import ../rules/speed { Speed }
 import ../rules/study { study_name }
@@ -13,21 +16,13 @@ pub view Phrases() {
     // A refusal comes where Record was, so it's seen however long the list of phrases is.
     <Troubles/>
     <header>
-      <div class="group">
-        <button class="small" disabled={library.is_loading} on.click={session.record()}>
-          <Icon name={icons.circle_dot}/>"Record"
-        </button>
-        <button class="small" on.click={session.play()}><Icon name={icons.play}/>"Play"</button>
-        <button class="small" on.click={session.start_practice()}>
-          <Icon name={icons.target}/>"Practice"
-        </button>
-      </div>
+      <Starters/>
       <div class="group shelf" role="group" aria-label="Phrase">
-        <Choice is_chosen={session.chosen is none} on.click={session.choose(none)}>
+        <Choice is_chosen={sheet.chosen is none} on.click={session.choose_phrase(none)}>
           {study_name}
         </Choice>
         for entry in library.entries {
-          <Choice is_chosen={session.chosen == entry.id} on.click={session.choose(entry.id)}>
+          <Choice is_chosen={sheet.chosen == entry.id} on.click={session.choose_phrase(entry.id)}>
             {entry.name}
           </Choice>
         }
@@ -35,15 +30,55 @@ pub view Phrases() {
       </div>
     </header>
     <div class="manner"><Speeds/><Colorings/></div>
-    <Staff key={session.chosen}/>
+    <Staff key={sheet.chosen}/>
   </section>
+}
+
+view Starters() {
+  <div class="group">
+    <button
+      class="small"
+      disabled={library.is_loading}
+      on.click={
+        session.start_recording()
+        if not session.was_refused { show_qin() }
+      }
+    >
+      <Icon name={icons.circle_dot}/>"Record"
+    </button>
+    <button
+      class="small"
+      on.click={
+        session.start_play()
+        show_qin()
+      }
+    >
+      <Icon name={icons.play}/>"Play"
+    </button>
+    <button
+      class="small"
+      on.click={
+        session.start_practice()
+        show_qin()
+      }
+    >
+      <Icon name={icons.target}/>"Practice"
+    </button>
+  </div>
+}
+
+// The prompter is below the qin, which comes first if the window is too short for both.
+fn show_qin() {
+  if not player.hands.fingers.is_empty() { return }
+  Window.scroll_into_view("prompter")
+  Window.scroll_into_view("qin")
 }
 
 view Speeds() {
   <div class="group speeds" role="group" aria-label="Speed">
     <span class="caption" aria-hidden="true">"Speed"</span>
     for speed in Speed.all {
-      <Choice is_chosen={session.speed == speed} on.click={session.choose_speed(speed)}>
+      <Choice is_chosen={playback.speed == speed} on.click={session.choose_speed(speed)}>
         {speed.label}
       </Choice>
     }
@@ -51,19 +86,19 @@ view Speeds() {
 }
 
 view Colorings() {
-  live count = session.notes.count(note => session.coloring.is_lacked_by(note))
+  live count = sheet.notes.count(note => sheet.coloring.is_lacked_by(note))
 
   <div class="group colorings" role="group" aria-label="Color">
     <span class="caption" aria-hidden="true">"Color"</span>
     for coloring in Coloring.all {
-      <Choice is_chosen={session.coloring == coloring} on.click={session.choose_coloring(coloring)}>
+      <Choice is_chosen={sheet.coloring == coloring} on.click={session.choose_coloring(coloring)}>
         {coloring.label}
       </Choice>
     }
     <p class="tally" role="status">
-      if session.coloring != :as_played {
+      if sheet.coloring != :as_played {
         <span class.some={@count > 0}>
-          "{@count} of {session.notes.size} {if @count == 1 { "lacks" } else { "lack" }} the color"
+          "{@count} of {sheet.notes.size} {if @count == 1 { "lacks" } else { "lack" }} the color"
         </span>
       }
     </p>

@@ -1,5 +1,6 @@
 // A row of piano keys for choosing a note. Each is marked if an open string or a harmonic plays it.
 import ../finder
+import ../session
 import ../rules/pitch { Note, highest_note, lowest_note, note_name }
 import ../rules/ways { ways_to_play }
 
@@ -19,7 +20,7 @@ view PianoKey(note: Note) {
       name="note"
       aria-label={note_name(note)}
       checked={finder.note == note}
-      on.click={finder.choose(note)}
+      on.click={session.choose_note(note)}
     />
     if @colors.has(:open) { <span class="open"><span class="swatch"></span></span> }
     if @colors.has(:harmonic) { <span class="harmonic"><span class="swatch"></span></span> }

@@ -1,10 +1,12 @@
 // The line under the qin that shows the current note, and has the button that stops a phrase.
 import icons { Icon }
 import ../library
-import ../performer
-import ../session { Ending, Outcome }
+import ../playback
+import ../practice
+import ../recorder { Ending }
+import ../session { Outcome }
+import ../sheet
 import ../rules/phrases { most_notes }
-import ../rules/practice { Practice }
 import ../rules/words { place_in_writing }
 import ../rules/writing { names_label, sound_label }
 
@@ -31,19 +33,19 @@ pub view Prompter() {
   </div>
 }
 
-live is_counting = performer.playing == :phrase or (session.recorded_count else 0) > 0
+live is_counting = playback.current is not none or recorder.has_first_pluck
 
-live message: Text = match (session.recorded_count, session.current, session.outcome) {
+live message: Text = match (recorder.note_count, session.current, session.outcome) {
   (some(0), _, _) => "Recording will begin at your first pluck."
   (some(count), _, _) => "Recording: {count} of up to {most_notes} notes."
-  (_, some(index), _) => progress("Note {index + 1} of {session.notes.size}.", session.practice)
-  (_, _, some(outcome)) => report(outcome, session.name, library.has_failed)
+  (_, some(index), _) => progress("Note {index + 1} of {sheet.notes.size}.")
+  (_, _, some(outcome)) => report(outcome, sheet.name, library.has_failed)
   _ if library.has_failed => "A phrase couldn't be saved."
   _ => "Record a phrase of your own, or play or practice the one below."
 }
 
-fn progress(place: Str, practice: Practice?) -> Text {
-  so_far = practice else return place
+fn progress(place: Str) -> Text {
+  so_far = practice.progress else return place
   match (so_far.last_miss, so_far.next_name()) {
     (some(miss), _) => "Miss {so_far.misses}: you played {sound_label(miss)}."
     (_, some(:muted)) => "{place} Now mute it."

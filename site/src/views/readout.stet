@@ -1,5 +1,5 @@
 // Says what the latest note is, and shows which of its string's harmonics are sounding.
-import ../finder
+import ../session
 import ../strings
 import ../rules/motion { Motion, visible_harmonics }
 import ../rules/pitch { hertz, note_name, note_of, pitch_name, tuning_label }
@@ -48,7 +48,7 @@ view EchoButton() {
   <button
     class="small"
     disabled={@note is none}
-    on.click={if @note is some(note) { finder.echo(note) }}
+    on.click={if @note is some(note) { session.echo(note) }}
   >
     if @note is some(note) {
       "Echo {note_name(note)} in other colors"

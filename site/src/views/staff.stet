@@ -1,6 +1,8 @@
 // The chosen phrase, written out in a row that scrolls sideways.
 import browser
+import ../playback
 import ../session
+import ../sheet
 import ../rules/phrases { PlayedNote }
 import ../rules/words { place_in_writing }
 import ../rules/writing { names_label, note_label }
@@ -18,21 +20,21 @@ pub view Staff() {
   }
 
   <ol id="staff" class="staff" aria-label="Notes">
-    for index, note in session.notes key index {
+    for index, note in sheet.notes key index {
       <li><WrittenNote note={note} is_current={session.current == index}/></li>
     }
   </ol>
 }
 
 view WrittenNote(note: PlayedNote, is_current: Bool) {
-  live is_lacking = session.coloring.is_lacked_by(note)
+  live is_lacking = sheet.coloring.is_lacked_by(note)
 
   <button
     class="plain written {note.color().class}"
     class.lacking={@is_lacking}
     aria-label="{note_label(note)}{if @is_lacking { ", lacks the color" } else { "" }}"
     aria-current={is_current}
-    on.click={session.play_note(note)}
+    on.click={playback.play_note(note)}
   >
     <b>{names_label(note)}</b>
     <span class="color {note.color().class}">

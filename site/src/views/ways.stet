@@ -2,6 +2,7 @@
 import icons { Icon }
 import ../finder
 import ../keys { ArrowOwner }
+import ../session
 import ../strings
 import ../rules/fingering { Color, Fingering, marked_harmonic, open_string }
 import ../rules/pitch { note_name, tuning_label }
@@ -56,9 +57,14 @@ view Heading() {
         label="Echo them all"
         class="primary small"
         disabled={finder.offered.is_empty()}
-        on.click={finder.toggle_echo()}
+        on.click={session.toggle_echo()}
       />
-      <button class="ghost small icon" aria-label="Clear" title="Clear" on.click={finder.clear()}>
+      <button
+        class="ghost small icon"
+        aria-label="Clear"
+        title="Clear"
+        on.click={session.choose_note(none)}
+      >
         <Icon name={icons.x}/>
       </button>
     } else {
@@ -73,7 +79,7 @@ view Heading() {
           min="1"
           max="49"
           value={finder.tolerance}
-          on.input={finder.set_tolerance(value)}
+          on.input={session.set_tolerance(value)}
         />
       </KeepsArrows>
     </label>
@@ -111,7 +117,7 @@ view Way(way: Fingering) {
     class="plain way"
     class.sounding={strings.is_sounding(way)}
     aria-label="{way.contact.color().name}, string {way.string}, {place_in_ways(way.contact)}, {@tuning}"
-    on.click={finder.demonstrate(way)}
+    on.click={session.play_way(way)}
   >
     <Sketch contact={way.contact}/>
     <span>"String {way.string}, "<b>{place_in_ways(way.contact)}</b></span>
