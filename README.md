@@ -1,12 +1,19 @@
 # The Lightest Touch
 
-A guqin, the long seven-string Chinese zither, to play in a browser. Touch a string lightly at a simple fraction of its length, and it divides into loops and rings like a bell. The page synthesizes all of its sound.
+This page is a guqin, the long seven-string Chinese zither, for a learner to play in a browser. Touch a string lightly at a simple fraction of its length, and it divides into loops and rings like a bell. The page shows where those places are, and how to play one note in each of the qin's three colors of sound: open, harmonic and pressed. It synthesizes all of its sound.
 
-    stet run --watch    # serves it at http://127.0.0.1:8080
-    stet prove && stet test --scripts
-    stet release        # writes the site to site/dist
+## Play a first harmonic
 
-A lesson of eight tasks runs along the top, and **Listen** plays a short study that was written for the page.
+With Stet installed, run this in the project's folder, and open http://127.0.0.1:8080.
+
+    stet run --watch
+
+1. Press the key 1. The string nearest the dots swings in one loop, and the readout under the qin says "C2" and "Open string 1".
+2. Click that string level with dot 7, the big one in the middle. It divides into two loops and rings an octave higher, and the readout says "C3" and "Harmonic 2 of string 1".
+3. Click **Echo C3 in other colors**. The page marks seven ways to play that note, and plays them in turn: open string 6, your harmonic, and then a press on each of strings 1 to 5.
+4. Now echo it yourself. With the pointer off the qin, press 6 for the open C3. Then choose **Press and slide**, and click string 3 level with dot 9 for a pressed one.
+
+From there, follow the lesson of eight tasks along the top, or click **Listen** to hear a short study. You can also **Record** a phrase of your own, hear it in another color or more slowly, and **Practice** it.
 
 ## Rules that always hold
 
@@ -105,59 +112,43 @@ A Record that's refused ends only a recording.
 - Practice may ask for a touch whose harmonic has faded while the string rings on. That touch mutes the note, which starts over with no miss.
 - Over plain http, the strings that a sweep crosses between two frames share a moment, since the browser doesn't say when it came to each. That's an exception to rule 11.
 
-## What's proved
+## What's proved, and what's only tested
 
-`stet prove` shows these for every input, of each call that returns. They're about the page's rules and its model of the strings. Two things are only tested, for all of them:
+`stet prove` shows that the page's rules, and its model of the strings, keep these promises for every input, in each call that returns.
 
-- **The page around the rules.** That's turning a point of the screen into a place on a string, giving a rule the phrase, color, speed and tolerance that she chose, keeping time, and what's then drawn and heard.
-- **Pitches and names.** That's the tables of the open strings' and harmonics' pitches, the frequencies that are synthesized, and the names that a note is written with. Recoloring and Practice take those names on trust.
+- **A touch lands where it should** (rule 2). It finds a fraction just when it's within reach, and at most two fifths of the way to the next one.
+- **A touch favors the right harmonics** (rules 1 and 2). At a fraction it damps all but the multiples of the denominator, on a pluck or on an unpressed string that's ringing. Between fractions it damps them all. The note is the lowest that's left. A press shortens the string, and damps nothing that was ringing freely.
+- **The others die away.** About a third of a second after a pluck, at any speed and at 44.1 or 48 kHz, each damped harmonic is silent, and an open or harmonic note is still ringing. After a later touch, the proof is only that damped harmonics fade fast, and favored ones up to 1,500 Hz slowly.
+- **The right fingerings are offered** (rule 3). An open string or a marked harmonic is offered just when it's within the tolerance. Each string has one pressed way, within a fifth of a cent, for the notes 1 to 39 semitones above its own. Nothing else is offered, and nothing twice.
+- **A key plucks under the last finger** that came to its string, or else under the hovering hand. One finger never moves another, a waiting finger's move is silent, and a slide never plucks. That a lift is silent is only tested.
+- **A piece moves only a note that a piece plucked** (rule 10). That each gesture is put down to the right player is only tested.
+- **Each pluck reaches the speaker** once and unchanged, and nothing else can send it sound. This relies on Stet's experimental model of a page. The synthesizer gives no level to a harmonic that's too high to play.
+- **A recording keeps its plucks' moments** (rule 11). Each note is one of your plucks, exactly as long after the first as it was stamped. There are at most 64, in order and within 60 seconds, and a slide or a touch changes only the last note on its string. It's only tested that the stamps are when you played, that slides and touches keep theirs, and that no gesture is lost.
+- **Recoloring does no harm** (rule 4). Each note keeps its moment, and is either as played or an offered way for its name, in the chosen color. No slide or touch lands on another note, and the best way on a free string is taken. It's only tested that every note which can be recolored is, which strings are free, and where the last finger was.
+- **Practice judges a pluck rightly.** It skips just the muted notes, and a pluck is a miss just when its name or color is wrong. Given the string and the next name, a slide's mark is within a fifth of a cent. Starting a note over keeps your place and your misses. Following a note through its arrows, and when it starts over (rule 9), are only tested.
+- **Slowing keeps the rhythm** (rules 7 and 8). It keeps every gesture in its order, and makes each pause exactly twice or four times as long. What you play is always at full speed. It's only tested that no pitch or writing changes.
 
-For playing:
+Fading needs each step of time to be between zero and about 30 years, and a phrase needs its gestures in order. Both are checked on every call.
 
-- **Where a touch lands.** A hover, a click or a drag finds a simple fraction just when it's within 0.8% of the string's length, or 1.5% for a finger, and at most two fifths of the way to the next fraction. So the middle fifth of every gap is muted, and every fraction is found from 0.7% away.
-- **The hands.** A key plucks under the last finger that came to its string. With none there, it plucks under the hovering hand, which is away while any pointer is down. She never plucks the open string while a finger of the left hand is on it. One finger never moves another, or changes the order of the others. A waiting finger's move along its string plays nothing. A slide never plucks, and with **A click also plucks** off, the left hand never does. That a lift is silent is only tested.
-- **Pressing.** A press or a slide shortens the string to the finger, and damps nothing on a string that was ringing freely.
-- **What a touch favors.** A pluck under a touch at a simple fraction damps all but the multiples of its denominator. On an unpressed string that's already ringing, the touch keeps those multiples that were left. A touch between fractions damps every harmonic. The note is then the lowest undamped harmonic that's still sounding, or is muted if there's none.
-- **That the others die away.** A pluck sounds every harmonic, and a finger alone adds no sound. If the string is then left alone, each damped harmonic is silent about a third of a second later, at any speed, at 44.1 or 48 kHz. An open or harmonic note still has at least 8% of the level that an open string starts with. For a touch on a ringing string, and for overtones, the proof is only that a damped harmonic fades fast, and a favored one up to 1,500 Hz slowly.
-- **The fingerings.** For each note on the piano, an open string or a marked harmonic is offered just when it's within the tolerance. A string has one pressed fingering, within a fifth of a cent, if the note is 1 to 39 semitones above its own, and otherwise has none. No fingering is muted, is a touch with no dot, or is listed twice.
-- **Nothing too high to play.** The synthesizer gives no level to a harmonic at or above half the sample rate, where it would sound as a false pitch. That one which was already sounding fades within 128 samples is only tested.
-- **Whose note it is.** A note belongs to whoever last plucked its string: her, the piece that's playing, or the piano and its list of ways. A slide, touch or mute by a piece is played just when the string rings with a piece's note, and otherwise changes no string. Every pluck is played. It's only tested that each gesture is put down to the right one of those three.
-- **The way to the speaker.** Each pluck that reaches the strings is sent to the speaker once, unchanged, and nothing else can send it sound. This relies on Stet's experimental model of a page.
+Everything else is only tested, by `stet test --scripts`.
 
-For phrases:
-
-- **What a recording holds.** Its gestures are made into a phrase one at a time. A pluck adds one note, unless there are 64. A slide or a touch changes only the last note on its string. The notes are in order, within 60 seconds, and none has a slide or a touch after the next pluck of its string. A new phrase's number is the lowest that no name in this tab's list has.
-- **Her rhythm.** Given a moment for each gesture, in any order, each note is one of her plucks, and comes exactly as long after the earliest as that pluck did. The rest of rule 11 is only tested: that those are the moments at which she played, that slides and touches keep theirs, and that putting them in order loses none.
-- **Little of rules 5 and 6.** The proof is just that Record and Practice are fed from one place in the code, and that Delete is called from one. It's only tested that they hear only her own playing, that Delete waits for her answer, and that a kept phrase isn't changed or lost.
-- **Recoloring does no harm.** Every note keeps its moment. It's either as played, or a way of the chosen color that's offered for its name, with no vibrato. One that's muted, has an arrow or has the color is as played. No slide or touch lands on another note, and no recolored note is within a tenth of a second of another on its string. The way that's chosen is the best on a free string, by distance, string and place. It's only tested that every note which can be recolored is, which strings are free, and where the last finger was.
-- **Practice.** It skips only muted notes, and never waits for one. A pluck is a miss just when its name or color is wrong. A right pluck passes a note with no arrows, and no other pluck passes a note. A slide or a touch is never a miss. The rule for a note with arrows is only tested: that she has to begin it with a right pluck, and then take that string through its names in order.
-- **Practice's mark.** Given the string on which she began a pressed note, and its next name, the mark is on that string, within a fifth of a cent of the name. That's for a name from 0 to 39 semitones above the string's own. Otherwise the mark is at the written place. Keeping track of that string and name is only tested.
-- **Going back to a note's start.** Practice then waits for the same note, with the mark at its written place and the same count of misses. The rest of rule 9 is only tested: that it goes back just when her note has died away or the page has plucked its string.
-- **Speed.** Slowing keeps every pluck, slide and touch, with its fingering and in its order, and makes each pause exactly twice or four times as long. What she plays herself sets its string back to full speed. The rest of rules 7 and 8 is only tested: that Play and a clicked note take a phrase's own rhythm at the chosen speed, and that no pitch or writing changes.
-
-The proofs about fading need each step of time to be between zero and about 30 years, and a recording needs its gestures in the order of their times. Both are checked on every call.
-
-## What's only tested
-
-- **That damping is heard.** Tests measure the synthesizer's samples at all 21 fractions, for a muted note, a slide, a touch on a ringing string, and the fingerings of five notes. They also compare it, sample by sample, with a plain sum of sines, over generated phrases.
-- **What comes out of the browser.** site/test/listen.mjs plays the built page in Chromium, and records its output, past the audio thread, the reverb and the limiter. It hears open strings, a harmonic, a muted note, a slide, chords that the limiter holds back and that don't clip, and a note after the browser has suspended the sound, or the synthesizer has failed to load. It only runs with `--scripts`.
-- **Other keyboards.** site/test/keyboards.mjs presses the top row as five layouts would.
-- **That the qin stays still.** site/test/steady.mjs brings the warning on and off, and works each kind of control, at several sizes and scrolls.
-- **The tables.** The open strings and harmonics offered for every note, at every tolerance, are compared with a separate calculation in hertz.
-- **That a phrase sounds as it's written.** Generated phrases are played on the strings' model in each color, and what's heard is compared with the writing. Recoloring is compared with a plain model. A touch that comes just as its harmonic dies out could be written one way and heard the other.
-- **That no pitch changes with the speed.** Generated phrases are played on the strings' model at each speed, and their pitches are compared. site/test/phrases.mjs hears a slowed slide in Chromium. Muting a note that has only just died out is silent at any speed, and when it's slowed the readout may not show its "×".
-- **That phrases are kept.** Page tests cover a reload, full storage, a damaged phrase and two tabs. site/test/storage.mjs blocks site data in Chromium, and allows it again. site/test/phrases.mjs records the longest phrase in Chromium, and hears Play keep its time while the synthesizer loads.
-- **That a phrase keeps her rhythm.** site/test/rhythm.mjs records in a newly started Chromium, and while the page is held up, with keys, a mouse and a finger, and reads back the moments that were saved.
-- **The names of places.** Every place on a string is checked, and so is every pressed way, for a name that another note has.
-- **Several fingers.** Generated moves of three fingers on three strings are compared with a plain model of who came last.
-- **The page.** That covers where the pointer lands on each size of board, the loops that are drawn, the whole string with and without reduced motion, the readout, the lists for every note, the lesson, Record, Play and Practice and how they end one another, what a change of speed ends and leaves alone, the hint and the arrows, two fingers at once, interrupted gestures, a hidden tab and a phone's layout.
+- **The pitches and their names are tested,** and the proofs take them on trust. The offered ways are compared with a separate calculation in hertz, and every place's name is checked.
+- **The sound is measured.** The synthesizer's samples are compared with a plain sum of sines, and scripts listen to the built page in Chromium.
+- **Generated phrases are played** on the strings' model, in each color and at each speed, and compared with their writing (rules 4 and 7). A touch that comes just as its harmonic dies out could be written one way and heard the other, and a slowed mute of a note that has just died may not show its "×".
+- **Rules 5 and 6 are tested,** with reloads, two tabs, and full, damaged or blocked storage. The compiler checks only that Delete is called from one place, and that Record and Practice are fed from one.
+- **The page around the rules is tested.** That covers where the pointer lands, what's drawn, keeping time, what ends what, the lesson, other keyboards, phones, and the four steps at the top of this file.
 
 ## The code
 
-| In site/src | |
+| In site/src | What it has |
 |-|-|
-| rules/ | Plain types and functions. Start with `places`, `vibration` and `ways`, which hold the three rules. `decay` fades a harmonic, and `ringing` proves what's left after a pluck. `synth` makes a vibration into sound, and `motion` makes it into a picture. `qin` has the seven strings, and whose note is on each. `recording`, `phrases`, `writing`, `recoloring`, `practice` and `shelf` have the rules for phrases, and `scores` slows one to a `speed`. |
-| `strings`, `player`, `finder`, `performer`, `speaker`, `keys`, `session`, `library` | The page's state. Every note goes through `strings.play`. `session` has the chosen phrase and what's under way, and `library` has what's saved. After changing a saved type, run `stet accept`, and commit saved/. |
-| views/ | What's drawn, each with its own style sheet. |
+| rules/ | These are plain types and functions, with their claims. Start with `places`, `vibration` and `ways`, which hold rules 1 to 3. |
+| `keys`, `moments`, `player` | These turn the keys and pointers into gestures, each with its moment. |
+| `strings`, `speaker`, `performer` | Every gesture goes to `strings`, which passes it to the `speaker`. The `performer` plays one piece at a time. |
+| `finder`, `sheet`, `library` | These hold the chosen note, the chosen phrase and the saved phrases. |
+| `recorder`, `playback`, `practice`, `session` | The first three run Record, Play and Practice. `session` starts them, and has the table of what ends what. |
+| views/ | These draw the page, with their style sheets beside them. |
+
+After a change, run `stet prove` and `stet test --scripts`. If you changed a saved type, run `stet accept` too, and commit saved/. `stet release` writes the site to site/dist.
 
 The page uses Stet's look, icons, dialog and shortcuts. It leaves out extra/data_table, since the fingerings and a phrase's notes are buttons to play and not rows to sort, and widgets/tabs, since the three colors of ways are meant to be seen together. A phrase, its speed and its color are chosen with plain buttons, since tabs, or the select in widgets/menus, would take the arrows from the hand. It leaves out extra/zoomable, whose drag would compete with a slide, and widgets/tooltips, since a place's name has to follow the finger with no delay. The sound warning and the news of a phrase aren't widgets/toasts, which would lie over a phone's strings.

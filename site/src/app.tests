@@ -1,7 +1,28 @@
 import test_tabs { css, open_tab, wait }
-import ./helpers { SilentSpeaker, heard, open_page }
+import ./helpers { SilentSpeaker, click_string, heard, open_page, readout }
 
 with test_tabs, Speaker = SilentSpeaker {}
+
+test "the README's first steps go as it says" {
+  set_time_limit(120s)
+  tab = open_page()
+  tab.press("1")
+  expect readout(tab).headline() == "C2: Open string 1"
+  click_string(tab, 1, 0.5)
+  expect readout(tab).headline() == "C3: Harmonic 2 of string 1"
+  tab.click("Echo C3 in other colors")
+  expect tab.count(css(".mark")) == 7
+  wait(8s)
+  expect heard()[2..].filter(it => it.starts_with("pluck")) == [
+    "pluck 6 open", "pluck 1 at 1/2", "pluck 1 pressed 0.50", "pluck 2 pressed 0.56",
+    "pluck 3 pressed 0.66", "pluck 4 pressed 0.75", "pluck 5 pressed 0.84",
+  ]
+  tab.press("6")
+  expect readout(tab).headline() == "C3: Open string 6"
+  tab.click("Press and slide")
+  click_string(tab, 3, 2.0 / 3.0)
+  expect readout(tab).headline() == "C3: Pressed, on string 3"
+}
 
 test "a number key plucks its string, which rings and comes to rest" {
   tab = open_page()
