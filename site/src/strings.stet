@@ -29,6 +29,11 @@ pub fn play(gesture: Gesture, plucker: Plucker) -> Effect {
   // The speed never touches what she plays herself.
   proved require plucker != :learner or gesture.speed == :full
 
+  // It keeps the promises of `sound`, for the gesture that it was given.
+  claim result != :unheard or not gesture.is_plucked
+  claim Speaker.play.calls.size == if result != :unheard { 1 } else { 0 }
+  claim before Speaker.play(sent) { sent == gesture }
+
   effect = sound(gesture, plucker)
   if effect != :unheard { @latest_string = gesture.fingering.string }
   effect
