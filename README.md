@@ -26,7 +26,7 @@ From there, follow the lesson of eight tasks along the top, or click **Listen** 
 7. At every speed, a phrase's notes keep their order, their rhythm and their pitches.
 8. The speed never changes a kept phrase, its writing, or the sound of a note that you pluck.
 9. Practice asks you to go on only with your own, ringing note.
-10. The page's finger never bends or mutes another note. Once you, the piano or the list of ways plucks a string, a piece leaves out the rest of its own note there, and plays its later notes in time and as written.
+10. The page's finger never bends or mutes another note. Once you, the piano or the list of ways plucks a string, the piece that's playing leaves out the rest of its own note there, and plays its later notes in time and as written. A piece is Play, a clicked note, Listen or an echo.
 11. A phrase keeps the rhythm that you played, by key or pointer, to within 10 milliseconds, whether or not the sound had started.
 
 ## The other rules
@@ -43,10 +43,10 @@ From there, follow the lesson of eight tasks along the top, or click **Listen** 
 ### Your hands
 
 - The keys 1 to 7 pluck. The top row works on any layout, unless Ctrl, Alt or Meta is held, and so does any key that types one of those digits.
-- A pointer that comes down in the first tenth of a string, or beyond the nut, plucks. Anywhere else it's the left hand, which touches lightly (T), or presses and slides (P).
-- A key plucks wherever the pointer rests, even if a scroll left it on the qin. The left and right arrows move the hand from dot to dot, and Escape takes every finger away, even one that's still on the glass.
+- A pointer that comes down in the first tenth of a string, or beyond the nut, plucks. Anywhere else it's the left hand, which touches lightly (T), or presses (P) and slides as it's dragged along the string.
+- A pointer that rests on the qin is the left hand too, even if a scroll left it there, and meets each string that a key plucks. The left and right arrows move the hand from dot to dot, and Escape takes every finger away, even one that's still on the glass.
 - With **A click also plucks** off, you can touch a string that's already ringing, or play with two fingers.
-- Of several fingers on a string, all are shown, and the last to come decides. When it lifts, is interrupted or leaves the string, the one before takes over from wherever it now is. Taking over, or moving while it waits, makes no sound and leaves the ringing note alone.
+- Of several fingers on a string, all are shown, and the last to come decides. When it lifts, is interrupted or leaves the string, the one before takes over from wherever it now is. Taking over, or moving along the string while it waits, makes no sound and leaves the ringing note alone.
 - In the lesson, a touch counts only if it gives its own note.
 
 ### The ways to play a note
@@ -58,7 +58,7 @@ From there, follow the lesson of eight tasks along the top, or click **Listen** 
 
 ### Recording and keeping a phrase
 
-- **Record** keeps your playing from the first pluck until **Stop**. It ends by itself after 60 seconds, or at a 65th pluck, which isn't kept. With no pluck, nothing is kept.
+- **Record** keeps your playing from the first pluck until **Stop**. It ends by itself 60 seconds after that pluck, or at a 65th pluck, which isn't kept. With no pluck, nothing is kept.
 - A new phrase is chosen, and called "Phrase N", with the lowest free number. It can be renamed, or deleted after confirming. A name can't be blank, but may be the same as another. The study is listed too, and can't be renamed or deleted.
 - With twelve kept, Record is refused. Tabs share their phrases, and if two record at once with eleven kept, both recordings are kept.
 - Phrases are saved in the browser. If one couldn't be, the page says so, holds it until it's closed, and tries again with the next change. One that can't be read is reported, and left alone.
@@ -75,7 +75,7 @@ From there, follow the lesson of eight tasks along the top, or click **Listen** 
 
 - Clicking a written note plays it, and **Play** plays them all, in time. **Half** and **Quarter** make those two, with their slides and vibratos, take twice and four times as long. They slow nothing else.
 - A slowed note fades slowly until its last slide or touch, or until it's stopped, so that the finger finds it as it was recorded. Otherwise it fades as usual, and a finger damps as fast at any speed.
-- The page opens on the study, as played and at Full. The color and the speed stay chosen as the phrase or the other changes.
+- The page opens on the study, as played and at Full. The color and the speed each stay chosen until you change them.
 
 ### Practice
 
@@ -99,7 +99,7 @@ A Record that's refused ends only a recording.
 
 ### The screen
 
-- Record, Play and Practice scroll the qin into view, unless a finger is on it. Nothing that the page shows or hides moves the qin, so the sound warning has room kept for it above the strings, and a list of ways that gets shorter leaves a blank until you scroll back up.
+- Record, Play and Practice scroll the qin into view, unless a finger is on it. Nothing that the page shows or hides moves the qin, so the sound warning has room kept for it, where it covers no string, and a list of ways that gets shorter leaves a blank until you scroll back up.
 - In a window from 320 to 639 pixels wide the qin stands upright, with the mode switch below it, and then the current note and Stop. All fit in a height of 664 pixels, and the strings are at least 500 long and 22 apart.
 - With reduced motion on, a ringing string shows its loops without swinging, and lies still from a pressing finger to the nut.
 
@@ -117,20 +117,20 @@ A Record that's refused ends only a recording.
 `stet prove` shows that the page's rules, and its model of the strings, keep these promises for every input, in each call that returns.
 
 - **A touch lands where it should** (rule 2). It finds a fraction just when it's within reach, and at most two fifths of the way to the next one.
-- **A touch favors the right harmonics** (rules 1 and 2). At a fraction it damps all but the multiples of the denominator, on a pluck or on an unpressed string that's ringing. Between fractions it damps them all. The note is the lowest that's left. A press shortens the string, and damps nothing that was ringing freely.
+- **A touch favors the right harmonics** (rules 1 and 2). At a fraction it damps all but the multiples of the denominator, on a pluck or on an unpressed string that's ringing. Between fractions it damps them all. The note is the lowest that's left. A press shortens the string, and damps nothing if it was ringing freely.
 - **The others die away.** About a third of a second after a pluck, at any speed and at 44.1 or 48 kHz, each damped harmonic is silent, and an open or harmonic note is still ringing. After a later touch, the proof is only that damped harmonics fade fast, and favored ones up to 1,500 Hz slowly.
-- **The right fingerings are offered** (rule 3). An open string or a marked harmonic is offered just when it's within the tolerance. Each string has one pressed way, within a fifth of a cent, for the notes 1 to 39 semitones above its own. Nothing else is offered, and nothing twice.
-- **A key plucks under the last finger** that came to its string, or else under the hovering hand. One finger never moves another, a waiting finger's move is silent, and a slide never plucks. That a lift is silent is only tested.
+- **The right fingerings are offered** (rule 3). An open string or a marked harmonic is offered just when it's within the tolerance. Each string has one pressed way, within a fifth of a cent, for each of the piano's notes from 1 to 39 semitones above its own. Nothing else is offered, and nothing twice.
+- **A key plucks under the last finger** that came to its string, or else under the hovering hand. One finger never moves another, a waiting finger's move along its string is silent, and a slide never plucks. That a lift is silent is only tested.
 - **A piece moves only a note that a piece plucked** (rule 10). That each gesture is put down to the right player is only tested.
 - **Each pluck reaches the speaker** once and unchanged, and nothing else can send it sound. This relies on Stet's experimental model of a page. The synthesizer gives no level to a harmonic that's too high to play.
-- **A recording keeps its plucks' moments** (rule 11). Each note is one of your plucks, exactly as long after the first as it was stamped. There are at most 64, in order and within 60 seconds, and a slide or a touch changes only the last note on its string. It's only tested that the stamps are when you played, that slides and touches keep theirs, and that no gesture is lost.
-- **Recoloring does no harm** (rule 4). Each note keeps its moment, and is either as played or an offered way for its name, in the chosen color. No slide or touch lands on another note, and the best way on a free string is taken. It's only tested that every note which can be recolored is, which strings are free, and where the last finger was.
-- **Practice judges a pluck rightly.** It skips just the muted notes, and a pluck is a miss just when its name or color is wrong. Given the string and the next name, a slide's mark is within a fifth of a cent. Starting a note over keeps your place and your misses. Following a note through its arrows, and when it starts over (rule 9), are only tested.
+- **A recording keeps its plucks' moments** (rule 11). Each note is one of your plucks, exactly as long after the first as it was stamped. There are at most 64, in order and within 60 seconds, and a slide or a touch changes only the last note on its string. A new phrase takes the lowest number that's free in its tab. It's only tested that the stamps are when you played, that slides and touches keep theirs, and that no gesture is lost.
+- **Recoloring does no harm** (rule 4). Each note keeps its moment, and is either as played or an offered way for its name, in the chosen color. One that's muted, has an arrow or has the color is as played. No slide or touch lands on another note, and the best way on a free string is taken. It's only tested that every note which can be recolored is, which strings are free, and where the last finger was.
+- **Practice judges a pluck rightly.** It skips just the muted notes, and a pluck is a miss just when its name or color is wrong. Given a string and a next name that it can reach, a slide's mark is within a fifth of a cent. Starting a note over keeps your place and your misses. Following a note through its arrows, and when it starts over (rule 9), are only tested.
 - **Slowing keeps the rhythm** (rules 7 and 8). It keeps every gesture in its order, and makes each pause exactly twice or four times as long. What you play is always at full speed. It's only tested that no pitch or writing changes.
 
 Fading needs each step of time to be between zero and about 30 years, and a phrase needs its gestures in order. Both are checked on every call.
 
-Everything else is only tested, by `stet test --scripts`.
+The proofs stop at the rules and the model. What follows is only tested, by `stet test --scripts`.
 
 - **The pitches and their names are tested,** and the proofs take them on trust. The offered ways are compared with a separate calculation in hertz, and every place's name is checked.
 - **The sound is measured.** The synthesizer's samples are compared with a plain sum of sines, and scripts listen to the built page in Chromium.
